@@ -1,0 +1,89 @@
+// The night's input: the instruments, the samples and what each customer needs.
+import json { Json }
+import ./powder { Powder }
+
+const steps_per_degree = 50
+const name_characters = ascii_set_where(c => c is 'a'..='z' | 'A'..='Z' | '0'..='9' | '-' | '_')
+
+// A sample's name becomes part of a file's name.
+pub type Name = Text
+  where 1 <= it.size <= 100 and it.bytes.all(c => name_characters.has(c)),
+    "must be 1 to 100 letters, digits, - or _"
+
+type Angstroms = Decimal(6)
+pub type Wavelength = Angstroms where 0.01 <= it <= 100
+
+// The upper bounds are far beyond any real laboratory's. They keep the sums within 64 bits.
+pub type Brightness = Int where 1 <= it <= 10_000
+pub type Dwell = Int where 1 <= it <= 3_600_000  // milliseconds spent counting at each step
+type Minutes = Int where 1 <= it <= 10_080
+type Seconds = Int where 1 <= it <= 86_400
+type Degrees = Int where 1 <= it <= 179
+type Percent = Int where 0 <= it <= 100
+type Clarity = Int where 1 <= it
+type AbortRate = F64 where 0.0 <= it <= 1_000_000.0, "must be 0 to 1000000"
+
+// The scattering angles (2θ) that a survey covers, including both ends.
+pub data Angles { from: Degrees = 10, to: Degrees = 70 } where from < to, "from must be below to"
+
+pub data Instrument {
+  name: Name,
+  wavelength: Wavelength,
+  brightness: Brightness = 100,
+  holders: List<Text> = ["flat"],
+  change_seconds: Seconds = 120,  // to swap one sample for another
+  setup_seconds: Seconds = 5,     // to move to the first angle of a scan
+  aborts_per_hour: AbortRate = 0.0,
+}
+
+pub data Sample {
+  name: Name,
+  clarity: Clarity,
+  holder: Text = "flat",
+  wavelength: Wavelength? = none,  // Any will do if this is none.
+  jam_percent: Percent = 0,
+  powder: Powder,
+}
+
+pub data Tray {
+  night_minutes: Minutes,
+  angles: Angles = Angles {},
+  survey_ms: Dwell = 100,
+  instruments: List<Instrument>,
+  samples: List<Sample>,
+}
+
+Tray is Json
+
+pub data RepeatedName { name: Text }
+
+RepeatedName is Shown {
+  fn text(self) -> LogLine { "the name {@name} is used twice" }
+}
+
+pub fn parse(source: [u8]) -> Tray {
+  tray = json.decode_strict<Tray>(source)
+  check_distinct(tray.instruments.map(instrument => instrument.name.lower_ascii()))
+  check_distinct(tray.samples.map(sample => sample.name.lower_ascii()))
+  tray
+}
+
+// Callers pass names in lower case, because some disks take A.csv and a.csv for the same file.
+fn check_distinct(names: [Text]) {
+  var seen = Set<Text>()
+  for name in names {
+    if seen.has(name) { fail RepeatedName { name } }
+    seen.add(name)
+  }
+}
+
+// Times are in milliseconds since the night began.
+pub fn Tray.morning(self) -> Int { @night_minutes * 60_000 }
+
+pub fn Angles.steps(self) -> Size { (@to - @from) * steps_per_degree + 1 }
+
+pub fn Angles.degrees_at(self, step: Int) -> F64 { F64(@from) + F64(step) / F64(steps_per_degree) }
+
+pub fn Instrument.suits(self, sample: Sample) -> Bool {
+  @holders.has(sample.holder) and (sample.wavelength else @wavelength) == @wavelength
+}
