@@ -10,7 +10,7 @@ pub type Name = Text
   where 1 <= it.size <= 100 and it.bytes.all(c => name_characters.has(c)),
     "must be 1 to 100 letters, digits, - or _"
 
-type Angstroms = Decimal(6)
+pub type Angstroms = Decimal(6)
 pub type Wavelength = Angstroms where 0.01 <= it <= 100
 
 // The upper bounds are far beyond any real laboratory's. They keep the sums within 64 bits.

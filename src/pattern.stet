@@ -1,0 +1,80 @@
+// Combines one sample's scans at one wavelength.
+import ./tray { Brightness, Dwell, Wavelength }
+
+// What an instrument counted at consecutive steps.
+pub data Scan {
+  id: Int,
+  wavelength: Wavelength,
+  brightness: Brightness,
+  dwell_ms: Dwell,
+  first_step: Size,
+  counts: List<Size>,
+}
+
+// The totals at one step. `exposure` is milliseconds times brightness. Rates are worked out from
+// it, since a stretch that a brighter instrument rescanned would otherwise look like a peak.
+pub data Bin { counts: Int = 0, ms: Int = 0, exposure: Int = 0 }
+
+spec fn counts_at(scan: Scan, step: Int) -> Int {
+  if 0 <= step - scan.first_step < scan.counts.size {
+    scan.counts[step - scan.first_step]
+  } else {
+    0
+  }
+}
+
+spec fn ms_at(scan: Scan, step: Int) -> Int {
+  if 0 <= step - scan.first_step < scan.counts.size { scan.dwell_ms } else { 0 }
+}
+
+spec fn is_sum_of(bin: Bin, scans: [Scan], step: Int) -> Bool {
+  bin.counts == scans.sum(scan => counts_at(scan, step))
+    and bin.ms == scans.sum(scan => ms_at(scan, step))
+    and bin.exposure == scans.sum(scan => ms_at(scan, step) * scan.brightness)
+}
+
+pub type Pattern {
+  pub readonly wavelength: Wavelength,
+  pub readonly bins: List<Bin>,
+  pub readonly scans: List<Scan> = [],
+}
+  // The totals at each step are the exact sums over the scans.
+  claim every step, bin in @bins { is_sum_of(bin, @scans, step) }
+  // No scan has counts that fall outside the bins.
+  claim every scan in @scans { scan.first_step + scan.counts.size <= @bins.size }
+  // No scan is included twice.
+  claim every later in 0..@scans.size {
+    every earlier in 0..later { @scans[earlier].id != @scans[later].id }
+  }
+  // Wavelengths are never mixed.
+  claim every scan in @scans { scan.wavelength == @wavelength }
+
+pub type Misfit = other_wavelength | already_included | out_of_range
+
+pub fn Pattern.new(wavelength: Wavelength, steps: Size) -> Pattern {
+  claim result.wavelength == wavelength and result.bins.size == steps and result.scans.is_empty()
+
+  Pattern { wavelength, bins: List.filled(steps, Bin {}) }
+}
+
+pub fn Pattern.add(edit self, take scan: Scan) {
+  claim succeeds
+    == (scan.wavelength == @wavelength
+      and scan.first_step + scan.counts.size <= @bins.size
+      and every other in old @scans { other.id != scan.id })
+  claim if succeeds { @scans == old @scans + [scan] } else { self == old self }
+  claim @wavelength == old @wavelength and @bins.size == old @bins.size
+
+  if scan.wavelength != @wavelength { fail Misfit.other_wavelength }
+  if @scans.any(other => other.id == scan.id) { fail Misfit.already_included }
+  if scan.first_step + scan.counts.size > @bins.size { fail Misfit.out_of_range }
+
+  for offset, counts in scan.counts {
+    edit bin = @bins[scan.first_step + offset]
+    bin.counts += counts
+    bin.ms += scan.dwell_ms
+    bin.exposure += scan.dwell_ms * scan.brightness
+  }
+
+  @scans.push(scan)
+}
