@@ -12,3 +12,31 @@ data Line { spacing: Spacing, height: Rate }
 pub type Powder { background: Rate, lines: List<Line> = [] }
 
 pub Powder is Json
+
+// A peak is a bell curve with this standard deviation, so it's 0.08° wide at half its height.
+const peak_sigma_degrees = 0.034
+
+// Returns the counts per second at each of these angles (2θ), for a brightness of 100.
+pub fn Powder.rates(self, wavelength: F64, angles: [F64]) -> List<F64> {
+  // Air scatter adds to the background at low angles.
+  var rates = angles.map(angle => @background * (1.0 + (-angle / 15.0).exp()))
+  for line in @lines {
+    center = bragg_angle(wavelength, line.spacing) else continue
+    for at, angle in angles {
+      distance = (angle - center) / peak_sigma_degrees
+      rates[at] += line.height * (-0.5 * distance * distance).exp()
+    }
+  }
+
+  rates
+}
+
+// Planes that are less than half a wavelength apart give no peak.
+fn bragg_angle(wavelength: F64, spacing: F64) -> F64? {
+  sine = wavelength / (2.0 * spacing)
+  if sine > 1.0 { none } else { 2.0 * sine.asin().to_degrees() }
+}
+
+expect bragg_angle(1.5406, 3.343)?.to_fixed(2) == "26.64"  // The main peak of quartz
+expect bragg_angle(1.789, 3.343)?.to_fixed(2) == "31.04"
+expect bragg_angle(1.5406, 0.7) is none

@@ -1,0 +1,39 @@
+// What passes between the planner and an instrument. Times are milliseconds since the night began.
+import ./tray { Dwell, Instrument }
+
+pub type Purpose = survey | rescan
+
+// The steps to scan, and how long to count at each.
+pub data Sweep { first_step: Size, steps: Size, dwell_ms: Dwell }
+
+// `instrument` and `sample` are positions in the tray.
+pub data Order {
+  id: Size,
+  instrument: Size,
+  sample: Size,
+  purpose: Purpose,
+  sweep: Sweep,
+  starts_at: Int,
+  needs_change: Bool,  // The sample isn't in the instrument yet.
+}
+
+// An aborted scan has the counts of the steps that it finished, which may be none of them.
+pub type Outcome = jammed | complete(List<Size>) | aborted(List<Size>)
+
+pub data Report { order: Order, ended_at: Int, outcome: Outcome }
+
+// The time from an order's start until its counting begins.
+pub fn overhead_ms(instrument: Instrument, needs_change: Bool) -> Int {
+  1000 * (instrument.setup_seconds + if needs_change { instrument.change_seconds } else { 0 })
+}
+
+pub fn Order.due_at(self, instrument: Instrument) -> Int {
+  @starts_at + overhead_ms(instrument, @needs_change) + @sweep.steps * @sweep.dwell_ms
+}
+
+pub fn Outcome.counts(self) -> [Size] {
+  match self {
+    :jammed => []
+    :complete(counts) | :aborted(counts) => counts
+  }
+}
