@@ -1,4 +1,5 @@
 // Builds small trays for the tests. `more` is extra JSON fields, each with a comma before it.
+import ./pattern { Bin }
 import ./tray { Tray }
 
 pub fn instrument(name: Str, wavelength: Str = "1.5406", more: Str = "") -> Text {
@@ -22,4 +23,19 @@ pub fn tray_json(minutes: Int, instruments: [Text], samples: [Text]) -> Text {
 
 pub fn tray_of(minutes: Int, instruments: [Text], samples: [Text]) -> Tray {
   tray.parse(tray_json(minutes, instruments, samples)) catch e { panic("bad test tray: {e}") }
+}
+
+// A pattern of 300 steps with no noise. Each peak is a step and a height. The heights and the
+// background are counts for an exposure of 1000.
+pub fn smooth_bins(
+  background: fn(Int) -> F64,
+  peaks: [(Int, F64)],
+  exposure: fn(Int) -> Int,
+) -> List<Bin> {
+  List.filled_by(300, step => {
+    rate = background(step)
+      + peaks.sum(((center, height)) => height * (-F64((step - center).pow(2)) / 5.78).exp())
+    counts = (rate * F64(exposure(step)) / 1000.0).round().to_int() else panic("too many counts")
+    Bin { counts, ms: exposure(step), exposure: exposure(step) }
+  })
 }

@@ -1,0 +1,140 @@
+// Finds peaks in a combined pattern, whose steps may have had very different exposures.
+import ./pattern { Bin }
+
+const top_reach = 3        // A peak is measured over this many steps on each side of its center.
+const foot_reach = 7       // Its tails can be ignored beyond this many.
+const flank_steps = 12     // The background on each side is measured over this many steps,
+const min_flank_steps = 3  // or at least this many, near the ends of the pattern.
+
+const hint_clarity = 2.5       // Noise often reaches this, but it's worth a second look.
+pub const certain_clarity = 5  // Noise almost never reaches this.
+
+// Some steps taken together. `position` is their average, weighted by exposure.
+pub data Stretch { steps: Size, counts: F64, exposure: F64, position: F64 }
+
+// A stretch that may hold a peak, and the background on each side of it.
+pub data Evidence { left: Stretch, top: Stretch, right: Stretch }
+
+// The evidence for a peak at `step` lies between `first_step` and `last_step`.
+pub data Peak { step: Size, first_step: Size, last_step: Size, evidence: Evidence, clarity: F64 }
+
+pub fn Peak.is_certain(self) -> Bool { @clarity >= F64(certain_clarity) }
+
+pub fn Stretch.rate(self) -> F64 { @counts / @exposure }
+
+// The height above a straight line between the two flanks, divided by its standard error.
+pub fn Evidence.clarity(self) -> F64 {
+  right_share = (@top.position - @left.position) / (@right.position - @left.position)
+  left_share = 1.0 - right_share
+  height = @top.rate() - left_share * @left.rate() - right_share * @right.rate()
+  if height <= 0.0 { return 0.0 }
+
+  variance = @variance_of(@top)
+    + left_share.powi(2) * @variance_of(@left)
+    + right_share.powi(2) * @variance_of(@right)
+  height / variance.sqrt()
+}
+
+// A briefly counted flank can come out empty by chance. Its own rate would then give it no error at
+// all, so the overall rate is used if that's higher.
+fn Evidence.variance_of(self, stretch: Stretch) -> F64 {
+  overall_rate = (@left.counts + @top.counts + @right.counts)
+    / (@left.exposure + @top.exposure + @right.exposure)
+  max(stretch.rate(), overall_rate) / stretch.exposure
+}
+
+// Returns the peak's center of mass, in steps. `step` is only where the evidence is clearest, which
+// can be a step or two away if the flanks are uneven.
+pub fn Peak.center(self, bins: [Bin]) -> F64 {
+  background = min(@evidence.left.rate(), @evidence.right.rate())
+  var mass = 0.0, moment = 0.0
+  for step in @step - top_reach..=@step + top_reach {
+    height = max(F64(bins[step].counts) / F64(bins[step].exposure) - background, 0.0)
+    mass += height
+    moment += height * F64(step)
+  }
+
+  moment / mass
+}
+
+// Returns the peaks and the hints of peaks, from low angles to high.
+pub fn find(bins: [Bin]) -> List<Peak> {
+  require bins.all(bin => bin.exposure > 0)
+
+  // A strong peak in a faint one's flank would hide it. So each pass takes the peaks that it's
+  // certain of out of the background, until there are no more.
+  var background = List.filled_by(bins.size, step => step)
+  loop {
+    found = separate_summits(measure_each_step(bins, background))
+    var is_under_peak = List.filled(bins.size, false)
+    for peak in found.filter(peak => peak.is_certain()) {
+      for step in peak.step - foot_reach..=peak.step + foot_reach { is_under_peak[step] = true }
+    }
+
+    if not background.any(step => is_under_peak[step]) { return found }
+    background.retain(step => not is_under_peak[step])
+  }
+}
+
+// Tries each step that has background on both sides as a peak's center, and keeps the hints.
+fn measure_each_step(bins: [Bin], background: [Int]) -> List<Peak> {
+  var hints = List<Peak>()
+  for step in 0..bins.size {
+    left = background[..background.partition_point(other => other < step - foot_reach)].last_items(
+      flank_steps
+    )
+    right = background[
+      background.partition_point(other => other <= step + foot_reach)..
+    ].first_items(flank_steps)
+    if left.size < min_flank_steps or right.size < min_flank_steps { continue }
+
+    top = List.filled_by(2 * top_reach + 1, offset => step - top_reach + offset)
+    evidence = Evidence { left: pool(bins, left), top: pool(bins, top), right: pool(bins, right) }
+    clarity = evidence.clarity()
+    if clarity >= hint_clarity {
+      hints.push(Peak {
+        step,
+        first_step: left[0],
+        last_step: right[right.size - 1],
+        evidence,
+        clarity,
+      })
+    }
+  }
+
+  hints
+}
+
+fn pool(bins: [Bin], steps: [Int]) -> Stretch {
+  var counts = 0.0, exposure = 0.0, moment = 0.0
+  for step in steps {
+    counts += F64(bins[step].counts)
+    exposure += F64(bins[step].exposure)
+    moment += F64(bins[step].exposure) * F64(step)
+  }
+
+  Stretch { steps: steps.size, counts, exposure, position: moment / exposure }
+}
+
+// A peak gives hints at the steps around it too. This keeps each that's as clear as its neighbors,
+// unless its top is within reach of a clearer one's tails.
+fn separate_summits(hints: [Peak]) -> List<Peak> {
+  var summits = List<Peak>()
+  for at, hint in hints {
+    neighbors = hints[max(at - 1, 0)..].first_items(3)
+    if not neighbors.any(
+      other => (other.step - hint.step).abs() == 1 and other.clarity > hint.clarity
+    ) {
+      summits.push(hint)
+    }
+  }
+
+  var kept = List<Peak>()
+  for summit in summits.sorted_by(peak => -peak.clarity) {
+    if kept.all(other => (other.step - summit.step).abs() > foot_reach + top_reach) {
+      kept.push(summit)
+    }
+  }
+
+  kept.sorted_by(peak => peak.step)
+}

@@ -1,0 +1,66 @@
+import ./helpers { smooth_bins }
+
+fn steps_found(peaks: [(Int, F64)]) -> List<Int> {
+  bins = smooth_bins(_ => 100.0, peaks, _ => 1000)
+  find(bins).map(peak => peak.center(bins).round().to_int() else panic("a center is a number"))
+}
+
+test "clarity is the height over its standard error" {
+  var bins = List.filled(100, Bin { counts: 100, ms: 1, exposure: 1 })
+  for step in 47..=53 { bins[step].counts = 131 }
+  [peak] = find(bins) else panic("there's one peak")
+  expect (peak.step, peak.first_step, peak.last_step) == (50, 31, 69)
+
+  // The overall rate is 107, and the two flanks have 24 steps.
+  expect (peak.clarity - 31.0 / (131.0 / 7.0 + 107.0 / 24.0).sqrt()).abs() < 1e-9
+}
+
+test "a faint peak is a hint, and a fainter one isn't seen" {
+  found = find(smooth_bins(_ => 100.0, [(50, 10.0), (150, 25.0), (250, 60.0)], _ => 1000))
+  expect found.map(peak => (peak.step, peak.is_certain())) == [(150, false), (250, true)]
+}
+
+test "a faint peak is found beside a strong one, and between two" {
+  expect steps_found([(100, 50_000.0), (114, 30.0)]) == [100, 114]
+  expect steps_found([(100, 50_000.0), (114, 30.0), (128, 9000.0)]) == [100, 114, 128]
+}
+
+test "a very strong peak's tails aren't peaks" { expect steps_found([(100, 1e12)]) == [100] }
+
+test "peaks within ten steps are taken for one" {
+  expect steps_found([(100, 900.0), (110, 500.0)]) == [100]
+  expect steps_found([(100, 900.0), (111, 500.0)]) == [100, 111]
+}
+
+test "peaks are found up to ten steps from each end" {
+  expect steps_found([(10, 500.0), (289, 500.0)]) == [10, 289]
+}
+
+test "a long rescan of a sloping background isn't a peak" {
+  last = each(100, 106, 120, 140)
+  bins = smooth_bins(step => 1000.0 - F64(step), [], step => if 100 <= step <= last {
+    1_000_000_000
+  } else {
+    1000
+  })
+
+  expect find(bins).is_empty()
+}
+
+test "flanks that are empty by chance don't make a peak" {
+  var bins = List.filled(100, Bin { counts: 0, ms: 1, exposure: 1 })
+  for step in 47..=53 { bins[step] = Bin { counts: 100, ms: 1000, exposure: 1000 } }
+  expect find(bins).is_empty()
+}
+
+test "any counts give peaks that are apart and in order" (readings: List<(u16, u8)>) {
+  bins = List.filled_by(readings.size * 9, step => {
+    (counts, ms) = readings[step / 9]
+    Bin { counts, ms: Int(ms) + 1, exposure: Int(ms) + 1 }
+  })
+
+  found = find(bins)
+  for at in 1..found.size { expect found[at].step - found[at - 1].step > 10 }
+  expect found.all(peak => (peak.center(bins) - F64(peak.step)).abs() < 3.01)
+  expect found.all(peak => 2.5 <= peak.clarity < F64.infinity())
+}
