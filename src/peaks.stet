@@ -22,6 +22,23 @@ pub fn Peak.is_certain(self) -> Bool { @clarity >= F64(certain_clarity) }
 
 pub fn Stretch.rate(self) -> F64 { @counts / @exposure }
 
+// The average exposure of a step.
+pub fn Stretch.level(self) -> F64 { @exposure / F64(@steps) }
+
+fn Stretch.raised_to(self, level: F64) -> Stretch {
+  factor = max(level / @level(), 1.0)
+  Stretch { ..self, counts: @counts * factor, exposure: @exposure * factor }
+}
+
+// The evidence to expect once each stretch has reached this level, if its rate stays the same.
+pub fn Evidence.raised_to(self, level: F64) -> Evidence {
+  Evidence {
+    left: @left.raised_to(level),
+    top: @top.raised_to(level),
+    right: @right.raised_to(level),
+  }
+}
+
 // The height above a straight line between the two flanks, divided by its standard error.
 pub fn Evidence.clarity(self) -> F64 {
   right_share = (@top.position - @left.position) / (@right.position - @left.position)

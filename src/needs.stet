@@ -1,0 +1,59 @@
+// Estimates the extra counting that weak peaks need, and turns it into narrow rescans.
+import ./orders { Sweep }
+import ./pattern { Bin }
+import ./peaks { Evidence, Peak }
+import ./tray { Brightness }
+
+// Aiming a little high saves a string of tiny rescans when the noise is unlucky.
+const margin = 1.05
+
+// Between rescans the estimate is made again, and a more promising sample can take over.
+const max_rescan_ms = 600_000
+
+// The steps from `first_step` to `last_step` should each reach an exposure of `level`, which takes
+// `shortfall` more in all.
+pub data Need { first_step: Size, last_step: Size, level: F64, shortfall: F64 }
+
+// Noise alone can look like a peak of clarity 3 or 4, so asking for less than 5 doesn't count.
+pub fn is_clear(peak: Peak, requested: Int) -> Bool {
+  peak.is_certain() and peak.clarity >= F64(requested)
+}
+
+// Returns a need for each peak that isn't clear yet, with the weakest first.
+pub fn estimate(bins: [Bin], found: [Peak], requested: Int) -> List<Need> {
+  found.filter(peak => not is_clear(peak, requested)).sorted_by(peak => peak.clarity).map(peak => {
+    // Most hints are noise, so a hint only gets enough time to find out.
+    goal = if peak.is_certain() { requested } else { peaks.certain_clarity }
+    level = level_for(peak.evidence, F64(goal) * margin)
+    shortfall =
+      bins[peak.first_step..peak.last_step + 1].sum(bin => max(level - F64(bin.exposure), 0.0))
+    Need { first_step: peak.first_step, last_step: peak.last_step, level, shortfall }
+  })
+}
+
+// Finds an exposure for each step that would give this clarity, if the rates stay as they are. It's
+// at most 5% more than the least that would.
+fn level_for(evidence: Evidence, goal: F64) -> F64 {
+  var level = min(evidence.top.level(), min(evidence.left.level(), evidence.right.level()))
+  while evidence.raised_to(level).clarity() < goal { level *= 1.05 }
+  level
+}
+
+pub fn Need.counting_ms(self, brightness: Brightness) -> F64 { @shortfall / F64(brightness) }
+
+// Returns the next rescan toward this need, or none if there's too little time left for one.
+pub fn Need.sweep(self, bins: [Bin], brightness: Brightness, available_ms: Int) -> Sweep? {
+  span = bins[@first_step..@last_step + 1]
+  longest_dwell = min(available_ms, max_rescan_ms) / span.size
+  if longest_dwell < 1 { return none }
+
+  lowest = span.map(bin => bin.exposure).min() else panic("a need has steps")
+  dwell_ms = ((@level - F64(lowest)) / F64(brightness)).ceil().to_int_clamped(1, longest_dwell)
+
+  // Steps at either end are left out if they're already well ahead, as they are after an abort.
+  ahead = lowest + dwell_ms * brightness / 2
+  first = span.find_where(bin => bin.exposure <= ahead) else panic("the lowest step isn't ahead")
+  last =
+    span.find_last_where(bin => bin.exposure <= ahead) else panic("the lowest step isn't ahead")
+  Sweep { first_step: @first_step + first, steps: last - first + 1, dwell_ms }
+}
