@@ -1,0 +1,79 @@
+// What has happened to one sample: its patterns, and which instruments can still load it.
+import ./pattern { Pattern, Scan }
+import ./tray { Sample, Tray, Wavelength }
+
+// An instrument gives up on a sample after this many jams in a row.
+const max_jams = 3
+
+// A sample has several patterns only if its survey had to start again at another wavelength.
+pub type Progress {
+  pub readonly steps: Size,
+  pub readonly patterns: List<Pattern> = [],
+  pub readonly surveyed_at: Size? = none,  // the position of the pattern whose survey is complete
+  pub readonly loaders: List<Int>,         // positions in the tray's instruments
+  jams_in_a_row: Map<Int, Int> = Map(),
+}
+  claim every pattern in @patterns { pattern.bins.size == @steps }
+  // A sample only counts as surveyed once every step has been counted at one wavelength.
+  claim if @surveyed_at is some(at) {
+    at < @patterns.size and every bin in @patterns[at].bins { bin.ms > 0 }
+  }
+  // There's one pattern for each wavelength, so a scan can't be in two of them.
+  claim every later in 0..@patterns.size {
+    every earlier in 0..later { @patterns[earlier].wavelength != @patterns[later].wavelength }
+  }
+
+pub fn Progress.new(tray: Tray, sample: Sample) -> Progress {
+  claim result.steps == tray.angles.steps() and result.patterns.is_empty()
+  claim every at, instrument in tray.instruments {
+    result.loaders.has(at) == instrument.suits(sample)
+  }
+
+  var loaders = List<Int>()
+  for at, instrument in tray.instruments {
+    if instrument.suits(sample) { loaders.push(at) }
+  }
+
+  Progress { steps: tray.angles.steps(), loaders }
+}
+
+pub fn Progress.awaits_survey(self) -> Bool {
+  claim result == (@surveyed_at is none and @loaders.size > 0)
+
+  @surveyed_at is none and not @loaders.is_empty()
+}
+
+// The pattern that rescans add to, and that the request is judged by.
+pub fn Progress.surveyed(self) -> read Pattern? { @patterns[try @surveyed_at] }
+
+// The step at which a survey at this wavelength would begin or carry on.
+pub fn Progress.first_uncounted(self, wavelength: Wavelength) -> Size {
+  begun = @patterns.first_where(pattern => pattern.wavelength == wavelength) else return 0
+  begun.bins.find_where(bin => bin.ms == 0) else @steps
+}
+
+pub fn Progress.add(edit self, take scan: Scan) {
+  claim if succeeds {
+    any pattern in @patterns { pattern.scans.has(scan) }
+  }
+
+  claim @loaders == old @loaders
+  claim if old @surveyed_at is not none { @surveyed_at == old @surveyed_at }
+
+  at = @patterns.find_where(pattern => pattern.wavelength == scan.wavelength) else @patterns.size
+  if at == @patterns.size { @patterns.push(Pattern.new(scan.wavelength, @steps)) }
+  @patterns[at].add(scan)
+  if @surveyed_at is none and @patterns[at].bins.all(bin => bin.ms > 0) { @surveyed_at = at }
+}
+
+pub fn Progress.note_load(edit self, instrument: Int) { @jams_in_a_row[instrument] = 0 }
+
+pub fn Progress.note_jam(edit self, instrument: Int) {
+  jams = (@jams_in_a_row.get(instrument) else 0) + 1
+  @jams_in_a_row[instrument] = jams
+  if jams >= max_jams { @rule_out(instrument) }
+}
+
+pub fn Progress.rule_out(edit self, instrument: Int) {
+  @loaders.retain(loader => loader != instrument)
+}
