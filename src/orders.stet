@@ -7,15 +7,10 @@ pub type Purpose = survey | rescan
 pub data Sweep { first_step: Size, steps: Size, dwell_ms: Dwell }
 
 // `instrument` and `sample` are positions in the tray.
-pub data Order {
-  id: Size,
-  instrument: Size,
-  sample: Size,
-  purpose: Purpose,
-  sweep: Sweep,
-  starts_at: Int,
-  needs_change: Bool,  // The sample isn't in the instrument yet.
-}
+pub data Job { instrument: Size, sample: Size, purpose: Purpose, sweep: Sweep }
+
+// A job that has been started. `needs_change` says that the sample isn't in the instrument yet.
+pub data Order { id: Size, job: Job, starts_at: Int, needs_change: Bool }
 
 // An aborted scan has the counts of the steps that it finished, which may be none of them.
 pub type Outcome = jammed | complete(List<Size>) | aborted(List<Size>)
@@ -28,7 +23,7 @@ pub fn overhead_ms(instrument: Instrument, needs_change: Bool) -> Int {
 }
 
 pub fn Order.due_at(self, instrument: Instrument) -> Int {
-  @starts_at + overhead_ms(instrument, @needs_change) + @sweep.steps * @sweep.dwell_ms
+  @starts_at + overhead_ms(instrument, @needs_change) + @job.sweep.steps * @job.sweep.dwell_ms
 }
 
 pub fn Outcome.counts(self) -> [Size] {

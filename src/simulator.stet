@@ -5,9 +5,9 @@ import ./tray { Tray }
 
 // The report depends only on the seed and the order, so a night can be repeated exactly.
 pub fn carry_out(tray: Tray, seed: Int, order: Order) -> Report {
-  instrument = tray.instruments[order.instrument]
+  instrument = tray.instruments[order.job.instrument]
   var rng = random.stream(seed, order.id)
-  if order.needs_change and rng.below(100) < tray.samples[order.sample].jam_percent {
+  if order.needs_change and rng.below(100) < tray.samples[order.job.sample].jam_percent {
     return Report {
       order,
       ended_at: order.starts_at + 1000 * instrument.change_seconds,
@@ -15,7 +15,7 @@ pub fn carry_out(tray: Tray, seed: Int, order: Order) -> Report {
     }
   }
 
-  sweep = order.sweep
+  sweep = order.job.sweep
   counting_starts_at = order.starts_at + orders.overhead_ms(instrument, order.needs_change)
   if abort_time(edit rng, instrument.aborts_per_hour, sweep.steps * sweep.dwell_ms) is some(ms) {
     counts = count(edit rng, tray, order, ms / sweep.dwell_ms)
@@ -35,10 +35,11 @@ fn abort_time(edit rng: Rng, aborts_per_hour: F64, scan_ms: Int) -> Int? {
 
 // Counts the X-rays at the order's first `steps` steps.
 fn count(edit rng: Rng, tray: Tray, order: Order, steps: Size) -> List<Size> {
-  instrument = tray.instruments[order.instrument]
-  angles = List.filled_by(steps, offset => tray.angles.degrees_at(order.sweep.first_step + offset))
-  rates = tray.samples[order.sample].powder.rates(F64(instrument.wavelength), angles)
-  standard_seconds = F64(order.sweep.dwell_ms * instrument.brightness) / 100_000.0
+  instrument = tray.instruments[order.job.instrument]
+  angles =
+    List.filled_by(steps, offset => tray.angles.degrees_at(order.job.sweep.first_step + offset))
+  rates = tray.samples[order.job.sample].powder.rates(F64(instrument.wavelength), angles)
+  standard_seconds = F64(order.job.sweep.dwell_ms * instrument.brightness) / 100_000.0
   rates.map(rate => poisson(edit rng, rate * standard_seconds))
 }
 

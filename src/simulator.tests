@@ -1,9 +1,14 @@
 import ./helpers { instrument, sample, tray_of }
-import ./orders { Sweep }
+import ./orders { Job, Sweep }
 
 fn survey(id: Size, needs_change: Bool = true) -> Order {
   sweep = Sweep { first_step: 0, steps: 601, dwell_ms: 100 }
-  Order { id, instrument: 0, sample: 0, purpose: :survey, sweep, starts_at: 1000, needs_change }
+  Order {
+    id,
+    job: Job { instrument: 0, sample: 0, purpose: :survey, sweep },
+    starts_at: 1000,
+    needs_change,
+  }
 }
 
 test "counts have a variance equal to their mean" {

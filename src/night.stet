@@ -1,0 +1,157 @@
+// The state of the night, and the rules that every job has to pass, whoever proposes it.
+import ./orders { Job, Order, Report }
+import ./pattern { Scan }
+import ./progress { Progress }
+import ./tray { Tray }
+
+// An instrument is taken out of service after this many scans in a row that counted nothing.
+const max_empty_scans = 5
+
+// The state of one instrument. `holding` is the sample that's in it, or on its way in.
+pub data Station { holding: Size? = none, running: Order? = none, empty_scans: Int = 0 }
+
+pub fn Station.is_in_service(self) -> Bool { @empty_scans < max_empty_scans }
+
+pub type Night {
+  pub readonly tray: Tray,
+  pub readonly now: Int = 0,
+  pub readonly stations: List<Station>,
+  pub readonly samples: List<Progress>,
+  pub readonly started: List<Order> = [],  // An order's id is its position here.
+  pub readonly ended: List<Report> = [],
+}
+  claim @stations.size == @tray.instruments.size and @samples.size == @tray.samples.size
+  // Once anyone has had extra time, every sample is surveyed or can't be loaded anywhere.
+  claim if @started.any(order => order.job.purpose is :rescan) {
+    every sample in @samples { sample.surveyed_at is not none or sample.loaders.is_empty() }
+  }
+
+pub fn Night.new(take tray: Tray) -> Night {
+  stations = List.filled(tray.instruments.size, Station {})
+  samples = tray.samples.map(sample => Progress.new(tray, sample))
+  Night { tray, stations, samples }
+}
+
+pub fn Night.is_surveying(self) -> Bool { @samples.any(sample => sample.awaits_survey()) }
+
+pub fn Night.is_being_scanned(self, sample: Size) -> Bool {
+  @stations.any(station => station.running?.job.sample == sample)
+}
+
+pub fn Night.needs_change(self, instrument: Size, sample: Size) -> Bool {
+  @stations[instrument].holding != sample
+}
+
+pub table Refusal  | reason: Str {
+  instrument_busy  | "the instrument is busy"
+  sample_busy      | "the sample is being scanned"
+  cannot_load      | "the instrument can't load the sample"
+  out_of_range     | "the steps are outside the range"
+  past_morning     | "it would end after morning"
+  not_a_survey     | "it isn't what's left of a survey"
+  surveys_first    | "a sample is still waiting for its survey"
+  other_wavelength | "the sample was surveyed at another wavelength"
+}
+
+fn Night.refusal(self, order: Order) -> Refusal? {
+  job = order.job
+  instrument = @tray.instruments[job.instrument]
+  sample = @samples[job.sample]
+  if @stations[job.instrument].running is not none { return :instrument_busy }
+  if @is_being_scanned(job.sample) { return :sample_busy }
+  if not sample.loaders.has(job.instrument) { return :cannot_load }
+  if job.sweep.steps == 0 or job.sweep.first_step + job.sweep.steps > sample.steps {
+    return :out_of_range
+  }
+
+  if order.due_at(instrument) > @tray.morning() { return :past_morning }
+
+  match job.purpose {
+    // Extra time can't be slipped in by calling it a survey.
+    :survey => if not sample.awaits_survey()
+        or job.sweep.first_step != sample.first_uncounted(instrument.wavelength)
+        or job.sweep.dwell_ms != @tray.survey_ms {
+      return :not_a_survey
+    }
+    :rescan => {
+      if @is_surveying() { return :surveys_first }
+      if sample.surveyed()?.wavelength != instrument.wavelength { return :other_wavelength }
+    }
+  }
+
+  none
+}
+
+// Starts a job now. If the sample is sitting in another instrument, it's taken from there.
+pub fn Night.start(edit self, job: Job) -> Order {
+  claim if fails { identical(self, old self) }
+  claim if succeeds {
+    result.job == job and result.due_at(@tray.instruments[job.instrument]) <= @tray.morning()
+  }
+
+  claim if succeeds {
+    every at, station in old @stations {
+      if station.running is some(other) { at != job.instrument and other.job.sample != job.sample }
+    }
+  }
+
+  needs_change = @needs_change(job.instrument, job.sample)
+  order = Order { id: @started.size, job, starts_at: @now, needs_change }
+  if @refusal(order) is some(refusal) { fail refusal }
+
+  for edit station in @stations {
+    if station.holding == job.sample { station.holding = none }
+  }
+
+  @stations[job.instrument].holding = job.sample
+  @stations[job.instrument].running = order
+  @started.push(order)
+  order
+}
+
+// Takes in an instrument's report, and moves the clock on to the time that it ended.
+pub fn Night.finish(edit self, take report: Report) {
+  order = report.order
+  job = order.job
+  if not @expects(report) { fail UnexpectedReport { id: order.id } }
+
+  instrument = @tray.instruments[job.instrument]
+  counts = report.outcome.counts()
+  if not counts.is_empty() {
+    @samples[job.sample].add(Scan {
+      id: order.id,
+      wavelength: instrument.wavelength,
+      brightness: instrument.brightness,
+      dwell_ms: job.sweep.dwell_ms,
+      first_step: job.sweep.first_step,
+      counts,
+    })
+  }
+
+  edit station = @stations[job.instrument]
+  station.running = none
+  if report.outcome is :jammed {
+    station.holding = none
+    @samples[job.sample].note_jam(job.instrument)
+  } else {
+    station.empty_scans = if counts.is_empty() { station.empty_scans + 1 } else { 0 }
+    @samples[job.sample].note_load(job.instrument)
+  }
+
+  if not station.is_in_service() {
+    for edit sample in @samples { sample.rule_out(job.instrument) }
+  }
+
+  @now = report.ended_at
+  @ended.push(report)
+}
+
+pub data UnexpectedReport { id: Size }
+
+// Only a running order can be reported, so a report that comes twice is refused the second time.
+fn Night.expects(self, report: Report) -> Bool {
+  job = report.order.job
+  @stations.get(job.instrument)?.running == report.order
+    and @now <= report.ended_at <= report.order.due_at(@tray.instruments[job.instrument])
+    and report.outcome.counts().size <= job.sweep.steps
+}
