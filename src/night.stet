@@ -12,6 +12,18 @@ pub data Station { holding: Size? = none, running: Order? = none, empty_scans: I
 
 pub fn Station.is_in_service(self) -> Bool { @empty_scans < max_empty_scans }
 
+// The scan has the counts, the counting time and the wavelength of what the instrument reported.
+spec fn matches(scan: Scan, report: Report, tray: Tray) -> Bool {
+  job = report.order.job
+  job.instrument < tray.instruments.size
+    and scan.id == report.order.id
+    and scan.counts == report.outcome.counts()
+    and scan.first_step == job.sweep.first_step
+    and scan.dwell_ms == job.sweep.dwell_ms
+    and scan.wavelength == tray.instruments[job.instrument].wavelength
+    and scan.brightness == tray.instruments[job.instrument].brightness
+}
+
 pub type Night {
   pub readonly tray: Tray,
   pub readonly now: Int = 0,
@@ -21,12 +33,36 @@ pub type Night {
   pub readonly ended: List<Report> = [],
 }
   claim @stations.size == @tray.instruments.size and @samples.size == @tray.samples.size
+  // Each scan in a sample's patterns is one that was reported for that sample.
+  claim every at, sample in @samples {
+    every pattern in sample.patterns {
+      every scan in pattern.scans {
+        any report in @ended {
+          report.order.job.sample == at and matches(scan, report, @tray)
+        }
+      }
+    }
+  }
+  // No counts that were reported are left out.
+  claim every report in @ended {
+    report.outcome.counts().is_empty()
+      or report.order.job.sample < @samples.size
+        and any pattern in @samples[report.order.job.sample].patterns {
+          any scan in pattern.scans { matches(scan, report, @tray) }
+        }
+  }
   // Once anyone has had extra time, every sample is surveyed or can't be loaded anywhere.
   claim if @started.any(order => order.job.purpose is :rescan) {
     every sample in @samples { sample.surveyed_at is not none or sample.loaders.is_empty() }
   }
 
 pub fn Night.new(take tray: Tray) -> Night {
+  claim every at, sample in result.samples {
+    every position, instrument in result.tray.instruments {
+      sample.loaders.has(position) == instrument.suits(result.tray.samples[at])
+    }
+  }
+
   stations = List.filled(tray.instruments.size, Station {})
   samples = tray.samples.map(sample => Progress.new(tray, sample))
   Night { tray, stations, samples }
