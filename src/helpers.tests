@@ -1,5 +1,9 @@
 // Builds small trays for the tests. `more` is extra JSON fields, each with a comma before it.
+import ./night { Night }
+import ./orders { Report }
 import ./pattern { Bin }
+import ./planner { Planner }
+import ./simulator
 import ./tray { Tray }
 
 pub fn instrument(name: Str, wavelength: Str = "1.5406", more: Str = "") -> Text {
@@ -38,4 +42,15 @@ pub fn smooth_bins(
     counts = (rate * F64(exposure(step)) / 1000.0).round().to_int() else panic("too many counts")
     Bin { counts, ms: exposure(step), exposure: exposure(step) }
   })
+}
+
+// Plays a whole night in one task, by always taking the report that ends first.
+pub fn play(tray: Tray, seed: Int = 1) -> Night {
+  var planner = Planner.new(tray), pending = List<Report>()
+  loop {
+    for order in planner.start_jobs() { pending.push(simulator.carry_out(tray, seed, order)) }
+    next = pending.find_min_by(report => (report.ended_at, report.order.job.instrument))
+      else return planner.night
+    planner.finish(pending.remove(next))
+  }
 }

@@ -1,0 +1,93 @@
+import ./helpers { instrument, play, sample, tray_of }
+
+// Its peak has a clarity of about 10 after the survey, and is at step 332 for 1.5406 Å.
+fn faint(name: Str, clarity: Int, more: Str = "") -> Text {
+  sample(name, clarity, [(3.343, 350.0)], more)
+}
+
+fn Night.jobs(self, purpose: orders.Purpose) -> List<Job> {
+  @started.map(order => order.job).filter(job => job.purpose == purpose)
+}
+
+fn Night.clarities(self, sample: Size) -> List<F64> {
+  pattern = @samples[sample].surveyed() else panic("it wasn't surveyed")
+  peaks.find(pattern.bins).map(peak => peak.clarity)
+}
+
+test "a faint peak gets the counting, and a strong one gets none" {
+  night =
+    play(tray_of(600, [instrument("cu")], [sample("s", 50, [(3.343, 350.0), (4.255, 90_000.0)])]))
+  bins = night.samples[0].patterns[0].bins
+  expect night.clarities(0).size == 2 and night.clarities(0).all(clarity => clarity >= 50.0)
+  expect bins[332].ms > 2000 and bins[43].ms == 100
+  expect night.jobs(:rescan).all(job => job.sweep.steps <= 60)
+  expect night.now < 10 * 60_000  // It stops when there's nothing left to do.
+}
+
+test "instruments survey at the same time, and the sample with the least choice goes first" {
+  night = play(
+    tray_of(
+      60,
+      [instrument("cu"), instrument("co", "1.789")],
+      [faint("any", 5), faint("copper", 5, `, "wavelength": 1.5406`)],
+    )
+  )
+  expect night.started[..2].map(order => (order.job.instrument, order.job.sample, order.starts_at))
+    == [(0, 1, 0), (1, 0, 0)]
+}
+
+test "nobody is rescanned if the surveys don't all fit" {
+  night = play(tray_of(9, [instrument("cu")], [faint("a", 50), faint("b", 50), faint("c", 50)]))
+  expect night.jobs(:survey).size == 2 and night.jobs(:rescan).is_empty()
+}
+
+test "a sample that always jams is tried three times on each instrument, and holds nobody up" {
+  night = play(
+    tray_of(
+      60,
+      [instrument("a"), instrument("b")],
+      [faint("stuck", 30, `, "jam_percent": 100`), faint("good", 30)],
+    )
+  )
+  expect night.started.count(order => order.job.sample == 0) == 6
+  expect night.clarities(1).min() is some(lowest) and lowest >= 30.0
+}
+
+test "a survey on an instrument that breaks down starts again at another wavelength" {
+  flaky = instrument("cu", more: `, "aborts_per_hour": 36000, "change_seconds": 1`)
+  tray = tray_of(60, [flaky, instrument("co", "1.789")], [faint("s", 30)])
+  nights = List.filled_by(10, seed => play(tray, seed))
+  for night in nights {
+    expect not night.stations[0].is_in_service()
+    expect night.samples[0].surveyed()?.wavelength == 1.789
+    expect night.clarities(0).min() is some(lowest) and lowest >= 30.0
+  }
+
+  // On some nights, it breaks down before it has counted anything.
+  expect nights.any(
+    night => night.samples[0].patterns.map(pattern => pattern.wavelength) == [1.5406, 1.789]
+  )
+}
+
+test "a hopeless request only gets the time that's left over" {
+  night =
+    play(tray_of(30, [instrument("cu")], [faint("hopeless", 5000), faint("a", 60), faint("b", 40)]))
+  expect night.clarities(1).all(clarity => clarity >= 60.0)
+  expect night.clarities(2).all(clarity => clarity >= 40.0)
+  expect night.jobs(:rescan).last()?.sample == 0
+  expect night.tray.morning() - night.now < 6000
+}
+
+test "a sample moves to a brighter instrument only if that's worth the change" {
+  (clarity, last_instrument) = each((20, 0), (500, 1))
+  instruments = [instrument("dim"), instrument("bright", more: `, "brightness": 1000`)]
+  night = play(tray_of(600, instruments, [faint("s", clarity)]))
+  expect night.started[0].job.instrument == 0
+  expect night.jobs(:rescan).last()?.instrument == last_instrument
+}
+
+test "frequent aborts slow a request down, but don't stop it" {
+  night = play(tray_of(120, [instrument("cu", more: `, "aborts_per_hour": 60`)], [faint("s", 150)]))
+  expect night.ended.count(report => report.outcome is :aborted(_)) > 5
+  expect night.clarities(0).min() is some(lowest) and lowest >= 150.0
+}
