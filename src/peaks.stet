@@ -9,6 +9,10 @@ const min_flank_steps = 3  // or at least this many, near the ends of the patter
 const hint_clarity = 2.5       // Noise often reaches this, but it's worth a second look.
 pub const certain_clarity = 5  // Noise almost never reaches this.
 
+// A hint of noise often outlasts a rescan, only lower, and each rescan costs four times the last.
+// So a hint is dropped once it's so low that a survey would have given it less than this clarity.
+const min_survey_clarity = 1.25
+
 // Some steps taken together. `position` is their average, weighted by exposure.
 pub data Stretch { steps: Size, counts: F64, exposure: F64, position: F64 }
 
@@ -25,9 +29,15 @@ pub fn Stretch.rate(self) -> F64 { @counts / @exposure }
 // The average exposure of a step.
 pub fn Stretch.level(self) -> F64 { @exposure / F64(@steps) }
 
-fn Stretch.raised_to(self, level: F64) -> Stretch {
-  factor = max(level / @level(), 1.0)
+fn Stretch.at_level(self, level: F64) -> Stretch {
+  factor = level / @level()
   Stretch { ..self, counts: @counts * factor, exposure: @exposure * factor }
+}
+
+fn Stretch.raised_to(self, level: F64) -> Stretch { @at_level(max(level, @level())) }
+
+fn Evidence.at_level(self, level: F64) -> Evidence {
+  Evidence { left: @left.at_level(level), top: @top.at_level(level), right: @right.at_level(level) }
 }
 
 // The evidence to expect once each stretch has reached this level, if its rate stays the same.
@@ -78,6 +88,8 @@ pub fn Peak.center(self, bins: [Bin]) -> F64 {
 pub fn find(bins: [Bin]) -> List<Peak> {
   require bins.all(bin => bin.exposure > 0)
 
+  survey_level = F64(bins.map(bin => bin.exposure).min() else return [])
+
   // A strong peak in a faint one's flank would hide it. So each pass takes the peaks that it's
   // certain of out of the background, until there are no more.
   var background = List.filled_by(bins.size, step => step)
@@ -88,7 +100,13 @@ pub fn find(bins: [Bin]) -> List<Peak> {
       for step in peak.step - foot_reach..=peak.step + foot_reach { is_under_peak[step] = true }
     }
 
-    if not background.any(step => is_under_peak[step]) { return found }
+    if not background.any(step => is_under_peak[step]) {
+      return found.filter(
+        peak => peak.is_certain()
+          or peak.evidence.at_level(survey_level).clarity() >= min_survey_clarity
+      )
+    }
+
     background.retain(step => not is_under_peak[step])
   }
 }

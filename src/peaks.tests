@@ -20,6 +20,17 @@ test "a faint peak is a hint, and a fainter one isn't seen" {
   expect found.map(peak => (peak.step, peak.is_certain())) == [(150, false), (250, true)]
 }
 
+test "a hint is dropped once it's too low to have shown in the survey, but a certain peak is kept" {
+  (height, exposure, count) = each((14.0, 4000, 1), (3.0, 100_000, 0), (3.0, 1_000_000, 1))
+  bins = smooth_bins(_ => 100.0, [(150, height)], step => if 131 <= step <= 169 {
+    exposure
+  } else {
+    1000
+  })
+
+  expect find(bins).size == count
+}
+
 test "a faint peak is found beside a strong one, and between two" {
   expect steps_found([(100, 50_000.0), (114, 30.0)]) == [100, 114]
   expect steps_found([(100, 50_000.0), (114, 30.0), (128, 9000.0)]) == [100, 114, 128]
