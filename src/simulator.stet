@@ -36,8 +36,10 @@ fn abort_time(edit rng: Rng, aborts_per_hour: F64, scan_ms: Int) -> Int? {
 // Counts the X-rays at the order's first `steps` steps.
 fn count(edit rng: Rng, tray: Tray, order: Order, steps: Size) -> List<Size> {
   instrument = tray.instruments[order.job.instrument]
-  angles =
-    List.filled_by(steps, offset => tray.angles.degrees_at(order.job.sweep.first_step + offset))
+  angles = List.filled_by(
+    steps,
+    offset => tray.angles.degrees_at(F64(order.job.sweep.first_step + offset)),
+  )
   rates = tray.samples[order.job.sample].powder.rates(F64(instrument.wavelength), angles)
   standard_seconds = F64(order.job.sweep.dwell_ms * instrument.brightness) / 100_000.0
   rates.map(rate => poisson(edit rng, rate * standard_seconds))

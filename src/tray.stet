@@ -82,7 +82,7 @@ pub fn Tray.morning(self) -> Int { @night_minutes * 60_000 }
 
 pub fn Angles.steps(self) -> Size { (@to - @from) * steps_per_degree + 1 }
 
-pub fn Angles.degrees_at(self, step: Int) -> F64 { F64(@from) + F64(step) / F64(steps_per_degree) }
+pub fn Angles.degrees_at(self, step: F64) -> F64 { F64(@from) + step / F64(steps_per_degree) }
 
 pub fn Instrument.suits(self, sample: Sample) -> Bool {
   @holders.has(sample.holder) and (sample.wavelength else @wavelength) == @wavelength

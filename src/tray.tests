@@ -8,7 +8,7 @@ fn problem(source: Str) -> Text {
 test "a survey covers both ends of the range in steps of 0.02 degrees" {
   angles = Angles {}
   expect angles.steps() == 3001
-  expect angles.degrees_at(0) == 10.0 and angles.degrees_at(3000) == 70.0
+  expect angles.degrees_at(0.0) == 10.0 and angles.degrees_at(3000.0) == 70.0
 }
 
 test "an instrument suits a sample if the holder and any wavelength that's asked for match" {

@@ -1,0 +1,165 @@
+// Writes out what the night found: a report for people, and CSV files for programs.
+import csv
+import unicode
+import ./needs
+import ./night { Night }
+import ./pattern { Pattern }
+import ./tray { Angles, Wavelength }
+import ./verdicts { Assessment }
+
+pub data File { name: Text, contents: Text }
+
+pub data Results { report: Text, peaks_csv: Text, scans_csv: Text, patterns: List<File> }
+
+pub fn of(night: Night) -> Results {
+  tray = night.tray
+  var assessments = List<Assessment>(), patterns = List<File>()
+  for at, sample in tray.samples {
+    assessments.push(verdicts.assess(tray, night.samples[at], sample.clarity))
+    for pattern in night.samples[at].patterns {
+      name = "{sample.name}-{wavelength_text(pattern.wavelength)}.csv"
+      patterns.push(File { name, contents: pattern_csv(tray.angles, pattern) })
+    }
+  }
+
+  met = assessments.count(assessment => assessment.verdict is :met)
+  summary = "Requests met: {met} of {assessments.size}. Night used: {clock_text(night.now)} of {clock_text(tray.morning())}."
+  Results {
+    report: "{sample_table(night, assessments)}\n{instrument_table(night)}\n{summary}\n",
+    peaks_csv: peaks_csv(night, assessments),
+    scans_csv: scans_csv(night),
+    patterns,
+  }
+}
+
+fn sample_table(night: Night, assessments: [Assessment]) -> Text {
+  var rows: List<List<Text>> = [
+    ["sample", "wavelength", "peaks", "hints", "asked", "weakest", "scans", "counting", "request"],
+  ]
+  for at, sample in night.tray.samples {
+    progress = night.samples[at]
+    found = assessments[at].found
+    weakest = found.min_by(peak => peak.clarity)
+    counting_ms = progress.patterns.sum(pattern => pattern.bins.sum(bin => bin.ms))
+    rows.push([
+      sample.name,
+      progress.surveyed().map(pattern => wavelength_text(pattern.wavelength)) else "-",
+      "{found.count(peak => peak.is_certain())}",
+      "{found.count(peak => not peak.is_certain())}",
+      "{sample.clarity}",
+      weakest.map(peak => clarity_text(peak.clarity)) else "-",
+      "{progress.patterns.sum(pattern => pattern.scans.size)}",
+      clock_text(counting_ms),
+      assessments[at].verdict.text,
+    ])
+  }
+
+  unicode.format_table(rows, [:left, :left, :right, :right, :right, :right, :right, :right])
+}
+
+fn instrument_table(night: Night) -> Text {
+  var rows: List<List<Text>> = [
+    ["instrument", "wavelength", "scans", "aborted", "changes", "jammed", "busy", "state"],
+  ]
+  for at, instrument in night.tray.instruments {
+    reports = night.ended.filter(report => report.order.job.instrument == at)
+    jams = reports.count(report => report.outcome is :jammed)
+    rows.push([
+      instrument.name,
+      wavelength_text(instrument.wavelength),
+      "{reports.size - jams}",
+      "{reports.count(report => report.outcome is :aborted(_))}",
+      "{reports.count(report => report.order.needs_change)}",
+      "{jams}",
+      clock_text(reports.sum(report => report.ended_at - report.order.starts_at)),
+      if night.stations[at].is_in_service() { "in service" } else { "out of service" },
+    ])
+  }
+
+  unicode.format_table(rows, [:left, :left, :right, :right, :right, :right, :right])
+}
+
+fn new_csv(columns: [Text]) -> csv.Writer {
+  var writer = csv.Writer.for_programs(',', line_ending: :lf)
+  writer.write_row(columns)
+  writer
+}
+
+fn pattern_csv(angles: Angles, pattern: Pattern) -> Text {
+  var writer = new_csv(["angle", "counts", "ms", "exposure"])
+  for step, bin in pattern.bins {
+    writer.write_row([
+      angles.degrees_at(F64(step)).to_fixed(2),
+      "{bin.counts}",
+      "{bin.ms}",
+      "{bin.exposure}",
+    ])
+  }
+
+  writer.take_text()
+}
+
+fn peaks_csv(night: Night, assessments: [Assessment]) -> Text {
+  var writer = new_csv(["sample", "wavelength", "angle", "spacing", "clarity", "is_clear"])
+  for at, sample in night.tray.samples {
+    pattern = night.samples[at].surveyed() else continue
+    for peak in assessments[at].found {
+      angle = night.tray.angles.degrees_at(peak.center(pattern.bins))
+      spacing = F64(pattern.wavelength) / (2.0 * (angle / 2.0).to_radians().sin())  // Bragg's law
+      writer.write_row([
+        sample.name,
+        wavelength_text(pattern.wavelength),
+        angle.to_fixed(2),
+        spacing.to_fixed(3),
+        clarity_text(peak.clarity),
+        "{needs.is_clear(peak, sample.clarity)}",
+      ])
+    }
+  }
+
+  writer.take_text()
+}
+
+// This has every scan's own counts, so that anyone can check the patterns' sums.
+fn scans_csv(night: Night) -> Text {
+  var writer = new_csv([
+    "id", "instrument", "sample", "purpose", "outcome", "start_ms", "end_ms", "first_angle",
+    "steps", "dwell_ms", "counts",
+  ])
+  for report in night.ended {
+    job = report.order.job
+    writer.write_row([
+      "{report.order.id}",
+      night.tray.instruments[job.instrument].name,
+      night.tray.samples[job.sample].name,
+      job.purpose.name,
+      match report.outcome {
+        :jammed => "jammed"
+        :complete(_) => "complete"
+        :aborted(_) => "aborted"
+      },
+      "{report.order.starts_at}",
+      "{report.ended_at}",
+      night.tray.angles.degrees_at(F64(job.sweep.first_step)).to_fixed(2),
+      "{job.sweep.steps}",
+      "{job.sweep.dwell_ms}",
+      report.outcome.counts().map(counts => "{counts}").join(" "),
+    ])
+  }
+
+  writer.take_text()
+}
+
+fn wavelength_text(wavelength: Wavelength) -> Text { wavelength.text().without_trailing_zeros() }
+
+// Rounds down, so that a peak which just misses a request doesn't seem to meet it.
+fn clarity_text(clarity: F64) -> Text { ((clarity * 10.0).floor() / 10.0).to_fixed(1) }
+
+fn clock_text(ms: Int) -> Text {
+  seconds = ms / 1000
+  "{seconds / 3600}:{(seconds / 60 % 60).zero_pad(2)}:{(seconds % 60).zero_pad(2)}"
+}
+
+expect clarity_text(19.99) == "19.9"
+expect clock_text(36_065_999) == "10:01:05"
+expect wavelength_text(1.5406) == "1.5406" and wavelength_text(10) == "10"

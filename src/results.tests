@@ -1,0 +1,70 @@
+import ./helpers { instrument, sample, tray_of }
+import ./orders { Job, Outcome, Purpose, Report, Sweep }
+
+fn Night.run(
+  edit self,
+  instrument: Size,
+  sample: Size,
+  purpose: Purpose,
+  sweep: Sweep,
+  take outcome: Outcome,
+) {
+  order = @start(Job { instrument, sample, purpose, sweep })
+  @finish(Report { order, ended_at: order.due_at(@tray.instruments[instrument]), outcome })
+}
+
+// Sample a has one flat-topped peak at 21°, and b has two steps at each of two wavelengths.
+fn short_night() -> Night {
+  var night = Night.new(
+    tray_of(
+      60,
+      [instrument("cu"), instrument("co", "1.789", `, "brightness": 50`)],
+      [sample("a", 6, []), sample("b", 9, [])],
+    )
+  )
+  whole = Sweep { first_step: 0, steps: 601, dwell_ms: 100 }
+  night.run(
+    0,
+    0,
+    :survey,
+    whole,
+    :complete(List.filled_by(601, step => Size(if 47 <= step <= 53 { 131 } else { 100 }))),
+  )
+  night.run(0, 1, :survey, whole, :jammed)
+  night.run(0, 1, :survey, whole, :aborted([3, 4]))
+  night.run(1, 1, :survey, whole, :aborted([5, 6]))
+  night
+}
+
+test "the report says which requests were met" {
+  expect of(short_night()).report == """
+    sample  wavelength  peaks  hints  asked  weakest  scans  counting  request
+    a       1.5406          1      0      6      6.4      1   0:01:00  met
+    b       -               0      0      9        -      2   0:00:00  not met: survey unfinished
+
+    instrument  wavelength  scans  aborted  changes  jammed     busy  state
+    cu          1.5406          2        1        3       1  0:09:15  in service
+    co          1.789           1        1        1       0  0:03:05  in service
+
+    Requests met: 1 of 2. Night used: 0:12:20 of 1:00:00.
+
+    """
+}
+
+test "each wavelength has its own pattern file" {
+  patterns = of(short_night()).patterns
+  expect patterns.map(file => file.name) == ["a-1.5406.csv", "b-1.5406.csv", "b-1.789.csv"]
+  expect patterns[2].contents.lines()[..4]
+    == ["angle,counts,ms,exposure", "20.00,5,100,5000", "20.02,6,100,5000", "20.04,0,0,0"]
+  expect patterns[2].contents.ends_with("\n32.00,0,0,0\n")
+}
+
+test "peaks and scans are listed" {
+  results = of(short_night())
+  expect results.peaks_csv
+    == "sample,wavelength,angle,spacing,clarity,is_clear\na,1.5406,21.00,4.227,6.4,true\n"
+  expect results.scans_csv.lines()[2..4] == [
+    "1,cu,b,survey,jammed,185100,370200,20.00,601,100,",
+    "2,cu,b,survey,aborted,370200,555300,20.00,601,100,3 4",
+  ]
+}
