@@ -1,23 +1,104 @@
 // These tests run the real main on a simulated machine.
-import server/scenarios { CommandResult, run_command }
-import ./helpers { instrument, sample, tray_json }
+import server/scenarios {
+  CommandResult, read_file, run_command, set_disk_fault, start_command, wait, write_file,
+}
+import ./helpers { instrument, play, sample, tray_json }
 
-fn with_tool(scene: fn()) {
-  good = tray_json(60, [instrument("cu")], [sample("quartz", 10, [(3.343, 500.0)])])
-  scenarios.run(main, autostart: false, files: [("tray", good.bytes), ("bad", "\{}".bytes)], scene)
+fn small_tray() -> Text {
+  tray_json(
+    60,
+    [instrument("cu-1"), instrument("cu-2")],
+    [sample("easy", 20, [(3.343, 500.0)]), sample("hard", 9000, [(3.343, 500.0)])],
+  )
 }
 
-test "a tray is read" with scenarios {
+fn with_tool(scene: fn()) {
+  scenarios.run(
+    main,
+    autostart: false,
+    files: [("tray", small_tray().bytes), ("bad", "\{}".bytes)],
+    scene,
+  )
+}
+
+fn expect_saved(expected: Results) {
+  expect read_file("out/report.txt") == expected.report
+  expect read_file("out/peaks.csv") == expected.peaks_csv
+  expect read_file("out/scans.csv") == expected.scans_csv
+  for file in expected.patterns {
+    expect read_file("out/patterns/{file.name}") == file.contents
+  }
+}
+
+fn results_for(seed: Int) -> Results { results.of(play(tray.parse(small_tray()), seed)) }
+
+test "a night's results are saved, and its report is printed" with scenarios {
   with_tool(() => {
-    expect run_command("tray") == CommandResult { stdout: "1 samples, 1 instruments\n" }
+    expected = results_for(7)
+    expect expected.report.contains("Requests met: 1 of 2.")
+    expect run_command("tray --out out --seed 7") == CommandResult { stdout: expected.report }
+    expect_saved(expected)
   })
 }
 
 test "a tray that's missing or wrong ends with 2" with scenarios {
   with_tool(() => {
-    expect run_command("x")
+    expect run_command("x --out out")
       == CommandResult { exit_code: 2, stderr: "peaks: \"x\": no such file or folder\n" }
-    expect run_command("bad")
+    expect run_command("bad --out out")
       == CommandResult { exit_code: 2, stderr: "peaks: \"night_minutes\": is needed\n" }
+    expect run_command("tray --out out --speed 0").exit_code == 2
+  })
+}
+
+test "a folder that has something in it is left alone" with scenarios {
+  with_tool(() => {
+    write_file("out/report.txt", "last night")
+    expect run_command("tray --out out")
+      == CommandResult { exit_code: 2, stderr: "peaks: \"out\": the folder isn't empty\n" }
+    expect read_file("out/report.txt") == "last night"
+  })
+}
+
+test "two nights can't share a folder" with scenarios {
+  with_tool(() => {
+    first = start_command("tray --out out --speed 60")
+    wait(10s)
+    expect run_command("tray --out out --seed 2").exit_code == 2
+    expect first.wait_for_exit(2m) == 0
+    expect_saved(results_for(1))
+  })
+}
+
+test "a full disk ends with 3" with scenarios {
+  with_tool(() => {
+    process = start_command("tray --out out --speed 60")
+    wait(10s)
+    set_disk_fault(:full)
+    expect process.wait_for_exit(2m) == 3
+    expect read_file("out/report.txt") is none
+  })
+}
+
+test "whatever fails, a folder that has a report is complete" with scenarios {
+  set_time_limit(120s)
+  with_tool(() => {
+    result = simulate(() => run_command("tray --out out"))
+    if result.exit_code == 0 or read_file("out/report.txt") is not none {
+      expect_saved(results_for(1))
+    }
+  })
+}
+
+test "a signal ends the night, and what was counted is saved" with scenarios {
+  with_tool(() => {
+    process = start_command("tray --out out --speed 1")
+    wait(190s)  // The surveys end after 185.1 s.
+    process.signal(:int)
+    expect process.wait_for_exit(1s) == 130
+    expect read_file("out/scans.csv")?.lines().size == 3
+    expect read_file("out/report.txt")
+        ?.contains("Night used: 0:03:05 of 1:00:00. It was stopped early.")
+      == true
   })
 }

@@ -23,7 +23,9 @@ pub fn of(night: Night) -> Results {
   }
 
   met = assessments.count(assessment => assessment.verdict is :met)
-  summary = "Requests met: {met} of {assessments.size}. Night used: {clock_text(night.now)} of {clock_text(tray.morning())}."
+  used = "{clock_text(night.now)} of {clock_text(tray.morning())}"
+  stopped = if night.ended.size < night.started.size { " It was stopped early." } else { "" }
+  summary = "Requests met: {met} of {assessments.size}. Night used: {used}.{stopped}"
   Results {
     report: "{sample_table(night, assessments)}\n{instrument_table(night)}\n{summary}\n",
     peaks_csv: peaks_csv(night, assessments),
