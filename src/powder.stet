@@ -9,7 +9,10 @@ type Spacing = F64 where 0.01 <= it <= 1000.0, "must be 0.01 to 1000"
 // A family of crystal planes that are `spacing` ångströms apart, and the height of its peak.
 data Line { spacing: Spacing, height: Rate }
 
-pub type Powder { background: Rate, lines: List<Line> = [] }
+// Without a bound, enough lines at one angle could take a step's counts beyond 64 bits.
+type Lines = List<Line> where it.size <= 10_000
+
+pub type Powder { background: Rate, lines: Lines = [] }
 
 pub Powder is Json
 

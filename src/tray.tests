@@ -37,6 +37,8 @@ test "names can't repeat, even in another case" {
 
 test "a mistake in a tray is refused, and its place is named" {
   expect problem(tray_json(60, [], [])) == "none"
+  expect problem(tray_json(60, [], [sample("a", 5, List.filled(10_001, (3.0, 1.0)))]))
+    .contains("lines")
   expect problem(tray_json(0, [], [])).contains("night_minutes")
   expect problem(tray_json(60, [], []).replace("32", "20")).contains("from must be below to")
   expect problem(tray_json(60, [instrument("a", "0")], [])).contains("instruments[0].wavelength")

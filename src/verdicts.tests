@@ -148,3 +148,20 @@ fn is_loadable(tray: Tray, reports: [Report], sample: Int) -> Bool {
 
   false
 }
+
+test "the highest counts that a tray allows still add up" {
+  set_time_limit(120s)
+  lines = List.filled(10_000, (3.343, 1_000_000.0))
+  source = helpers.tray_json(
+    10_080,
+    [instrument("cu", more: `, "brightness": 10000`)],
+    [sample("s", Int.max_value(), lines)],
+  )
+  night = play(
+    tray.parse(
+      source.replace(`"from": 20, "to": 32}`, `"from": 26, "to": 27}, "survey_ms": 3600000`)
+    )
+  )
+  expect night.assessment(0).verdict is :out_of_time
+  expect night.samples[0].patterns[0].bins[32].counts > 10.pow(16)
+}
