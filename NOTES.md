@@ -14,3 +14,26 @@ SPEC.md is a brief, so these are guesses that the owner should confirm.
 4. If my sample can be loaded, it gets its survey before anyone gets extra time.
 5. I'm only told that my request was met if every peak found in my pattern is as clear as I asked.
 6. An instrument runs one scan at a time, a sample is in one scan at a time, and everything ends by morning.
+
+## Other rules
+Peaks
+- A bump with a clarity of 2.5 is a hint, and one of 5 is a peak. A request for less than 5 is treated as 5, since noise reaches less.
+- A hint is counted until it's a peak, or falls below 2.5, or is so low that a survey would have given it less than 1.25. A request with an open hint isn't met.
+- A sample that shows no peak and no hint gets no more time, and its request isn't met.
+- Peaks within 0.2° of each other are taken for one, and none is looked for within 0.2° of either end of the range. Simulated peaks are all 0.08° wide.
+
+Sharing the night
+- Samples that the fewest instruments can load are surveyed first. A survey that couldn't finish by morning isn't begun.
+- Extra time goes to the request that can be finished soonest, counting the sample change. Within a sample, the weakest peak goes first.
+- A rescan covers one peak and the background beside it, and counts for at most 10 minutes. A sample may move between instruments of the wavelength that it was surveyed at.
+- The night ends early if there's nothing useful left to do.
+
+Faults
+- An aborted scan keeps the steps that it finished, and a survey carries on from there. If it has to move to another wavelength it starts again, and the unfinished pattern is saved separately.
+- A jam costs a sample change. An instrument gives up on a sample after three jams in a row.
+- An instrument is out of service for the night after five scans in a row that were aborted before their first step ended.
+
+The tray
+- Wavelengths are the same only if their numbers are equal, so 1.5406 and 1.540598 aren't combined.
+- Unknown fields are refused, and so are two samples, or two instruments, whose names differ only in case.
+- Numbers have generous upper bounds, and a powder has at most 10,000 lines, so that the sums fit in 64 bits.

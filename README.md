@@ -1,3 +1,76 @@
 # Count Until the Peaks Show
 
-Shares a night on several simulated X-ray instruments among powder samples. See SPEC.md.
+Shares a night on several simulated X-ray instruments among a tray of powder samples. It surveys every sample, finds the peaks, and rescans only the angles around those that are too weak. Then it saves the combined patterns, and says which requests were met.
+
+    stet build
+    tmp/main examples/tray.json --out tmp/night
+
+That takes a moment, and prints this report:
+
+    sample               wavelength  peaks  hints  asked  weakest  scans  counting  request
+    quartz               1.5406          6      0     20     21.3     11   0:05:43  met
+    talc-with-tremolite  1.789           5      0     50     50.7     19   0:34:05  met
+    rust                 1.789           5      0     60     61.0     17   0:27:32  met
+    kidney-stone         1.5406          4      0     40     43.1     17   0:12:16  met
+    meteorite-dust       1.5406          3      0    400    401.1     40   5:45:38  met
+    bottle-glass         1.5406          0      0     10        -     12   0:13:08  not met: no peaks found
+    cracked-holder       -               0      0     10        -      0   0:00:00  not met: can't be loaded
+
+    instrument  wavelength  scans  aborted  changes  jammed     busy  state
+    cu-new      1.5406         66        0       10       5  6:23:54  in service
+    cu-old      1.5406         14        0        7       3  0:47:32  in service
+    cobalt      1.789          36        0        8       3  1:20:37  in service
+
+    Requests met: 5 of 7. Night used: 6:41:06 of 8:00:00.
+
+`weakest` is the clarity of the least clear peak, which is its height above the background divided by its standard error. `hints` are possible peaks that there was no time to confirm or dismiss.
+
+- `--out` names a new or empty folder.
+- `--seed 2` gives a different night. The same tray and seed always give the same results.
+- `--speed 3600` passes an hour each second, with the instruments working side by side. Ctrl-C ends the night early, and saves the scans that had ended.
+
+It exits with 0 if the night ran, whether or not the requests were met, with 2 for a bad tray, option or folder, and with 3 if results couldn't be written.
+
+## The tray
+A tray is a JSON file like [examples/tray.json](examples/tray.json). A field with no default is required.
+
+| In | Field | Meaning | Default |
+|-|-|-|-|
+| the tray | `night_minutes` | the time until morning, up to a week | |
+| | `angles` | the range of 2θ in whole degrees, scanned in steps of 0.02° | `{"from": 10, "to": 70}` |
+| | `survey_ms` | how long a survey counts at each step | 100 |
+| `instruments` | `name` | letters, digits, `-` and `_` | |
+| | `wavelength` | in ångströms, to at most six places | |
+| | `brightness` | as a percentage of a standard instrument's | 100 |
+| | `holders` | the kinds of holder that it takes | `["flat"]` |
+| | `change_seconds` | the time to change samples | 120 |
+| | `setup_seconds` | the time to begin each scan | 5 |
+| | `aborts_per_hour` | how often its scans are aborted, on average | 0 |
+| `samples` | `name` | as for an instrument | |
+| | `clarity` | a whole number that every peak should reach | |
+| | `holder` | its kind of holder | `"flat"` |
+| | `wavelength` | the only wavelength that it may be scanned at | any |
+| | `jam_percent` | the chance that loading it jams | 0 |
+| | `powder` | what's really in it, which only the simulator sees | |
+| `powder` | `background` | counts per second on a standard instrument | |
+| | `lines` | each peak's `spacing` in ångströms, and `height` in counts per second | none |
+
+## The results
+| File | Contents |
+|-|-|
+| patterns/SAMPLE-WAVELENGTH.csv | The total `counts`, `ms` and `exposure` (ms × brightness) at each angle. Plot counts ÷ exposure, since rescanned angles were counted for longer. |
+| peaks.csv | Each peak and hint, with its angle, spacing and clarity. |
+| scans.csv | Every scan and jam, with its times and its own counts. |
+| report.txt | The report. It's written last, so a folder that has it is complete. |
+
+## What's proved, and what's tested
+Proved, for the patterns and verdicts in memory:
+- At every angle, the combined counts and counting times are the exact sums of the pattern's scans. Those are the scans that instruments reported for that sample, with none left out and none included twice.
+- A pattern only has scans from instruments of one wavelength.
+- A request is called met exactly when its surveyed pattern has a peak, and every peak or hint found there has the clarity that was asked for, and at least 5. Finding peaks and measuring their clarity are only tested.
+
+Checked on every job, by a check that's proved to keep these rules. That the planner never proposes a job that fails it, which would end the program, is only tested.
+- No rescan starts until each sample has been counted at every angle, or has no instrument left that can load it. That instruments are only ruled out for jams or a breakdown is tested.
+- A job doesn't start if its instrument or its sample is in a running scan, or if it's due to end after morning.
+
+Only tested: the estimates and the choice of jobs, the simulator, that the order of the instruments' tasks makes no difference, and the writing of the files, including under crashes and disk faults. test/large_night.py adds up the saved scans of 200 samples on 10 instruments again, and compares the peaks with what's really in the powders.

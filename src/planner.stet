@@ -55,8 +55,8 @@ fn Planner.best_survey(self) -> Job? {
   best?.0
 }
 
-// The request that can be finished soonest comes first. That meets the most requests, and leaves a
-// hopeless one with only the time that nobody else can use.
+// The request that can be finished soonest comes first. That tends to meet the most requests, and
+// leaves a hopeless one with only the time that nobody else can use.
 fn Planner.best_rescan(self) -> Job? {
   var best: Job? = none, best_ms = F64.infinity()
   for (instrument, sample) in @free_pairs(sample => not @sample_needs[sample].is_empty()) {
