@@ -17,16 +17,31 @@ pub fn sample(name: Str, clarity: Int, lines: [(F64, F64)], more: Str = "") -> T
   "\{\"name\": \"{name}\", \"clarity\": {clarity}, \"powder\": {powder}{more}}"
 }
 
-// The angles are 20° to 32°, which is 601 steps, so a survey counts for about a minute.
-pub fn tray_json(minutes: Int, instruments: [Text], samples: [Text]) -> Text {
+// By default the angles are 20° to 32°, which is 601 steps, so a survey counts for about a minute.
+pub data Survey { from: Int = 20, to: Int = 32, ms: Int = 100 }
+
+pub fn tray_json(
+  minutes: Int,
+  instruments: [Text],
+  samples: [Text],
+  survey: Survey = Survey {},
+) -> Text {
   """
-    \{"night_minutes": {minutes}, "angles": \{"from": 20, "to": 32},
+    \{"night_minutes": {minutes}, "survey_ms": {survey.ms},
+    "angles": \{"from": {survey.from}, "to": {survey.to}},
     "instruments": [{instruments.join(", ")}], "samples": [{samples.join(", ")}]}
     """
 }
 
-pub fn tray_of(minutes: Int, instruments: [Text], samples: [Text]) -> Tray {
-  tray.parse(tray_json(minutes, instruments, samples)) catch e { panic("bad test tray: {e}") }
+pub fn tray_of(
+  minutes: Int,
+  instruments: [Text],
+  samples: [Text],
+  survey: Survey = Survey {},
+) -> Tray {
+  tray.parse(tray_json(minutes, instruments, samples, survey)) catch e {
+    panic("bad test tray: {e}")
+  }
 }
 
 // A pattern of 300 steps with no noise. Each peak is a step and a height. The heights and the

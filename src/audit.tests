@@ -1,0 +1,153 @@
+// Replays a night from its log alone, and checks the rules at each moment that anything happened.
+// It's written from NOTES.md, and shares nothing with the Night or the Planner.
+import ./night { Night }
+import ./orders { Order, Report }
+import ./pattern { Bin }
+import ./peaks { Peak }
+import ./tray { Tray }
+
+// One sample's totals by wavelength, and its peaks that aren't clear yet, with the weakest first.
+data Totals { bins: Map<Text, List<Bin>> = Map(), surveyed_at: Text? = none, weak: List<Peak> = [] }
+
+data Replay {
+  tray: Tray,
+  samples: List<Totals>,
+  now: Int = 0,
+  running: List<Order> = [],
+  ended: List<Report> = [],
+  sample_places: Map<Int, Int> = Map(),  // the instrument that each sample is in
+}
+
+pub fn check_night(night: Night) {
+  expect night.ended.map(report => report.order).sorted_by(order => order.id) == night.started
+  expect night.started.map(order => Int(order.id)) == List.filled_by(night.started.size, id => id)
+
+  var replay = Replay { tray: night.tray, samples: List.filled(night.samples.size, Totals {}) }
+  var moments = night.ended.map(report => report.ended_at) + [0]
+  moments.sort()
+  moments.dedup()
+  for now in moments {
+    replay.now = now
+    for report in night.ended.filter(report => report.ended_at == now) { replay.end(report) }
+    for order in night.started.filter(order => order.starts_at == now) { replay.begin(order) }
+    replay.expect_no_work_is_waiting()
+  }
+
+  for at, progress in night.samples {
+    expect Map.of(progress.patterns, pattern => (pattern.wavelength.text(), pattern.bins))
+      == replay.samples[at].bins
+  }
+}
+
+fn Replay.begin(edit self, order: Order) {
+  job = order.job
+  sweep = job.sweep
+  expect @is_free(job.instrument, job.sample) and @can_load(job.instrument, job.sample)
+  expect order.needs_change == (@sample_places.get(job.sample) != job.instrument)
+  expect 0 < sweep.steps * sweep.dwell_ms <= @ms_left(job.instrument, job.sample)
+
+  totals = @samples[job.sample]
+  match job.purpose {
+    :survey => {
+      expect totals.surveyed_at is none and sweep.dwell_ms == @tray.survey_ms
+      expect sweep.steps == @uncounted_steps(job.instrument, job.sample)
+      expect sweep.first_step + sweep.steps == @steps()
+    }
+    :rescan => {
+      expect not @is_anyone_waiting()
+      expect totals.surveyed_at == @wavelength(job.instrument) and totals.weak.size > 0
+      expect totals.weak[0].first_step <= sweep.first_step
+      expect sweep.first_step + sweep.steps - 1 <= totals.weak[0].last_step
+      expect sweep.steps * sweep.dwell_ms <= 10 * 60_000
+    }
+  }
+
+  @sample_places.retain((_, instrument) => instrument != job.instrument)
+  @sample_places[job.sample] = job.instrument
+  @running.push(order)
+}
+
+fn Replay.end(edit self, report: Report) {
+  job = report.order.job
+  expect @running.has(report.order) and report.ended_at <= @tray.night_minutes * 60_000
+  @running.retain(order => order != report.order)
+  @ended.push(report)
+  if report.outcome is :jammed { _ = @sample_places.swap_remove(job.sample) }
+  if report.outcome.counts().is_empty() { return }
+
+  wavelength = @wavelength(job.instrument)
+  var bins = @samples[job.sample].bins.get(wavelength) else List.filled(@steps(), Bin {})
+  for offset, counts in report.outcome.counts() {
+    edit bin = bins[job.sweep.first_step + offset]
+    bin.counts += counts
+    bin.ms += job.sweep.dwell_ms
+    bin.exposure += job.sweep.dwell_ms * @tray.instruments[job.instrument].brightness
+  }
+
+  edit totals = @samples[job.sample]
+  if bins.all(bin => bin.ms > 0) {
+    goal = F64(max(@tray.samples[job.sample].clarity, 5))
+    totals.surveyed_at = wavelength
+    totals.weak =
+      peaks.find(bins).filter(peak => peak.clarity < goal).sorted_by(peak => peak.clarity)
+  }
+
+  totals.bins[wavelength] = bins
+}
+
+// No instrument is idle while it could do a survey or a useful rescan. At the last moment they're
+// all idle, so a night only ends when nothing is left that would fit.
+fn Replay.expect_no_work_is_waiting(self) {
+  is_anyone_waiting = @is_anyone_waiting()
+  for sample, totals in @samples {
+    for instrument in 0..@tray.instruments.size {
+      if not @is_free(instrument, sample) or not @can_load(instrument, sample) { continue }
+
+      ms_left = @ms_left(instrument, sample)
+      if totals.surveyed_at is none {
+        expect ms_left < @uncounted_steps(instrument, sample) * @tray.survey_ms
+      } else if not is_anyone_waiting and totals.surveyed_at == @wavelength(instrument) {
+        // The shortest rescan counts for a millisecond at each step.
+        if totals.weak.first() is some(peak) { expect ms_left <= peak.last_step - peak.first_step }
+      }
+    }
+  }
+}
+
+fn Replay.is_anyone_waiting(self) -> Bool {
+  any sample, totals in @samples {
+    totals.surveyed_at is none
+      and any instrument in 0..@tray.instruments.size { @can_load(instrument, sample) }
+  }
+}
+
+fn Replay.is_free(self, instrument: Int, sample: Int) -> Bool {
+  @running.all(order => order.job.instrument != instrument and order.job.sample != sample)
+}
+
+fn Replay.can_load(self, instrument: Int, sample: Int) -> Bool {
+  own = @ended.filter(report => report.order.job.instrument == instrument)
+  tries = own.filter(report => report.order.job.sample == sample)
+  scans = own.filter(report => report.outcome is not :jammed)
+  gave_up = tries.last_items(3).count(report => report.outcome is :jammed) == 3
+  broke = scans.last_items(5).count(report => report.outcome.counts().is_empty()) == 5
+  @tray.instruments[instrument].suits(@tray.samples[sample]) and not gave_up and not broke
+}
+
+// How long a scan that was ordered now could count before morning.
+fn Replay.ms_left(self, instrument: Int, sample: Int) -> Int {
+  machine = @tray.instruments[instrument]
+  change_seconds = if @sample_places.get(sample) == instrument { 0 } else { machine.change_seconds }
+  @tray.night_minutes * 60_000 - @now - 1000 * (change_seconds + machine.setup_seconds)
+}
+
+fn Replay.uncounted_steps(self, instrument: Int, sample: Int) -> Int {
+  bins = @samples[sample].bins.get(@wavelength(instrument)) else return @steps()
+  bins.count(bin => bin.ms == 0)
+}
+
+fn Replay.steps(self) -> Size { (@tray.angles.to - @tray.angles.from) * 50 + 1 }
+
+fn Replay.wavelength(self, instrument: Int) -> Text {
+  @tray.instruments[instrument].wavelength.text()
+}

@@ -1,0 +1,110 @@
+// Plays nights of many shapes, and audits each from its log.
+import ./audit { check_night }
+import ./helpers { Survey, instrument, play, sample, tray_of }
+import ./tray { Tray }
+
+table InstrumentKind | wavelength: Str | more: Str {
+  copper             | "1.5406"        | ""
+  bright             | "1.5406"        | `, "brightness": 700, "holders": ["flat", "tube"], "change_seconds": 30`
+  flaky              | "1.5406"        | `, "aborts_per_hour": 90`
+  broken             | "1.789"         | `, "aborts_per_hour": 40000`
+  cobalt             | "1.789"         | `, "brightness": 40, "aborts_per_hour": 10`
+  slow_to_start      | "1.789"         | `, "change_seconds": 1, "setup_seconds": 200`
+}
+
+// `places` says where its peaks are, as fractions of the range in which peaks are looked for.
+table SampleKind | clarity: Int | height: F64 | places: [F64]        | more: Str {
+  strong         | 10           | 9000.0      | [0.55]               | ""
+  faint          | 25           | 200.0       | [0.55]               | ""
+  hopeless       | 9000         | 400.0       | [0.55]               | ""
+  blank          | 1            | 0.0         | [0.55]               | ""
+  sticky         | 25           | 400.0       | [0.55]               | `, "jam_percent": 65`
+  in_tube        | 25           | 400.0       | [0.55]               | `, "holder": "tube"`
+  iron           | 25           | 400.0       | [0.55]               | `, "wavelength": 1.789`
+  crowded        | 40           | 600.0       | [0.0, 0.5, 0.6, 1.0] | ""
+}
+
+fn tray_with(
+  instruments: [InstrumentKind],
+  samples: [SampleKind],
+  minutes: Int,
+  survey: Survey,
+) -> Tray {
+  tray_of(
+    minutes,
+    List.filled_by(
+      instruments.size,
+      at => instrument("i{at}", instruments[at].wavelength, instruments[at].more),
+    ),
+    List.filled_by(
+      samples.size,
+      at => sample("s{at}", samples[at].clarity, lines_of(samples[at], survey), samples[at].more),
+    ),
+    survey,
+  )
+}
+
+// Each place gets a line for each wavelength, so that it has a peak on any instrument.
+fn lines_of(kind: SampleKind, survey: Survey) -> List<(F64, F64)> {
+  kind.places.flat_map(place => {
+    angle = F64(survey.from) + 0.2 + place * (F64(survey.to - survey.from) - 0.4)
+    [1.5406, 1.789].map(
+      wavelength => (wavelength / 2.0 / (angle / 2.0).to_radians().sin(), kind.height)
+    )
+  })
+}
+
+type Instruments = List<InstrumentKind> where it.size <= 4
+type Samples = List<SampleKind> where it.size <= 6
+type Minutes = Int where 1 <= it <= 40
+type Degrees = Int where 1 <= it <= 178
+type Width = Int where 1 <= it <= 12
+type SurveyMs = Int where 1 <= it <= 3000
+
+test "any night keeps the rules" (
+  instruments: Instruments,
+  samples: Samples,
+  minutes: Minutes,
+  from: Degrees,
+  width: Width,
+  survey_ms: SurveyMs,
+  seed: u8,
+) {
+  set_time_limit(120s)
+  survey = Survey { from, to: min(from + width, 179), ms: survey_ms }
+  check_night(play(tray_with(instruments, samples, minutes, survey), seed))
+}
+
+// Drawn nights are mostly small, so these have every kind of instrument and sample at once.
+test "a busy night keeps the rules, whatever its angles and its survey time" {
+  set_time_limit(120s)
+  (from, to) = each((1, 2), (20, 24), (177, 179))
+  (ms, minutes) = each((1, 20), (100, 30), (7000, 240), (3_600_000, 10_080))
+  night = play(tray_with(InstrumentKind.all, SampleKind.all, minutes, Survey { from, to, ms }))
+  check_night(night)
+
+  // With an hour at each step, only the narrowest range can be surveyed in a week.
+  expect night.started.any(order => order.job.purpose is :rescan)
+    == (ms < 3_600_000 or to - from == 1)
+}
+
+test "a night over the widest range of angles keeps the rules" {
+  set_time_limit(120s)
+  night = play(tray_with([:bright, :flaky], [:hopeless, :in_tube], 20, Survey {
+    from: 1,
+    to: 179,
+    ms: 30,
+  }))
+
+  check_night(night)
+  expect night.started.any(order => order.job.purpose is :rescan)
+}
+
+test "a survey that would end just at morning is begun, and a longer one isn't" {
+  // 120 s to change, 9 s to set up, and 51 steps of a second each make three minutes.
+  (ms, surveys) = each((1000, 1), (1001, 0))
+  machine = instrument("cu", more: `, "setup_seconds": 9`)
+  night = play(tray_of(3, [machine], [sample("s", 5, [])], Survey { from: 20, to: 21, ms }))
+  check_night(night)
+  expect night.started.size == surveys
+}
