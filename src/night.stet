@@ -24,6 +24,23 @@ spec fn matches(scan: Scan, report: Report, tray: Tray) -> Bool {
     and scan.brightness == tray.instruments[job.instrument].brightness
 }
 
+spec fn compete(a: Order, b: Order) -> Bool {
+  a.job.instrument == b.job.instrument or a.job.sample == b.job.sample
+}
+
+spec fn ends_by_morning(order: Order, tray: Tray) -> Bool {
+  job = order.job
+  job.sweep.steps * job.sweep.dwell_ms
+    <= ms_to_count(tray, job.instrument, order.needs_change, order.starts_at)
+}
+
+// How long a scan that's ordered at this time could count before morning.
+pub spec fn ms_to_count(tray: Tray, instrument: Int, needs_change: Bool, time: Int) -> Int {
+  machine = tray.instruments.get(instrument) else return 0
+  change_seconds = if needs_change { machine.change_seconds } else { 0 }
+  tray.night_minutes * 60_000 - time - 1000 * (change_seconds + machine.setup_seconds)
+}
+
 pub type Night {
   pub readonly tray: Tray,
   pub readonly now: Int = 0,
@@ -33,6 +50,7 @@ pub type Night {
   pub readonly ended: List<Report> = [],
 }
   claim @stations.size == @tray.instruments.size and @samples.size == @tray.samples.size
+  claim every sample in @samples { sample.steps == @tray.angles.steps() }
   // Each scan in a sample's patterns is one that was reported for that sample.
   claim every at, sample in @samples {
     every pattern in sample.patterns {
@@ -55,6 +73,45 @@ pub type Night {
   claim if @started.any(order => order.job.purpose is :rescan) {
     every sample in @samples { sample.surveyed_at is not none or sample.loaders.is_empty() }
   }
+  // The log is whole: an order that has started is either running, or has been reported once.
+  claim every id, order in @started {
+    order.id == id
+      and order.job.instrument < @stations.size
+      and order.job.sample < @samples.size
+      and order.job.sweep.first_step + order.job.sweep.steps <= @tray.angles.steps()
+      and (@stations[order.job.instrument].running == order
+        or any report in @ended { report.order == order })
+  }
+  claim every at, station in @stations {
+    if station.running is some(order) {
+      order.job.instrument == at
+        and order.id < @started.size
+        and @started[order.id] == order
+        and every report in @ended { report.order.id != order.id }
+    }
+  }
+  claim every report in @ended {
+    report.order.id < @started.size and @started[report.order.id] == report.order
+  }
+  claim every later in 0..@ended.size {
+    every earlier in 0..later { @ended[earlier].order.id != @ended[later].order.id }
+  }
+  // No instrument or sample is booked twice: an order had ended before the next that needs either.
+  claim every later in 0..@started.size {
+    every earlier in 0..later {
+      if compete(@started[earlier], @started[later]) {
+        any report in @ended {
+          report.order == @started[earlier] and report.ended_at <= @started[later].starts_at
+        }
+      }
+    }
+  }
+  // Every order is due by morning, and every report ended by then.
+  claim 0 <= @now <= @tray.night_minutes * 60_000
+  claim every order in @started {
+    0 <= order.starts_at <= @now and ends_by_morning(order, @tray)
+  }
+  claim every report in @ended { report.order.starts_at <= report.ended_at <= @now }
 
 pub fn Night.new(take tray: Tray) -> Night {
   claim every at, sample in result.samples {
@@ -122,6 +179,11 @@ fn Night.refusal(self, order: Order) -> Refusal? {
 pub fn Night.start(edit self, job: Job) -> Order {
   claim if fails { identical(self, old self) }
   claim if succeeds {
+    @started == old @started + [result] and result.starts_at == @now
+  }
+
+  claim @ended == old @ended and @now == old @now
+  claim if succeeds {
     result.job == job and result.due_at(@tray.instruments[job.instrument]) <= @tray.morning()
   }
 
@@ -147,6 +209,11 @@ pub fn Night.start(edit self, job: Job) -> Order {
 
 // Takes in an instrument's report, and moves the clock on to the time that it ended.
 pub fn Night.finish(edit self, take report: Report) {
+  // Whatever a running order reports in its time is taken in, and nothing else is.
+  claim succeeds == (old self).expects(report)
+  claim if succeeds { @ended == old @ended + [report] } else { identical(self, old self) }
+  claim @started == old @started
+
   order = report.order
   job = order.job
   if not @expects(report) { fail UnexpectedReport { id: order.id } }
