@@ -1,4 +1,5 @@
 // The state of the night, and the rules that every job has to pass, whoever proposes it.
+import ./faults
 import ./orders { Job, Order, Report }
 import ./pattern { Scan }
 import ./progress { Progress }
@@ -69,9 +70,30 @@ pub type Night {
           any scan in pattern.scans { matches(scan, report, @tray) }
         }
   }
+  // A sample's loaders are just the instruments that can load it, going by the tray and the log.
+  claim every at, sample in @samples {
+    every instrument: Int {
+      sample.loaders.has(instrument) == faults.can_load(@tray, @ended, instrument, at)
+    }
+  }
+  claim every at, sample in @samples {
+    every instrument: Int {
+      (sample.jams_in_a_row.get(instrument) else 0) == faults.jams_in_a_row(@ended, instrument, at)
+    }
+  }
+  claim every at, station in @stations {
+    station.empty_scans == faults.empty_scans_in_a_row(@ended, at)
+  }
+  claim every at, station in @stations {
+    if station.running is some(order) { faults.can_load(@tray, @ended, at, order.job.sample) }
+  }
   // Once anyone has had extra time, every sample is surveyed or can't be loaded anywhere.
   claim if @started.any(order => order.job.purpose is :rescan) {
-    every sample in @samples { sample.surveyed_at is not none or sample.loaders.is_empty() }
+    every at, sample in @samples {
+      sample.surveyed_at is not none or every instrument in 0..@stations.size {
+        not faults.can_load(@tray, @ended, instrument, at)
+      }
+    }
   }
   // The log is whole: an order that has started is either running, or has been reported once.
   claim every id, order in @started {

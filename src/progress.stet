@@ -11,7 +11,7 @@ pub type Progress {
   pub readonly patterns: List<Pattern> = [],
   pub readonly surveyed_at: Size? = none,  // the position of the pattern whose survey is complete
   pub readonly loaders: List<Int>,         // positions in the tray's instruments
-  jams_in_a_row: Map<Int, Int> = Map(),
+  pub readonly jams_in_a_row: Map<Int, Int> = Map(),
 }
   claim every pattern in @patterns { pattern.bins.size == @steps }
   // A sample only counts as surveyed once every step has been counted at one wavelength.
@@ -75,5 +75,9 @@ pub fn Progress.note_jam(edit self, instrument: Int) {
 }
 
 pub fn Progress.rule_out(edit self, instrument: Int) {
+  claim every other: Int {
+    @loaders.has(other) == (other != instrument and (old @loaders).has(other))
+  }
+
   @loaders.retain(loader => loader != instrument)
 }

@@ -19,6 +19,8 @@ pub fn assess(tray: Tray, progress: Progress, requested: Int) -> Assessment {
   claim (result.verdict is :met)
     == (result.found.size > 0
       and every peak in result.found { peak.clarity >= F64(requested) and peak.clarity >= 5.0 })
+  claim (result.verdict is :not_loadable)
+    == (progress.surveyed_at is none and progress.loaders.is_empty())
   claim if progress.surveyed_at is some(at) {
     identical(result.found, peaks.find(progress.patterns[at].bins))
   } else {
