@@ -25,6 +25,15 @@ spec fn matches(scan: Scan, report: Report, tray: Tray) -> Bool {
     and scan.brightness == tray.instruments[job.instrument].brightness
 }
 
+// Whatever the report counted is in one of its sample's patterns.
+spec fn is_included(report: Report, samples: [Progress], tray: Tray) -> Bool {
+  report.outcome.counts().is_empty()
+    or report.order.job.sample < samples.size
+      and any pattern in samples[report.order.job.sample].patterns {
+        any scan in pattern.scans { matches(scan, report, tray) }
+      }
+}
+
 spec fn compete(a: Order, b: Order) -> Bool {
   a.job.instrument == b.job.instrument or a.job.sample == b.job.sample
 }
@@ -63,13 +72,7 @@ pub type Night {
     }
   }
   // No counts that were reported are left out.
-  claim every report in @ended {
-    report.outcome.counts().is_empty()
-      or report.order.job.sample < @samples.size
-        and any pattern in @samples[report.order.job.sample].patterns {
-          any scan in pattern.scans { matches(scan, report, @tray) }
-        }
-  }
+  claim every report in @ended { is_included(report, @samples, @tray) }
   // A sample's loaders are just the instruments that can load it, going by the tray and the log.
   claim every at, sample in @samples {
     every instrument: Int {
@@ -93,6 +96,22 @@ pub type Night {
       sample.surveyed_at is not none or every instrument in 0..@stations.size {
         not faults.can_load(@tray, @ended, instrument, at)
       }
+    }
+  }
+  // Extra time can't pass for a survey: until a rescan starts, no step is counted for any longer.
+  claim if not @started.any(order => order.job.purpose is :rescan) {
+    every sample in @samples { sample.has_no_extra_time(@tray.survey_ms) }
+  }
+  claim every order in @started {
+    if order.job.purpose is :survey { order.job.sweep.dwell_ms == @tray.survey_ms }
+  }
+  claim every at, station in @stations {
+    if station.running is some(order) and order.job.purpose is :survey {
+      order.job.sample < @samples.size
+        and @samples[order.job.sample].resumes_at(
+          @tray.instruments[at].wavelength,
+          order.job.sweep.first_step,
+        )
     }
   }
   // The log is whole: an order that has started is either running, or has been reported once.
@@ -204,7 +223,7 @@ pub fn Night.start(edit self, job: Job) -> Order {
     @started == old @started + [result] and result.starts_at == @now
   }
 
-  claim @ended == old @ended and @now == old @now
+  claim @ended == old @ended and @now == old @now and identical(@samples, old @samples)
   claim if succeeds {
     result.job == job and result.due_at(@tray.instruments[job.instrument]) <= @tray.morning()
   }
@@ -253,6 +272,10 @@ pub fn Night.finish(edit self, take report: Report) {
     })
   }
 
+  prove every earlier in @ended { is_included(earlier, @samples, @tray) }
+  prove is_included(report, @samples, @tray)
+  spec counted = @samples
+
   edit station = @stations[job.instrument]
   station.running = none
   if report.outcome is :jammed {
@@ -267,6 +290,7 @@ pub fn Night.finish(edit self, take report: Report) {
     for edit sample in @samples { sample.rule_out(job.instrument) }
   }
 
+  prove every at, sample in @samples { identical(sample.patterns, counted[at].patterns) }
   @now = report.ended_at
   @ended.push(report)
 }

@@ -49,6 +49,20 @@ pub type Pattern {
   // Wavelengths are never mixed.
   claim every scan in @scans { scan.wavelength == @wavelength }
 
+// The first steps have each been counted for the survey's time, and the rest not at all.
+pub spec fn Pattern.is_survey_only(self, survey_ms: Int) -> Bool {
+  every step, bin in @bins {
+    bin.ms == 0 or every earlier in 0..=step { @bins[earlier].ms == survey_ms }
+  }
+}
+
+// This is the first step that hasn't been counted.
+pub spec fn Pattern.resumes_at(self, step: Int) -> Bool {
+  every earlier, bin in @bins {
+    if earlier <= step { (bin.ms == 0) == (earlier == step) }
+  }
+}
+
 pub type Misfit = other_wavelength | already_included | out_of_range
 
 pub fn Pattern.new(wavelength: Wavelength, steps: Size) -> Pattern {
@@ -63,6 +77,12 @@ pub fn Pattern.add(edit self, take scan: Scan) {
       and scan.first_step + scan.counts.size <= @bins.size
       and every other in old @scans { other.id != scan.id })
   claim if succeeds { @scans == old @scans + [scan] } else { self == old self }
+  claim if succeeds
+      and (old self).is_survey_only(scan.dwell_ms)
+      and (old self).resumes_at(scan.first_step) {
+    @is_survey_only(scan.dwell_ms)
+  }
+
   claim @wavelength == old @wavelength and @bins.size == old @bins.size
 
   if scan.wavelength != @wavelength { fail Misfit.other_wavelength }
@@ -74,6 +94,13 @@ pub fn Pattern.add(edit self, take scan: Scan) {
     bin.counts += counts
     bin.ms += scan.dwell_ms
     bin.exposure += scan.dwell_ms * scan.brightness
+  }
+
+  prove every step, bin in @bins { bin.ms == (old @bins)[step].ms + ms_at(scan, step) }
+  prove if (old self).is_survey_only(scan.dwell_ms) and (old self).resumes_at(scan.first_step) {
+    every step, bin in old @bins {
+      bin.ms == if step < scan.first_step { scan.dwell_ms } else { 0 }
+    }
   }
 
   @scans.push(scan)

@@ -46,8 +46,23 @@ pub fn Progress.awaits_survey(self) -> Bool {
 // The pattern that rescans add to, and that the request is judged by.
 pub fn Progress.surveyed(self) -> read Pattern? { @patterns[try @surveyed_at] }
 
+pub spec fn Progress.has_no_extra_time(self, survey_ms: Int) -> Bool {
+  every pattern in @patterns { pattern.is_survey_only(survey_ms) }
+}
+
+// At this wavelength, `step` is the first that hasn't been counted.
+pub spec fn Progress.resumes_at(self, wavelength: Wavelength, step: Int) -> Bool {
+  0 <= step <= @steps
+    and (step == 0 or any pattern in @patterns { pattern.wavelength == wavelength })
+    and every pattern in @patterns {
+      if pattern.wavelength == wavelength { pattern.resumes_at(step) }
+    }
+}
+
 // The step at which a survey at this wavelength would begin or carry on.
 pub fn Progress.first_uncounted(self, wavelength: Wavelength) -> Size {
+  claim @resumes_at(wavelength, result)
+
   begun = @patterns.first_where(pattern => pattern.wavelength == wavelength) else return 0
   begun.bins.find_where(bin => bin.ms == 0) else @steps
 }
@@ -55,6 +70,17 @@ pub fn Progress.first_uncounted(self, wavelength: Wavelength) -> Size {
 pub fn Progress.add(edit self, take scan: Scan) {
   claim if succeeds {
     any pattern in @patterns { pattern.scans.has(scan) }
+  }
+
+  // No earlier scan is lost.
+  claim every at, pattern in old @patterns {
+    at < @patterns.size and pattern.scans.is_prefix_of(@patterns[at].scans)
+  }
+
+  claim if succeeds
+      and (old self).has_no_extra_time(scan.dwell_ms)
+      and (old self).resumes_at(scan.wavelength, scan.first_step) {
+    @has_no_extra_time(scan.dwell_ms)
   }
 
   claim @loaders == old @loaders
