@@ -21,6 +21,9 @@ pub fn is_clear(peak: Peak, requested: Int) -> Bool {
 
 // Returns a need for each peak that isn't clear yet, with the weakest first.
 pub fn estimate(bins: [Bin], found: [Peak], requested: Int) -> List<Need> {
+  proved require every peak in found { peak.first_step <= peak.last_step < bins.size }
+  claim every need in result { need.first_step <= need.last_step < bins.size }
+
   found.filter(peak => not is_clear(peak, requested)).sorted_by(peak => peak.clarity).map(peak => {
     // Most hints are noise, so a hint only gets enough time to find out.
     goal = if peak.is_certain() { requested } else { peaks.certain_clarity }
@@ -43,6 +46,16 @@ pub fn Need.counting_ms(self, brightness: Brightness) -> F64 { @shortfall / F64(
 
 // Returns the next rescan toward this need, or none if there's too little time left for one.
 pub fn Need.sweep(self, bins: [Bin], brightness: Brightness, available_ms: Int) -> Sweep? {
+  proved require @first_step <= @last_step < bins.size
+  proved require every bin in bins { bin.exposure >= 0 }
+  claim never panics
+  claim if result is some(sweep) {
+    sweep.steps > 0
+      and @first_step <= sweep.first_step
+      and sweep.first_step + sweep.steps <= @last_step + 1
+      and sweep.steps * sweep.dwell_ms <= min(available_ms, 600_000)
+  }
+
   span = bins[@first_step..@last_step + 1]
   longest_dwell = min(available_ms, max_rescan_ms) / span.size
   if longest_dwell < 1 { return none }
@@ -51,9 +64,10 @@ pub fn Need.sweep(self, bins: [Bin], brightness: Brightness, available_ms: Int) 
   dwell_ms = ((@level - F64(lowest)) / F64(brightness)).ceil().to_int_clamped(1, longest_dwell)
 
   // Steps at either end are left out if they're already well ahead, as they are after an abort.
-  ahead = lowest + dwell_ms * brightness / 2
-  first = span.find_where(bin => bin.exposure <= ahead) else panic("the lowest step isn't ahead")
-  last =
-    span.find_last_where(bin => bin.exposure <= ahead) else panic("the lowest step isn't ahead")
+  lead = dwell_ms * brightness / 2
+  first =
+    span.find_where(bin => bin.exposure - lowest <= lead) else panic("the lowest step isn't ahead")
+  last = span.find_last_where(bin => bin.exposure - lowest <= lead)
+    else panic("the lowest step isn't ahead")
   Sweep { first_step: @first_step + first, steps: last - first + 1, dwell_ms }
 }

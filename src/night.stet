@@ -45,7 +45,7 @@ spec fn ends_by_morning(order: Order, tray: Tray) -> Bool {
 }
 
 // How long a scan that's ordered at this time could count before morning.
-pub spec fn ms_to_count(tray: Tray, instrument: Int, needs_change: Bool, time: Int) -> Int {
+spec fn ms_to_count(tray: Tray, instrument: Int, needs_change: Bool, time: Int) -> Int {
   machine = tray.instruments.get(instrument) else return 0
   change_seconds = if needs_change { machine.change_seconds } else { 0 }
   tray.night_minutes * 60_000 - time - 1000 * (change_seconds + machine.setup_seconds)
@@ -216,8 +216,43 @@ fn Night.refusal(self, order: Order) -> Refusal? {
   none
 }
 
+// The instrument is idle and can load the sample, which isn't in a running scan.
+pub spec fn Night.is_free(self, instrument: Int, sample: Int) -> Bool {
+  0 <= instrument < @stations.size
+    and 0 <= sample < @samples.size
+    and @samples[sample].loaders.has(instrument)
+    and @stations[instrument].running is none
+    and every station in @stations { station.running?.job.sample != sample }
+}
+
+// How long this instrument could count this sample before morning. It may be negative.
+pub spec fn Night.ms_left(self, instrument: Int, sample: Int) -> Int {
+  station = @stations.get(instrument) else return 0
+  ms_to_count(@tray, instrument, station.holding != sample, @now)
+}
+
+pub spec fn Night.allows(self, job: Job) -> Bool {
+  if not @is_free(job.instrument, job.sample) { return false }
+
+  sample = @samples[job.sample]
+  wavelength = @tray.instruments[job.instrument].wavelength
+  sweep = job.sweep
+  sweep.steps > 0
+    and sweep.first_step + sweep.steps <= sample.steps
+    and sweep.steps * sweep.dwell_ms <= @ms_left(job.instrument, job.sample)
+    and match job.purpose {
+      :survey => sample.surveyed_at is none
+        and sample.resumes_at(wavelength, sweep.first_step)
+        and sweep.dwell_ms == @tray.survey_ms
+      :rescan => not @is_surveying() and sample.surveyed()?.wavelength == wavelength
+    }
+}
+
 // Starts a job now. If the sample is sitting in another instrument, it's taken from there.
 pub fn Night.start(edit self, job: Job) -> Order {
+  proved require job.instrument < @stations.size and job.sample < @samples.size
+  claim never panics
+  claim succeeds == (old self).allows(job)
   claim if fails { identical(self, old self) }
   claim if succeeds {
     @started == old @started + [result] and result.starts_at == @now
@@ -253,7 +288,13 @@ pub fn Night.finish(edit self, take report: Report) {
   // Whatever a running order reports in its time is taken in, and nothing else is.
   claim succeeds == (old self).expects(report)
   claim if succeeds { @ended == old @ended + [report] } else { identical(self, old self) }
-  claim @started == old @started
+  claim @started == old @started and identical(@tray, old @tray)
+  claim every at, before in old @samples {
+    (before.surveyed_at is none or @samples[at].surveyed_at == before.surveyed_at)
+      and (at == report.order.job.sample
+        or @samples[at].surveyed_at == before.surveyed_at
+          and identical(@samples[at].patterns, before.patterns))
+  }
 
   order = report.order
   job = order.job

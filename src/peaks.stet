@@ -87,6 +87,7 @@ pub fn Peak.center(self, bins: [Bin]) -> F64 {
 // Returns the peaks and the hints of peaks, from low angles to high.
 pub fn find(bins: [Bin]) -> List<Peak> {
   require bins.all(bin => bin.exposure > 0)
+  claim every peak in result { peak.first_step < peak.step < peak.last_step < bins.size }
 
   survey_level = F64(bins.map(bin => bin.exposure).min() else return [])
 
@@ -113,6 +114,9 @@ pub fn find(bins: [Bin]) -> List<Peak> {
 
 // Tries each step that has background on both sides as a peak's center, and keeps the hints.
 fn measure_each_step(bins: [Bin], background: [Int]) -> List<Peak> {
+  proved require background.is_sorted() and every step in background { 0 <= step < bins.size }
+  claim every peak in result { peak.first_step < peak.step < peak.last_step < bins.size }
+
   var hints = List<Peak>()
   for step in 0..bins.size {
     left = background[..background.partition_point(other => other < step - foot_reach)].last_items(
@@ -154,6 +158,10 @@ fn pool(bins: [Bin], steps: [Int]) -> Stretch {
 // A peak gives hints at the steps around it too. This keeps each that's as clear as its neighbors,
 // unless its top is within reach of a clearer one's tails.
 fn separate_summits(hints: [Peak]) -> List<Peak> {
+  claim every peak in result {
+    any hint in hints { identical(hint, peak) }
+  }
+
   var summits = List<Peak>()
   for at, hint in hints {
     neighbors = hints[max(at - 1, 0)..].first_items(3)

@@ -18,6 +18,13 @@ pub type Progress {
   claim if @surveyed_at is some(at) {
     at < @patterns.size and every bin in @patterns[at].bins { bin.ms > 0 }
   }
+  // And it counts as surveyed as soon as that's so.
+  claim @steps > 0
+  claim if @surveyed_at is none {
+    every pattern in @patterns {
+      any bin in pattern.bins { bin.ms == 0 }
+    }
+  }
   // There's one pattern for each wavelength, so a scan can't be in two of them.
   claim every later in 0..@patterns.size {
     every earlier in 0..later { @patterns[earlier].wavelength != @patterns[later].wavelength }
@@ -61,7 +68,9 @@ pub spec fn Progress.resumes_at(self, wavelength: Wavelength, step: Int) -> Bool
 
 // The step at which a survey at this wavelength would begin or carry on.
 pub fn Progress.first_uncounted(self, wavelength: Wavelength) -> Size {
+  claim every step: Int { @resumes_at(wavelength, step) == (step == result) }
   claim @resumes_at(wavelength, result)
+  claim if @surveyed_at is none { result < @steps }
 
   begun = @patterns.first_where(pattern => pattern.wavelength == wavelength) else return 0
   begun.bins.find_where(bin => bin.ms == 0) else @steps
