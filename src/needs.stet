@@ -19,10 +19,27 @@ pub fn is_clear(peak: Peak, requested: Int) -> Bool {
   peak.is_certain() and peak.clarity >= F64(requested)
 }
 
+spec fn is_weak(peak: Peak, requested: Int) -> Bool {
+  not (peak.clarity >= F64(requested) and peak.clarity >= 5.0)
+}
+
+// There's a need if any peak is weak, and each need has just the steps of a weak peak's evidence.
+pub spec fn match_weak_peaks(wanted: [Need], found: [Peak], requested: Int) -> Bool {
+  (wanted.size > 0 or every peak in found { not is_weak(peak, requested) })
+    and every need in wanted {
+      any peak in found {
+        is_weak(peak, requested)
+          and peak.first_step == need.first_step
+          and peak.last_step == need.last_step
+      }
+    }
+}
+
 // Returns a need for each peak that isn't clear yet, with the weakest first.
 pub fn estimate(bins: [Bin], found: [Peak], requested: Int) -> List<Need> {
   proved require every peak in found { peak.first_step <= peak.last_step < bins.size }
   claim every need in result { need.first_step <= need.last_step < bins.size }
+  claim match_weak_peaks(result, found, requested)
 
   found.filter(peak => not is_clear(peak, requested)).sorted_by(peak => peak.clarity).map(peak => {
     // Most hints are noise, so a hint only gets enough time to find out.
@@ -46,9 +63,10 @@ pub fn Need.counting_ms(self, brightness: Brightness) -> F64 { @shortfall / F64(
 
 // Returns the next rescan toward this need, or none if there's too little time left for one.
 pub fn Need.sweep(self, bins: [Bin], brightness: Brightness, available_ms: Int) -> Sweep? {
-  proved require @first_step <= @last_step < bins.size
+  proved require @first_step <= @last_step < bins.size <= max_rescan_ms
   proved require every bin in bins { bin.exposure >= 0 }
   claim never panics
+  claim (result is none) == (available_ms < @last_step - @first_step + 1)
   claim if result is some(sweep) {
     sweep.steps > 0
       and @first_step <= sweep.first_step

@@ -13,6 +13,44 @@ pub type Planner { pub readonly night: Night, sample_needs: List<List<Need>> }
       sample.surveyed_at is not none and need.first_step <= need.last_step < sample.steps
     }
   }
+  // The needs are never stale: they're for just the weak peaks in the sample's pattern as it is
+  // now.
+  claim every at, sample in @night.samples {
+    if sample.surveyed_at is some(position) {
+      needs.match_weak_peaks(
+        @sample_needs[at],
+        peaks.find(sample.patterns[position].bins),
+        @night.tray.samples[at].clarity,
+      )
+    }
+  }
+
+// What's left of this sample's survey could start on this instrument now, and end by morning.
+spec fn Planner.could_survey(self, instrument: Size, sample: Size) -> Bool {
+  if not @night.is_free(instrument, sample) { return false }
+
+  progress = @night.samples[sample]
+  steps = progress.steps - progress.first_uncounted(@night.tray.instruments[instrument].wavelength)
+  progress.surveyed_at is none
+    and steps * @night.tray.survey_ms <= @night.ms_left(instrument, sample)
+}
+
+// This instrument could give the sample's first need a millisecond at each step before morning.
+spec fn Planner.could_rescan(self, instrument: Size, sample: Size) -> Bool {
+  if not @night.is_free(instrument, sample) { return false }
+
+  need = @sample_needs[sample].first() else return false
+  @night.samples[sample].surveyed()?.wavelength == @night.tray.instruments[instrument].wavelength
+    and need.last_step - need.first_step + 1 <= @night.ms_left(instrument, sample)
+}
+
+// A rescan stays within its sample's first need.
+spec fn is_needed(job: Job, sample_needs: [List<Need>]) -> Bool {
+  job.purpose is :survey
+    or sample_needs.get(job.sample)?.first() is some(need)
+      and need.first_step <= job.sweep.first_step
+      and job.sweep.first_step + job.sweep.steps <= need.last_step + 1
+}
 
 pub fn Planner.new(take tray: Tray) -> Planner {
   sample_needs = List.filled(tray.samples.size, List<Need>())
@@ -24,6 +62,15 @@ pub fn Planner.start_jobs(edit self) -> List<Order> {
   // A refusal would end the program, and lose the night's counts.
   claim never panics
   claim terminates
+
+  // No instrument is left idle that could do a survey, or a rescan once the surveys are over.
+  claim every instrument: Size, sample: Size { not @could_survey(instrument, sample) }
+  claim if not @night.is_surveying() {
+    every instrument: Size, sample: Size { not @could_rescan(instrument, sample) }
+  }
+
+  claim @night.started == old @night.started + result
+  claim every order in result { is_needed(order.job, @sample_needs) }
 
   var started = List<Order>()
   loop {
@@ -51,11 +98,19 @@ pub fn Planner.finish(edit self, take report: Report) {
 // and then whichever is quickest. A survey that can't finish by morning isn't begun.
 fn Planner.best_survey(self) -> Job? {
   claim never panics
-  claim if result is some(job) { @night.allows(job) }
+  claim if result is some(job) { @night.allows(job) and job.purpose is :survey }
+  claim if result is none {
+    every instrument: Size, sample: Size { not @could_survey(instrument, sample) }
+  }
 
   tray = @night.tray
   var best: (Job, (Bool, Int, Int))? = none
-  for (instrument, sample) in @free_pairs(:survey) {
+  pairs = @free_pairs(:survey)
+  for at, (instrument, sample) in pairs {
+    invariant if best is none {
+      every pair in pairs[..at] { not @could_survey(pair.0, pair.1) }
+    }
+
     progress = @night.samples[sample]
     first_step = progress.first_uncounted(tray.instruments[instrument].wavelength)
     sweep = Sweep { first_step, steps: progress.steps - first_step, dwell_ms: tray.survey_ms }
@@ -67,6 +122,12 @@ fn Planner.best_survey(self) -> Job? {
     best = (Job { instrument, sample, purpose: :survey, sweep }, rank)
   }
 
+  prove every instrument: Size, sample: Size {
+    if @could_survey(instrument, sample) {
+      @wants(sample, :survey) and pairs.has((instrument, sample))
+    }
+  }
+
   best?.0
 }
 
@@ -75,14 +136,18 @@ fn Planner.best_survey(self) -> Job? {
 fn Planner.best_rescan(self) -> Job? {
   proved require not @night.is_surveying()
   claim never panics
-  claim if result is some(job) { @night.allows(job) }
+  claim if result is some(job) { @night.allows(job) and is_needed(job, @sample_needs) }
+  claim if result is none {
+    every instrument: Size, sample: Size { not @could_rescan(instrument, sample) }
+  }
 
-  var best: Job? = none, best_ms = F64.infinity()
+  var best: Job? = none, best_ms = 0.0
   for (instrument, sample) in @free_pairs(:rescan) {
     machine = @night.tray.instruments[instrument]
     pattern = @night.samples[sample].surveyed() else panic("only a surveyed sample has needs")
     ms = @ms_to_finish(instrument, sample)
-    if machine.wavelength != pattern.wavelength or ms >= best_ms { continue }
+    if machine.wavelength != pattern.wavelength { continue }
+    if best is not none and ms >= best_ms { continue }
 
     available_ms = @available_ms(instrument, sample)
     sweep =
@@ -104,11 +169,28 @@ fn Planner.wants(self, sample: Size, purpose: Purpose) -> Bool {
 // Pairs each idle instrument with each sample that wants such a scan, and that it could load now.
 fn Planner.free_pairs(self, purpose: Purpose) -> List<(Size, Size)> {
   claim every pair in result { @night.is_free(pair.0, pair.1) and @wants(pair.1, purpose) }
+  claim every instrument: Size, sample: Size {
+    if @night.is_free(instrument, sample) and @wants(sample, purpose) {
+      result.has((instrument, sample))
+    }
+  }
 
   var pairs = List<(Size, Size)>()
   for sample, progress in @night.samples {
+    invariant every instrument: Size, done: Size {
+      if done < sample and @night.is_free(instrument, done) and @wants(done, purpose) {
+        pairs.has((instrument, done))
+      }
+    }
+
     if not @wants(sample, purpose) or @night.is_being_scanned(sample) { continue }
-    for instrument in progress.loaders {
+    spec earlier = pairs
+    for at, instrument in progress.loaders {
+      invariant every pair in earlier { pairs.has(pair) }
+      invariant every done in progress.loaders[..at] {
+        if @night.is_free(done, sample) { pairs.has((done, sample)) }
+      }
+
       if @night.stations[instrument].running is none { pairs.push((instrument, sample)) }
     }
   }
