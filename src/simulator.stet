@@ -5,6 +5,10 @@ import ./tray { Tray }
 
 // The report depends only on the seed and the order, so a night can be repeated exactly.
 pub fn carry_out(tray: Tray, seed: Int, order: Order) -> Report {
+  // The Night refuses a report that's late or too long, and that would end the program.
+  claim result.order == order and result.outcome.counts().size <= order.job.sweep.steps
+  claim order.starts_at < result.ended_at <= order.due_at(tray.instruments[order.job.instrument])
+
   instrument = tray.instruments[order.job.instrument]
   var rng = random.stream(seed, order.id)
   if order.needs_change and rng.below(100) < tray.samples[order.job.sample].jam_percent {
@@ -30,7 +34,7 @@ pub fn carry_out(tray: Tray, seed: Int, order: Order) -> Report {
 fn abort_time(edit rng: Rng, aborts_per_hour: F64, scan_ms: Int) -> Int? {
   if aborts_per_hour == 0.0 { return none }
   ms = -3_600_000.0 / aborts_per_hour * (1.0 - rng.float()).ln()
-  if ms < F64(scan_ms) { ms.floor().to_int() } else { none }
+  ms.to_int(0, scan_ms - 1)
 }
 
 // Counts the X-rays at the order's first `steps` steps.
