@@ -17,6 +17,11 @@ pub fn sample(name: Str, clarity: Int, lines: [(F64, F64)], more: Str = "") -> T
   "\{\"name\": \"{name}\", \"clarity\": {clarity}, \"powder\": {powder}{more}}"
 }
 
+// The spacing of a line whose peak is at this angle, by Bragg's law.
+pub fn spacing_for(angle: F64, wavelength: F64) -> F64 {
+  wavelength / 2.0 / (angle / 2.0).to_radians().sin()
+}
+
 // By default the angles are 20° to 32°, which is 601 steps, so a survey counts for about a minute.
 pub data Survey { from: Int = 20, to: Int = 32, ms: Int = 100 }
 

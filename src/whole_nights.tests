@@ -1,6 +1,6 @@
 // Plays nights of many shapes, and audits each from its log.
 import ./audit { check_night }
-import ./helpers { Survey, instrument, play, sample, tray_of }
+import ./helpers { Survey, instrument, play, sample, spacing_for, tray_of }
 import ./tray { Tray }
 
 table InstrumentKind | wavelength: Str | more: Str {
@@ -48,9 +48,7 @@ fn tray_with(
 fn lines_of(kind: SampleKind, survey: Survey) -> List<(F64, F64)> {
   kind.places.flat_map(place => {
     angle = F64(survey.from) + 0.2 + place * (F64(survey.to - survey.from) - 0.4)
-    [1.5406, 1.789].map(
-      wavelength => (wavelength / 2.0 / (angle / 2.0).to_radians().sin(), kind.height)
-    )
+    [1.5406, 1.789].map(wavelength => (spacing_for(angle, wavelength), kind.height))
   })
 }
 

@@ -1,0 +1,210 @@
+// Works out clarity and "met" again from a pattern's totals, with none of the peak finder's code.
+import random
+import ./helpers { Survey, instrument, sample, spacing_for, tray_of }
+import ./night { Night }
+import ./orders { Job, Sweep }
+import ./pattern { Bin }
+import ./peaks
+import ./simulator
+import ./verdicts
+
+data Bump { step: Int, height: F64, clarity: F64, clarity_in_survey: F64 }
+
+// Measures the seven steps around `center` against the nearest twelve of background on each side.
+fn bump_at(bins: [Bin], center: Int, is_background: [Bool]) -> Bump {
+  steps = List.filled_by(bins.size, step => step)
+  background = steps.filter(step => is_background[step])
+  parts: List<List<Int>> = [
+    copy background.filter(step => step < center - 7).last_items(12),
+    steps.filter(step => (step - center).abs() <= 3),
+    copy background.filter(step => step > center + 7).first_items(12),
+  ]
+  exposures = parts.map(part => F64(part.sum(step => bins[step].exposure)))
+  rates = List.filled_by(3, at => F64(parts[at].sum(step => bins[step].counts)) / exposures[at])
+  places =
+    List.filled_by(3, at => F64(parts[at].sum(step => step * bins[step].exposure)) / exposures[at])
+
+  // The height is a weighted sum of the three rates, in which a straight background cancels out.
+  width = places[2] - places[0]
+  weights = [(places[1] - places[2]) / width, 1.0, (places[0] - places[1]) / width]
+  height = [0, 1, 2].sum(at => weights[at] * rates[at])
+
+  least = F64(bins.map(bin => bin.exposure).min() else panic("a pattern has steps"))
+  in_survey = parts.map(part => least * F64(part.size))
+  Bump {
+    step: center,
+    height,
+    clarity: height / standard_error(weights, rates, exposures),
+    clarity_in_survey: height / standard_error(weights, rates, in_survey),
+  }
+}
+
+// A count's variance is its mean. No part's rate is taken to be below that of all three together.
+fn standard_error(weights: [F64], rates: [F64], exposures: [F64]) -> F64 {
+  overall = [0, 1, 2].sum(at => rates[at] * exposures[at]) / exposures.sum()
+  [0, 1, 2].sum(at => weights[at] * weights[at] * max(rates[at], overall) / exposures[at]).sqrt()
+}
+
+fn plain_find(bins: [Bin]) -> List<Bump> {
+  var is_background = List.filled(bins.size, true)
+  loop {
+    bumps = List.filled_by(bins.size - 20, at => bump_at(bins, at + 10, is_background))
+    summits = bumps.filter(
+      bump => bump.clarity >= 2.5
+        and not bumps.any(
+          other => (other.step - bump.step).abs() == 1 and other.clarity > bump.clarity
+        )
+    )
+
+    var kept = List<Bump>()
+    for bump in summits.sorted_by(summit => -summit.clarity) {
+      if kept.all(other => (other.step - bump.step).abs() > 10) { kept.push(bump) }
+    }
+
+    next = List.filled_by(
+      bins.size,
+      step => is_background[step]
+        and not kept.any(bump => bump.clarity >= 5.0 and (bump.step - step).abs() <= 7),
+    )
+    if next == is_background {
+      return kept
+        .filter(bump => bump.clarity >= 5.0 or bump.clarity_in_survey >= 1.25)
+        .sorted_by(bump => bump.step)
+    }
+
+    is_background = next
+  }
+}
+
+type Step = Int where 0 <= it <= 100
+
+table Strength | height: F64 {
+  faint        | 120.0
+  fair         | 500.0
+  strong       | 20_000.0
+}
+
+data Line { step: Step, strength: Strength }
+
+// It covers the steps from one of its ends to the other, on one of three instruments.
+data Rescan { ends: (Step, Step), instrument: Position, dwell_ms: Dwell }
+
+type Position = Int where 0 <= it <= 2
+type Dwell = Int where 1 <= it <= 5000
+type Lines = List<Line> where it.size <= 5
+type Rescans = List<Rescan> where it.size <= 6
+
+// Surveys one sample from 20° to 22°, and rescans it wherever it's told to, useful or not.
+fn counted(lines: [Line], rescans: [Rescan], seed: Int) -> Night {
+  powder =
+    lines.map(line => (spacing_for(20.0 + F64(line.step) / 50.0, 1.5406), line.strength.height))
+  instruments = [100, 3, 2500].map(
+    brightness => instrument("i{brightness}", more: ", \"brightness\": {brightness}")
+  )
+  var night =
+    Night.new(tray_of(600, instruments, [sample("s", 5, powder)], Survey { from: 20, to: 22 }))
+  var jobs: List<Job> = [
+    Job {
+      instrument: 0,
+      sample: 0,
+      purpose: :survey,
+      sweep: Sweep { first_step: 0, steps: 101, dwell_ms: 100 },
+    },
+  ]
+  for rescan in rescans {
+    (a, b) = rescan.ends
+    sweep = Sweep { first_step: min(a, b), steps: (a - b).abs() + 1, dwell_ms: rescan.dwell_ms }
+    jobs.push(Job { instrument: rescan.instrument, sample: 0, purpose: :rescan, sweep })
+  }
+
+  for job in jobs {
+    order = night.start(job)
+    night.finish(simulator.carry_out(night.tray, seed, order))
+  }
+
+  night
+}
+
+// Returns what the model found.
+fn compare_with_model(night: Night) -> List<Bump> {
+  progress = night.samples[0]
+  expected = plain_find(progress.patterns[0].bins)
+  found = verdicts.assess(night.tray, progress, 5).found
+  expect found.map(peak => Int(peak.step)) == expected.map(bump => bump.step)
+  for at, peak in found {
+    expect (peak.clarity / expected[at].clarity - 1.0).abs() < 1e-9
+  }
+
+  // The requests on either side of the weakest peak are the ones that a slip would get wrong.
+  weakest = expected.map(bump => bump.clarity).min() else 0.0
+  below = weakest.to_int() else panic("a clarity is a number")
+  for requested in [1, max(below, 1), below + 1] {
+    is_met = verdicts.assess(night.tray, progress, requested).verdict is :met
+    expect is_met == (weakest >= F64(max(requested, 5)))
+  }
+
+  expected
+}
+
+test "a plain model agrees on the peaks and the verdict, for any uneven exposures" (
+  lines: Lines,
+  rescans: Rescans,
+  seed: u16,
+) {
+  set_time_limit(120s)
+  _ = compare_with_model(counted(lines, rescans, seed))
+}
+
+// Drawn patterns are mostly sparse, so these always have three lines and four rescans.
+test "a plain model agrees on crowded patterns" {
+  set_time_limit(120s)
+  var rng = random.new(1), bumps = List<Bump>()
+  for seed in 0..200 {
+    lines =
+      List.filled_by(3, _ => Line { step: rng.below(101), strength: Strength.all[rng.below(3)] })
+    rescans = List.filled_by(4, _ => Rescan {
+      ends: (rng.below(101), rng.below(101)),
+      instrument: rng.below(3),
+      dwell_ms: 1 + rng.below(1000),
+    })
+
+    bumps.append(compare_with_model(counted(lines, rescans, seed)))
+  }
+
+  expect bumps.count(bump => bump.clarity >= 5.0) > 200
+  expect bumps.count(bump => bump.clarity < 5.0) > 20
+}
+
+// The model shares the finder's formula for the standard error. This measures that error instead,
+// as the scatter of the height over many nights.
+test "clarity is no more than repeating the measurement shows, however uneven the exposures" {
+  set_time_limit(120s)
+
+  // The finder never takes a flank's rate to be below the overall one, so it errs low. If just the
+  // top is rescanned, the overall rate is 3.3 times the flanks', and 1 / √3.3 is 0.55.
+  (ends, instrument, lowest_ratio) = each(
+    ((31, 69), 0, 0.85),  // all of the evidence
+    ((31, 50), 0, 0.85),  // a rescan that was aborted halfway
+    ((31, 42), 2, 0.85),  // just one flank
+    ((47, 53), 2, 0.55),  // just the top
+  )
+  var heights = List<F64>(), clarities = List<F64>()
+  for seed in 0..400 {
+    night = counted(
+      [Line { step: 50, strength: :fair }],
+      [Rescan { ends, instrument, dwell_ms: 400 }],
+      seed,
+    )
+    bins = night.samples[0].patterns[0].bins
+    heights.push(bump_at(bins, 50, List.filled(101, true)).height)
+    peak =
+      peaks.find(bins).first_where(peak => (peak.step - 50).abs() <= 3) else panic("it's found")
+    clarities.push(peak.clarity)
+  }
+
+  mean = heights.sum() / 400.0
+  scatter = (heights.sum(height => (height - mean).powi(2)) / 399.0).sqrt()
+
+  // 400 nights give the scatter to about 3.5%.
+  expect lowest_ratio < clarities.sum() / 400.0 / (mean / scatter) < 1.1
+}
