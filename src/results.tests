@@ -14,12 +14,12 @@ fn Night.run(
 }
 
 // Sample a has one flat-topped peak at 21°, and b has two steps at each of two wavelengths.
-fn short_night() -> Night {
+fn short_night(asked_of_a: Int = 6) -> Night {
   var night = Night.new(
     tray_of(
       60,
       [instrument("cu"), instrument("co", "1.789", `, "brightness": 50`)],
-      [sample("a", 6, []), sample("b", 9, [])],
+      [sample("a", asked_of_a, []), sample("b", 9, [])],
     )
   )
   whole = Sweep { first_step: 0, steps: 601, dwell_ms: 100 }
@@ -49,6 +49,14 @@ test "the report says which requests were met" {
     Requests met: 1 of 2. Night used: 0:12:20 of 1:00:00.
 
     """
+}
+
+test "a peak that just misses its request isn't called clear, or the request met" {
+  results = of(short_night(asked_of_a: 7))
+  expect results.report.lines()[1]
+    == "a       1.5406          1      0      7      6.4      1   0:01:00  not met: out of time"
+  expect results.report.contains("Requests met: 0 of 2.")
+  expect results.peaks_csv.ends_with(",6.4,false\n")
 }
 
 test "each wavelength has its own pattern file" {

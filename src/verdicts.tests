@@ -31,6 +31,20 @@ test "each way that a request can end" {
   expect assess(night.tray, stranded, 5000).verdict is :no_instrument
 }
 
+test "an instrument at another wavelength is no use to a sample that has been surveyed" {
+  night = play(
+    tray_of(
+      10,
+      [instrument("cu"), instrument("co", "1.789")],
+      [sample("s", 5000, [(3.343, 350.0)])],
+    )
+  )
+  var stranded = copy night.samples[0]
+  stranded.rule_out(0)
+  expect stranded.surveyed()?.wavelength == 1.5406 and stranded.loaders == [1]
+  expect assess(night.tray, stranded, 5000).verdict is :no_instrument
+}
+
 // The faint peak's clarity in a survey is about 4.5, so noise hides it about one night in fifty.
 test "over many nights, faint peaks are found, and noise is never called a peak" {
   set_time_limit(120s)
