@@ -1,6 +1,7 @@
 // Plays nights of many shapes, and audits each from its log.
 import ./audit { check_night }
 import ./helpers { Survey, instrument, play, sample, spacing_for, tray_of }
+import ./lab
 import ./tray { Tray }
 
 table InstrumentKind | wavelength: Str | more: Str {
@@ -70,7 +71,10 @@ test "any night keeps the rules" (
 ) {
   set_time_limit(120s)
   survey = Survey { from, to: min(from + width, 179), ms: survey_ms }
-  check_night(play(tray_with(instruments, samples, minutes, survey), seed))
+  tray = tray_with(instruments, samples, minutes, survey)
+  night = play(tray, seed)
+  check_night(night)
+  expect lab.run(tray, seed).ended == night.ended
 }
 
 // Drawn nights are mostly small, so these have every kind of instrument and sample at once.
@@ -80,6 +84,7 @@ test "a busy night keeps the rules, whatever its angles and its survey time" {
   (ms, minutes) = each((1, 20), (100, 30), (7000, 240), (3_600_000, 10_080))
   night = play(tray_with(InstrumentKind.all, SampleKind.all, minutes, Survey { from, to, ms }))
   check_night(night)
+  expect lab.run(night.tray, 1).ended == night.ended
 
   // With an hour at each step, only the narrowest range can be surveyed in a week.
   expect night.started.any(order => order.job.purpose is :rescan)

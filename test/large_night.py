@@ -58,6 +58,13 @@ assert {scan["sample"] for scan in surveys if scan["outcome"] == "complete"} == 
 assert max(int(scan["end_ms"]) for scan in surveys) <= min(int(scan["start_ms"]) for scan in scans if scan["purpose"] == "rescan")
 assert max(int(scan["end_ms"]) for scan in scans) <= 720 * 60_000
 
+# No instrument or sample was in two scans at once.
+for column in ("instrument", "sample"):
+    free_at = defaultdict(int)
+    for scan in sorted(scans, key=lambda scan: int(scan["start_ms"])):
+        assert free_at[scan[column]] <= int(scan["start_ms"]) < int(scan["end_ms"]), scan["id"]
+        free_at[scan[column]] = int(scan["end_ms"])
+
 # A request is met just when all of its peaks are clear.
 peaks = defaultdict(list)
 for peak in rows("out/peaks.csv"):
