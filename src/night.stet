@@ -313,6 +313,7 @@ pub fn Night.finish(edit self, take report: Report) {
     })
   }
 
+  // The rest of the call leaves the patterns alone, so what holds of them here holds at its end.
   prove every earlier in @ended { is_included(earlier, @samples, @tray) }
   prove is_included(report, @samples, @tray)
   spec counted = @samples
@@ -332,6 +333,13 @@ pub fn Night.finish(edit self, take report: Report) {
   }
 
   prove every at, sample in @samples { identical(sample.patterns, counted[at].patterns) }
+
+  // The other running scans are of other samples, so their surveys still resume where they did.
+  prove every other in @stations { other.running?.job.sample != job.sample }
+  prove every at, sample in @samples {
+    at == job.sample or identical(sample.patterns, (old @samples)[at].patterns)
+  }
+
   @now = report.ended_at
   @ended.push(report)
 }

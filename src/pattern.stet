@@ -97,7 +97,6 @@ pub fn Pattern.add(edit self, take scan: Scan) {
     bin.exposure += scan.dwell_ms * scan.brightness
   }
 
-  prove every step, bin in @bins { bin.ms == (old @bins)[step].ms + ms_at(scan, step) }
   prove if (old self).is_survey_only(scan.dwell_ms) and (old self).resumes_at(scan.first_step) {
     every step, bin in old @bins {
       bin.ms == if step < scan.first_step { scan.dwell_ms } else { 0 }

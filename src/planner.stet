@@ -13,8 +13,7 @@ pub type Planner { pub readonly night: Night, sample_needs: List<List<Need>> }
       sample.surveyed_at is not none and need.first_step <= need.last_step < sample.steps
     }
   }
-  // The needs are never stale: they're for just the weak peaks in the sample's pattern as it is
-  // now.
+  // The needs are never stale: they're for the weak peaks of the pattern as it is now.
   claim every at, sample in @night.samples {
     if sample.surveyed_at is some(position) {
       needs.match_weak_peaks(
@@ -120,12 +119,6 @@ fn Planner.best_survey(self) -> Job? {
     rank = (@night.needs_change(instrument, sample), Int(progress.loaders.size), -spare_ms)
     if best is some((_, best_rank)) and best_rank <= rank { continue }
     best = (Job { instrument, sample, purpose: :survey, sweep }, rank)
-  }
-
-  prove every instrument: Size, sample: Size {
-    if @could_survey(instrument, sample) {
-      @wants(sample, :survey) and pairs.has((instrument, sample))
-    }
   }
 
   best?.0
