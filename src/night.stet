@@ -166,7 +166,11 @@ pub fn Night.new(take tray: Tray) -> Night {
   Night { tray, stations, samples }
 }
 
-pub fn Night.is_surveying(self) -> Bool { @samples.any(sample => sample.awaits_survey()) }
+pub fn Night.is_surveying(self) -> Bool {
+  claim result == any sample in @samples { sample.surveyed_at is none and sample.loaders.size > 0 }
+
+  @samples.any(sample => sample.awaits_survey())
+}
 
 pub fn Night.is_being_scanned(self, sample: Size) -> Bool {
   @stations.any(station => station.running?.job.sample == sample)

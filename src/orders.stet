@@ -27,6 +27,13 @@ pub fn Order.due_at(self, instrument: Instrument) -> Int {
 }
 
 pub fn Outcome.counts(self) -> [Size] {
+  // The sums are proved in terms of this, so it mustn't drop what an aborted scan counted.
+  claim if self is :complete(counts) | :aborted(counts) {
+    result == counts
+  } else {
+    result.is_empty()
+  }
+
   match self {
     :jammed => []
     :complete(counts) | :aborted(counts) => counts

@@ -69,6 +69,7 @@ pub fn Planner.start_jobs(edit self) -> List<Order> {
   }
 
   claim @night.started == old @night.started + result
+  claim @night.ended == old @night.ended and @night.now == old @night.now
   claim every order in result { is_needed(order.job, @sample_needs) }
 
   var started = List<Order>()
@@ -83,6 +84,8 @@ pub fn Planner.start_jobs(edit self) -> List<Order> {
 }
 
 pub fn Planner.finish(edit self, take report: Report) {
+  claim @night.ended == old @night.ended + [report] and @night.started == old @night.started
+
   sample = report.order.job.sample
   @night.finish(report) catch _ {
     panic("an instrument reports each order once, as it was given")

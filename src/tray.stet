@@ -80,7 +80,12 @@ fn check_distinct(names: [Text]) {
 // Times are in milliseconds since the night began.
 pub fn Tray.morning(self) -> Int { @night_minutes * 60_000 }
 
-pub fn Angles.steps(self) -> Size { (@to - @from) * steps_per_degree + 1 }
+pub fn Angles.steps(self) -> Size {
+  // A survey counts at each 0.02° of the range, and at both ends.
+  claim 2 * (result - 1) == 100 * (@to - @from)
+
+  (@to - @from) * steps_per_degree + 1
+}
 
 pub fn Angles.degrees_at(self, step: F64) -> F64 { F64(@from) + step / F64(steps_per_degree) }
 
