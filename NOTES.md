@@ -27,7 +27,7 @@ Sharing the night
 - Samples that the fewest instruments can load are surveyed first. A survey that couldn't finish by morning isn't begun.
 - Extra time goes to the request that can be finished soonest, counting the sample change. Within a sample, the weakest peak goes first.
 - A rescan covers one peak and the background beside it, and counts for at most 10 minutes. A sample may move between instruments of the wavelength that it was surveyed at.
-- The night ends early if there's nothing useful left to do.
+- An instrument is never idle while it could do a survey that fits, or, once the surveys are over, a rescan of a free sample's weakest peak. The night ends early if there's neither.
 
 Faults
 - An aborted scan keeps the steps that it finished, and a survey carries on from there. If it has to move to another wavelength it starts again, and the unfinished pattern is saved separately.

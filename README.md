@@ -64,13 +64,21 @@ A tray is a JSON file like [examples/tray.json](examples/tray.json). A field wit
 | report.txt | The report. It's written last, so a folder that has it is complete. |
 
 ## What's proved, and what's tested
-Proved, for the patterns and verdicts in memory:
-- At every angle, the combined counts and counting times are the exact sums of the pattern's scans. Those are the scans that instruments reported for that sample, with none left out and none included twice.
-- A pattern only has scans from instruments of one wavelength.
-- A request is called met exactly when its surveyed pattern has a peak, and every peak or hint found there has the clarity that was asked for, and at least 5. Finding peaks and measuring their clarity are only tested.
+Proved of the night in memory, for any tray and whatever the instruments report:
+- **Sums.** At every angle, the combined counts and counting times are the exact sums of the pattern's scans. Those are the scans that instruments reported for that sample, with none left out and none included twice.
+- **Wavelengths.** A pattern only has scans from instruments of one wavelength.
+- **Surveys first.** No rescan starts until each sample has been counted at every angle, or no instrument can load it. Until then, no angle of any pattern is counted for longer than `survey_ms`.
+- **Nobody is written off.** An instrument that takes a sample's holder and has its wavelength is only ruled out if the log shows three jams in a row with that sample, or five scans in a row that counted nothing.
+- **No double booking.** In the whole log, a scan had ended before the next one that needed its instrument or its sample began. Each is reported at most once, and ends by morning.
+- **No refused job.** Choosing and starting jobs always ends, and never crashes, so the planner never proposes a job that breaks these rules.
+- **No idle instrument.** Each time the planner has given out jobs, no idle instrument could finish a free sample's survey by morning. Once the surveys are over, none could fit in the next rescan of a free sample that has a weak peak at its wavelength.
+- **Narrow rescans.** A rescan only covers a peak or hint that isn't clear yet, and the background beside it.
+- **Met.** A request is called met exactly when its surveyed pattern has a peak, and every peak or hint found there has the clarity that was asked for, and at least 5.
 
-Checked on every job, by a check that's proved to keep these rules. That the planner never proposes a job that fails it, which would end the program, is only tested.
-- No rescan starts until each sample has been counted at every angle, or has no instrument left that can load it. That instruments are only ruled out for jams or a breakdown is tested.
-- A job doesn't start if its instrument or its sample is in a running scan, or if it's due to end after morning.
-
-Only tested: the estimates and the choice of jobs, the simulator, that the order of the instruments' tasks makes no difference, and the writing of the files, including under crashes and disk faults. test/large_night.py adds up the saved scans of 200 samples on 10 instruments again, and compares the peaks with what's really in the powders.
+Where the proofs stop, these are only tested:
+- **Finding peaks and measuring their clarity,** which the last three proofs take as given. src/clarity.tests compares them with a plain model on drawn patterns with uneven exposures, and with the scatter of repeated measurements. test/saved_clarity.py works out the peaks and verdicts again from the saved patterns.
+- **That the planner is asked again after every report,** until nothing is running, and whether a job needs a sample change. src/whole_nights.tests plays nights with many ranges of angles and survey times, and src/audit.tests replays each log to check that no instrument was idle while there was work that fitted.
+- **Which job goes first,** which weak peak is next, and how long its rescan should be. The planner is greedy, so it may not meet as many requests as it could.
+- **The simulator's** counts, jams and aborts. That a report is never late, or longer than its order, is proved.
+- **The instruments' tasks:** that they hand in each report once and in order of time, whichever task runs first. That's also checked on every report. A failure of that check, or a crash in simulating a scan or in finding peaks, would end the program without saving the night.
+- **The report and the saved files,** including that each sample is judged by its own request, and the writing under crashes and disk faults. test/large_night.py adds up the saved scans of 200 samples on 10 instruments again, checks them for overlaps, and compares the peaks with what's really in the powders.
