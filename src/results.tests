@@ -76,3 +76,12 @@ test "peaks and scans are listed" {
     "2,cu,b,survey,aborted,370200,555300,20.00,601,100,3 4",
   ]
 }
+
+test "a sample's row leaves out a survey that was abandoned at another wavelength" {
+  var night = short_night()
+  rest = Sweep { first_step: 2, steps: 599, dwell_ms: 100 }
+  night.run(0, 1, :survey, rest, :aborted(List.filled(300, Size(5))))
+  night.run(1, 1, :survey, rest, :complete(List.filled(599, Size(5))))
+  expect of(night).report.lines()[2]
+    == "b       1.789           0      0      9        -      2   0:01:00  not met: no peaks found"
+}
