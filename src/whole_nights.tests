@@ -2,6 +2,8 @@
 import ./audit { check_night }
 import ./helpers { Survey, instrument, play, sample, spacing_for, tray_of }
 import ./lab
+import ./night { Night }
+import ./results
 import ./tray { Tray }
 
 table InstrumentKind | wavelength: Str | more: Str {
@@ -53,6 +55,27 @@ fn lines_of(kind: SampleKind, survey: Survey) -> List<(F64, F64)> {
   })
 }
 
+// A sample's row gives the scans and the counting time that the log has at the row's wavelength.
+fn check_report(night: Night) {
+  rows = results.of(night).report.lines().map(line => line.words().map(word => "{word}"))
+  for at in 0..night.samples.size {
+    [_, wavelength, _, _, _, _, scans, counting, ..] = rows[at + 1] else panic("a row is whole")
+    own = night.ended.filter(
+      report => report.order.job.sample == at and not report.outcome.counts().is_empty()
+    )
+    shown = own.filter(report => {
+      machine = night.tray.instruments[report.order.job.instrument]
+      machine.wavelength.text().without_trailing_zeros() == wavelength
+    })
+
+    seconds =
+      shown.sum(report => report.outcome.counts().size * report.order.job.sweep.dwell_ms) / 1000
+    expect scans == "{shown.size}" and shown.is_empty() == own.is_empty()
+    expect counting.split(':').map(part => part.to_int())
+      == [seconds / 3600, seconds / 60 % 60, seconds % 60]
+  }
+}
+
 type Instruments = List<InstrumentKind> where it.size <= 4
 type Samples = List<SampleKind> where it.size <= 6
 type Minutes = Int where 1 <= it <= 40
@@ -74,6 +97,7 @@ test "any night keeps the rules" (
   tray = tray_with(instruments, samples, minutes, survey)
   night = play(tray, seed)
   check_night(night)
+  check_report(night)
   expect lab.run(tray, seed).ended == night.ended
 }
 
@@ -84,11 +108,25 @@ test "a busy night keeps the rules, whatever its angles and its survey time" {
   (ms, minutes) = each((1, 20), (100, 30), (7000, 240), (3_600_000, 10_080))
   night = play(tray_with(InstrumentKind.all, SampleKind.all, minutes, Survey { from, to, ms }))
   check_night(night)
+  check_report(night)
   expect lab.run(night.tray, 1).ended == night.ended
 
   // With an hour at each step, only the narrowest range can be surveyed in a week.
   expect night.started.any(order => order.job.purpose is :rescan)
     == (ms < 3_600_000 or to - from == 1)
+}
+
+// Few drawn nights have a survey that starts again at another wavelength.
+test "a night keeps the rules when an instrument breaks down partway through a survey" {
+  (minutes, patterns) = each((4, 1), (20, 2))
+  tray = tray_with([:broken, :copper], [:faint, :strong], minutes, Survey {})
+  nights = List.filled_by(10, seed => play(tray, seed))
+  for night in nights {
+    check_night(night)
+    check_report(night)
+  }
+
+  expect nights.any(night => night.samples[0].patterns.size == patterns)
 }
 
 test "a night over the widest range of angles keeps the rules" {
