@@ -30,7 +30,7 @@ Sharing the night
 - An instrument is never idle while it could do a survey that fits, or, once the surveys are over, a rescan of a free sample's weakest peak. The night ends early if there's neither.
 
 Faults
-- An aborted scan keeps the steps that it finished, and a survey carries on from there. If it has to move to another wavelength it starts again, and the unfinished pattern is saved separately.
+- An aborted scan keeps the steps that it finished, and a survey carries on from there. If it has to move to another wavelength it starts again, and the unfinished pattern is saved separately. A sample's row in the report is about just one pattern, the one whose survey got furthest.
 - A jam costs a sample change. An instrument gives up on a sample after three jams in a row.
 - An instrument is out of service for the night after five scans in a row that were aborted before their first step ended.
 

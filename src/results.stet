@@ -4,6 +4,7 @@ import unicode
 import ./needs
 import ./night { Night }
 import ./pattern { Pattern }
+import ./progress { Progress }
 import ./tray { Angles, Wavelength }
 import ./verdicts { Assessment }
 
@@ -39,24 +40,29 @@ fn sample_table(night: Night, assessments: [Assessment]) -> Text {
     ["sample", "wavelength", "peaks", "hints", "asked", "weakest", "scans", "counting", "request"],
   ]
   for at, sample in night.tray.samples {
-    progress = night.samples[at]
+    shown = main_pattern(night.samples[at])
     found = assessments[at].found
     weakest = found.min_by(peak => peak.clarity)
-    counting_ms = progress.patterns.sum(pattern => pattern.bins.sum(bin => bin.ms))
     rows.push([
       sample.name,
-      progress.surveyed().map(pattern => wavelength_text(pattern.wavelength)) else "-",
+      shown.map(pattern => wavelength_text(pattern.wavelength)) else "-",
       "{found.count(peak => peak.is_certain())}",
       "{found.count(peak => not peak.is_certain())}",
       "{sample.clarity}",
       weakest.map(peak => clarity_text(peak.clarity)) else "-",
-      "{progress.patterns.sum(pattern => pattern.scans.size)}",
-      clock_text(counting_ms),
+      "{shown?.scans.size else 0}",
+      clock_text(shown.map(pattern => pattern.bins.sum(bin => bin.ms)) else 0),
       assessments[at].verdict.text,
     ])
   }
 
   unicode.format_table(rows, [:left, :left, :right, :right, :right, :right, :right, :right])
+}
+
+// Wavelengths are never added together, so a sample's row describes one pattern. That's the one
+// whose survey got furthest, which is the one that its request is judged by, if any is complete.
+fn main_pattern(progress: Progress) -> read Pattern? {
+  progress.patterns.max_by(pattern => progress.first_uncounted(pattern.wavelength))
 }
 
 fn instrument_table(night: Night) -> Text {

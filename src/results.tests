@@ -40,7 +40,7 @@ test "the report says which requests were met" {
   expect of(short_night()).report == """
     sample  wavelength  peaks  hints  asked  weakest  scans  counting  request
     a       1.5406          1      0      6      6.4      1   0:01:00  met
-    b       -               0      0      9        -      2   0:00:00  not met: survey unfinished
+    b       1.5406          0      0      9        -      1   0:00:00  not met: survey unfinished
 
     instrument  wavelength  scans  aborted  changes  jammed     busy  state
     cu          1.5406          2        1        3       1  0:09:15  in service
