@@ -102,3 +102,15 @@ test "a signal ends the night, and what was counted is saved" with scenarios {
       == true
   })
 }
+
+test "Ctrl-C doesn't lose a night that's being saved" with scenarios {
+  with_tool(() => {
+    process = start_command("tray --out out --speed 60")
+    wait(10s)
+    set_disk_fault(:slow(1s))
+    wait(52s)  // The night ends after 60 s.
+    process.signal(:int)
+    expect process.wait_for_exit(2m) == 130
+    expect_saved(results_for(1))
+  })
+}
