@@ -2,6 +2,7 @@
 import server/scenarios {
   CommandResult, read_file, run_command, set_disk_fault, start_command, wait, write_file,
 }
+import unix
 import ./helpers { instrument, play, sample, tray_json }
 
 fn small_tray() -> Text {
@@ -112,5 +113,27 @@ test "Ctrl-C doesn't lose a night that's being saved" with scenarios {
     process.signal(:int)
     expect process.wait_for_exit(2m) == 130
     expect_saved(results_for(1))
+  })
+}
+
+// The night takes 60 s, and on this disk, saving it takes longer than a minute more.
+test "whenever a signal comes, every scan that had ended is saved" with scenarios {
+  set_time_limit(120s)
+  signals: List<unix.SignalKind> = each([:int], [:term], [:hup], [:term, :term], [:int, :hup])
+  seconds = each(2, 30, 59, 61, 75, 90, 120)
+  with_tool(() => {
+    process = start_command("tray --out out --speed 60")
+    wait(1s)
+    set_disk_fault(:slow(4s))
+    wait(1s * (seconds - 1))
+    for signal in signals {
+      process.signal(signal)
+      wait(3s)
+    }
+
+    expect process.wait_for_exit(10m) is some(code) and code > 128
+    ended = play(tray.parse(small_tray())).ended.count(report => report.ended_at < seconds * 60_000)
+    expect read_file("out/scans.csv")?.lines()[1..] == results_for(1).scans_csv.lines()[1..=ended]
+    expect read_file("out/report.txt") is not none
   })
 }
