@@ -27,7 +27,7 @@ That takes a moment, and prints this report:
 
 - `--out` names a new or empty folder.
 - `--seed 2` gives a different night. The same tray and seed always give the same results.
-- `--speed 3600` passes an hour each second, with the instruments working side by side. Ctrl-C ends the night early, and saves the scans that had ended.
+- `--speed 3600` passes an hour each second, with the instruments working side by side. Ctrl-C ends the night early, and saves the scans that had ended. A second Ctrl-C stops it without waiting for that.
 
 It exits with 0 if the night ran, whether or not the requests were met, with 2 for a bad tray, option or folder, and with 3 if results couldn't be written.
 

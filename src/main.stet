@@ -1,6 +1,7 @@
 import cli
 import io
 import sockets
+import tasks
 import ./lab
 import ./results { Results }
 import ./tray
@@ -38,6 +39,9 @@ fn save(folder: Path, results: Results) {
   io.save("{folder}/report.txt", results.report)
 }
 
+// If a failure left `until_signal` after a signal, the signal would hide the exit code.
+type Ending = saved(report: Text) | lost(io.Error)
+
 fn main() -> u8 {
   options = cli.read<Options>("peaks") catch e { return cli.report(e) }
   folder = options.out.path()
@@ -47,18 +51,20 @@ fn main() -> u8 {
 
   _lock = reserve(folder) catch e { return io.report(bad_input, "peaks: {e}") }
 
-  // A signal ends the night early, and what has been counted so far is still saved.
-  (night, received) = sockets.until_signal(
-    [:int, :term, :hup],
-    60s,
-    () => lab.run(tonight, options.seed, options.speed),
-  )
-  found = results.of(night)
-  save(folder, found) catch e {
-    return io.report(output_lost, "peaks: the results are incomplete: {e}")
+  // A signal ends the night early, and what has been counted so far is still saved. The save is
+  // inside too, so that only a second Ctrl-C can cut it short.
+  (ending, received) = sockets.until_signal([:int, :term, :hup], forever, () => {
+    found = results.of(lab.run(tonight, options.seed, options.speed))
+    tasks.uncanceled(forever, () => save(folder, found)) catch e { return Ending.lost(e) }
+    Ending.saved(found.report)
+  })
+
+  report = match ending {
+    :saved(text) => text
+    :lost(e) => return io.report(output_lost, "peaks: the results are incomplete: {e}")
   }
 
-  io.write_stdout(found.report) catch e {
+  io.write_stdout(report) catch e {
     return io.report(output_lost, "peaks: the report was saved, but not printed: {e}")
   }
 

@@ -71,11 +71,13 @@ test "two nights can't share a folder" with scenarios {
   })
 }
 
-test "a full disk ends with 3" with scenarios {
+test "a full disk ends with 3, even after a signal" with scenarios {
+  is_stopped = each(false, true)
   with_tool(() => {
     process = start_command("tray --out out --speed 60")
     wait(10s)
     set_disk_fault(:full)
+    if is_stopped { process.signal(:term) }
     expect process.wait_for_exit(2m) == 3
     expect read_file("out/report.txt") is none
   })
@@ -124,7 +126,7 @@ test "whenever a signal comes, every scan that had ended is saved" with scenario
   with_tool(() => {
     process = start_command("tray --out out --speed 60")
     wait(1s)
-    set_disk_fault(:slow(4s))
+    set_disk_fault(:slow(10s))
     wait(1s * (seconds - 1))
     for signal in signals {
       process.signal(signal)
