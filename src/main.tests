@@ -2,6 +2,8 @@
 import server/scenarios {
   CommandResult, read_file, run_command, set_disk_fault, start_command, wait, write_file,
 }
+import file_details
+import system { FakeDisk }
 import unix
 import ./helpers { instrument, play, sample, tray_json }
 
@@ -138,4 +140,10 @@ test "whenever a signal comes, every scan that had ended is saved" with scenario
     expect read_file("out/scans.csv")?.lines()[1..] == results_for(1).scans_csv.lines()[1..=ended]
     expect read_file("out/report.txt") is not none
   })
+}
+
+test "a folder that can't be written to is refused before the night is spent"
+    with Fs, Disk, FileInfo, FileControl = FakeDisk.new() {
+  file_details.make_folder("out", 0o555)
+  expect reserve("out") fails io.Error { reason: :denied, .. }
 }
