@@ -147,3 +147,17 @@ test "a folder that can't be written to is refused before the night is spent"
   file_details.make_folder("out", 0o555)
   expect reserve("out") fails io.Error { reason: :denied, .. }
 }
+
+test "a night only begins if a file could be saved in its folder" with scenarios {
+  fault: scenarios.DiskFault = each(:full, :error)
+  is_there = each(false, true)
+  with_tool(() => {
+    if is_there {
+      write_file("out/old", "")
+      scenarios.remove_file("out/old")
+    }
+
+    set_disk_fault(fault)
+    expect start_command("tray --out out --speed 1").wait_for_exit(1s) == 2
+  })
+}
