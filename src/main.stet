@@ -27,6 +27,10 @@ fn reserve(folder: Path) -> io.Lock {
   io.make_folders(folder)
   lock = io.lock("{folder}/", 0s)
   if not io.list_names(folder).is_empty() { fail io.error(folder, :not_empty) }
+
+  // Morning would be too late to find out that nothing can be saved here.
+  io.save("{folder}/write-test", "test")
+  io.remove("{folder}/write-test")
   lock
 }
 
