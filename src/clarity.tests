@@ -11,7 +11,8 @@ import ./verdicts
 data Bump { step: Int, height: F64, clarity: F64, clarity_in_survey: F64 }
 
 // Measures the seven steps around `center` against the nearest twelve of background on each side.
-fn bump_at(bins: [Bin], center: Int, is_background: [Bool]) -> Bump {
+// `surveyed` has the exposure that the survey gave each step.
+fn bump_at(bins: [Bin], surveyed: [Int], center: Int, is_background: [Bool]) -> Bump {
   steps = List.filled_by(bins.size, step => step)
   background = steps.filter(step => is_background[step])
   parts: List<List<Int>> = [
@@ -29,8 +30,7 @@ fn bump_at(bins: [Bin], center: Int, is_background: [Bool]) -> Bump {
   weights = [(places[1] - places[2]) / width, 1.0, (places[0] - places[1]) / width]
   height = [0, 1, 2].sum(at => weights[at] * rates[at])
 
-  least = F64(bins.map(bin => bin.exposure).min() else panic("a pattern has steps"))
-  in_survey = parts.map(part => least * F64(part.size))
+  in_survey = parts.map(part => F64(part.sum(step => surveyed[step])))
   Bump {
     step: center,
     height,
@@ -45,10 +45,10 @@ fn standard_error(weights: [F64], rates: [F64], exposures: [F64]) -> F64 {
   [0, 1, 2].sum(at => weights[at] * weights[at] * max(rates[at], overall) / exposures[at]).sqrt()
 }
 
-fn plain_find(bins: [Bin]) -> List<Bump> {
+fn plain_find(bins: [Bin], surveyed: [Int]) -> List<Bump> {
   var is_background = List.filled(bins.size, true)
   loop {
-    bumps = List.filled_by(bins.size - 20, at => bump_at(bins, at + 10, is_background))
+    bumps = List.filled_by(bins.size - 20, at => bump_at(bins, surveyed, at + 10, is_background))
     summits = bumps.filter(
       bump => bump.clarity >= 2.5
         and not bumps.any(
@@ -89,13 +89,16 @@ data Line { step: Step, strength: Strength }
 // It covers the steps from one of its ends to the other, on one of three instruments.
 data Rescan { ends: (Step, Step), instrument: Position, dwell_ms: Dwell }
 
+// The survey moves from one instrument to another at this step.
+data Handover { from: Position = 0, step: Step = 0, to: Position = 0 }
+
 type Position = Int where 0 <= it <= 2
 type Dwell = Int where 1 <= it <= 5000
 type Lines = List<Line> where it.size <= 5
 type Rescans = List<Rescan> where it.size <= 6
 
 // Surveys one sample from 20° to 22°, and rescans it wherever it's told to, useful or not.
-fn counted(lines: [Line], rescans: [Rescan], seed: Int) -> Night {
+fn counted(lines: [Line], rescans: [Rescan], seed: Int, handover: Handover = Handover {}) -> Night {
   powder =
     lines.map(line => (spacing_for(20.0 + F64(line.step) / 50.0, 1.5406), line.strength.height))
   instruments = [100, 3, 2500].map(
@@ -103,14 +106,17 @@ fn counted(lines: [Line], rescans: [Rescan], seed: Int) -> Night {
   )
   var night =
     Night.new(tray_of(600, instruments, [sample("s", 5, powder)], Survey { from: 20, to: 22 }))
-  var jobs: List<Job> = [
-    Job {
-      instrument: 0,
-      sample: 0,
-      purpose: :survey,
-      sweep: Sweep { first_step: 0, steps: 101, dwell_ms: 100 },
-    },
-  ]
+  var jobs = List<Job>()
+  for (instrument, first_step, end) in [
+    (handover.from, 0, handover.step),
+    (handover.to, handover.step, 101),
+  ] {
+    sweep = Sweep { first_step, steps: end - first_step, dwell_ms: 100 }
+    if sweep.steps > 0 {
+      jobs.push(Job { instrument, sample: 0, purpose: :survey, sweep })
+    }
+  }
+
   for rescan in rescans {
     (a, b) = rescan.ends
     sweep = Sweep { first_step: min(a, b), steps: (a - b).abs() + 1, dwell_ms: rescan.dwell_ms }
@@ -125,10 +131,17 @@ fn counted(lines: [Line], rescans: [Rescan], seed: Int) -> Night {
   night
 }
 
+fn survey_exposures(night: Night) -> List<Int> {
+  night.started.filter(order => order.job.purpose is :survey).flat_map(order => {
+    brightness = night.tray.instruments[order.job.instrument].brightness
+    List.filled(order.job.sweep.steps, order.job.sweep.dwell_ms * brightness)
+  })
+}
+
 // Returns what the model found.
 fn compare_with_model(night: Night) -> List<Bump> {
   progress = night.samples[0]
-  expected = plain_find(progress.patterns[0].bins)
+  expected = plain_find(progress.patterns[0].bins, survey_exposures(night))
   found = verdicts.assess(night.tray, progress, 5).found
   expect found.map(peak => Int(peak.step)) == expected.map(bump => bump.step)
   for at, peak in found {
@@ -150,9 +163,10 @@ test "a plain model agrees on the peaks and the verdict, for any uneven exposure
   lines: Lines,
   rescans: Rescans,
   seed: u16,
+  handover: Handover,
 ) {
   set_time_limit(120s)
-  _ = compare_with_model(counted(lines, rescans, seed))
+  _ = compare_with_model(counted(lines, rescans, seed, handover))
 }
 
 // Drawn patterns are mostly sparse, so these always have three lines and four rescans.
@@ -173,6 +187,17 @@ test "a plain model agrees on crowded patterns" {
 
   expect bumps.count(bump => bump.clarity >= 5.0) > 200
   expect bumps.count(bump => bump.clarity < 5.0) > 20
+}
+
+test "no hint is dropped before it has been rescanned, whoever surveyed it" {
+  set_time_limit(120s)
+  handover = Handover { from: each(0..=2), step: each(5, 50, 95), to: each(0..=2) }
+  for seed in 0..30 {
+    night = counted([Line { step: 30, strength: :faint }], [], seed, handover)
+    bins = night.samples[0].patterns[0].bins
+    exposures = bins.map(bin => bin.exposure)
+    expect peaks.find(bins).size == plain_find(bins, exposures).size
+  }
 }
 
 // The model shares the finder's formula for the standard error. This measures that error instead,
@@ -196,7 +221,7 @@ test "clarity is no more than repeating the measurement shows, however uneven th
       seed,
     )
     bins = night.samples[0].patterns[0].bins
-    heights.push(bump_at(bins, 50, List.filled(101, true)).height)
+    heights.push(bump_at(bins, survey_exposures(night), 50, List.filled(101, true)).height)
     peak =
       peaks.find(bins).first_where(peak => (peak.step - 50).abs() <= 3) else panic("it's found")
     clarities.push(peak.clarity)

@@ -1,5 +1,5 @@
 #!/usr/bin/env python3
-# Finds the peaks again from the saved patterns alone, as a customer could, and compares their
+# Finds the peaks again from the saved patterns and scans, as a customer could, and compares their
 # clarity and each verdict with what the built program saved.
 import csv, json, math, os, random, subprocess
 from collections import Counter
@@ -10,7 +10,7 @@ def rows(path):
         return list(csv.DictReader(file))
 
 
-def clarity(counts, exposure, background, center, even_exposure=None):
+def clarity(counts, exposure, background, center, surveyed=None):
     parts = [
         [step for step in background if step < center - 7][-12:],
         range(center - 3, center + 4),
@@ -23,14 +23,14 @@ def clarity(counts, exposure, background, center, even_exposure=None):
     height = sum(weight * rate for weight, rate in zip(weights, rates))
     if height <= 0:
         return 0
-    if even_exposure:
-        exposures = [even_exposure * len(part) for part in parts]
+    if surveyed:
+        exposures = [sum(surveyed[step] for step in part) for part in parts]
     overall = sum(rate * total for rate, total in zip(rates, exposures)) / sum(exposures)
     return height / math.sqrt(sum(weight**2 * max(rate, overall) / total for weight, rate, total in zip(weights, rates, exposures)))
 
 
 # Returns the step and the clarity of each peak and hint.
-def find(counts, exposure):
+def find(counts, exposure, surveyed):
     background = list(range(len(counts)))
     while True:
         at = {step: clarity(counts, exposure, background, step) for step in range(10, len(counts) - 10)}
@@ -44,7 +44,7 @@ def find(counts, exposure):
             return [
                 (step, at[step])
                 for step in sorted(kept)
-                if at[step] >= 5 or clarity(counts, exposure, background, step, min(exposure)) >= 1.25
+                if at[step] >= 5 or clarity(counts, exposure, background, step, surveyed) >= 1.25
             ]
         background = rest
 
@@ -84,12 +84,20 @@ for night, shape in enumerate([(20, 32, 100, 60), (5, 7, 10, 15), (150, 156, 700
     with open(f"{out}/report.txt") as file:
         report = {line.split()[0]: line.split(maxsplit=8)[1:] for line in file.read().split("\n\n")[0].splitlines()}
     saved_peaks = rows(f"{out}/peaks.csv")
+    brightness = {instrument["name"]: instrument["brightness"] for instrument in tray["instruments"]}
+    surveys = [scan for scan in rows(f"{out}/scans.csv") if scan["purpose"] == "survey"]
 
     for sample in tray["samples"]:
         name, goal = sample["name"], max(sample["clarity"], 5)
         pattern = rows(f"{out}/patterns/{name}-1.5406.csv")
         exposure = [int(row["exposure"]) for row in pattern]
-        found = find([int(row["counts"]) for row in pattern], exposure)
+        surveyed = [
+            int(scan["dwell_ms"]) * brightness[scan["instrument"]]
+            for scan in surveys
+            if scan["sample"] == name
+            for _ in scan["counts"].split()
+        ]
+        found = find([int(row["counts"]) for row in pattern], exposure, surveyed)
         saved = [peak for peak in saved_peaks if peak["sample"] == name]
         assert len(saved) == len(found), (out, name, saved, found)
         for peak, (step, value) in zip(saved, found):
