@@ -82,6 +82,7 @@ fn Replay.end(edit self, report: Report) {
     bin.counts += counts
     bin.ms += job.sweep.dwell_ms
     bin.exposure += job.sweep.dwell_ms * @tray.instruments[job.instrument].brightness
+    if job.purpose is :survey { bin.survey_exposure = bin.exposure }
   }
 
   edit totals = @samples[job.sample]

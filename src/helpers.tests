@@ -50,7 +50,7 @@ pub fn tray_of(
 }
 
 // A pattern of 300 steps with no noise. Each peak is a step and a height. The heights and the
-// background are counts for an exposure of 1000.
+// background are counts for an exposure of 1000, which is the survey's.
 pub fn smooth_bins(
   background: fn(Int) -> F64,
   peaks: [(Int, F64)],
@@ -60,7 +60,7 @@ pub fn smooth_bins(
     rate = background(step)
       + peaks.sum(((center, height)) => height * (-F64((step - center).pow(2)) / 5.78).exp())
     counts = (rate * F64(exposure(step)) / 1000.0).round().to_int() else panic("too many counts")
-    Bin { counts, ms: exposure(step), exposure: exposure(step) }
+    Bin { counts, ms: exposure(step), exposure: exposure(step), survey_exposure: 1000 }
   })
 }
 

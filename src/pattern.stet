@@ -13,7 +13,8 @@ pub data Scan {
 
 // The totals at one step. `exposure` is milliseconds times brightness. Rates are worked out from
 // it, since a stretch that a brighter instrument rescanned would otherwise look like a peak.
-pub data Bin { counts: Int = 0, ms: Int = 0, exposure: Int = 0 }
+// `survey_exposure` is the part that came from the first scan at this step.
+pub data Bin { counts: Int = 0, ms: Int = 0, exposure: Int = 0, survey_exposure: Int = 0 }
 
 spec fn counts_at(scan: Scan, step: Int) -> Int {
   if 0 <= step - scan.first_step < scan.counts.size {
@@ -92,6 +93,7 @@ pub fn Pattern.add(edit self, take scan: Scan) {
 
   for offset, counts in scan.counts {
     edit bin = @bins[scan.first_step + offset]
+    if bin.ms == 0 { bin.survey_exposure = scan.dwell_ms * scan.brightness }
     bin.counts += counts
     bin.ms += scan.dwell_ms
     bin.exposure += scan.dwell_ms * scan.brightness

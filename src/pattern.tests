@@ -7,9 +7,9 @@ test "overlapping scans add up step by step" {
   pattern.add(scan(1, 0, [1, 2, 3]))
   pattern.add(Scan { ..scan(2, 1, [20]), dwell_ms: 7, brightness: 300 })
   expect pattern.bins == [
-    Bin { counts: 1, ms: 10, exposure: 1000 },
-    Bin { counts: 22, ms: 17, exposure: 3100 },
-    Bin { counts: 3, ms: 10, exposure: 1000 },
+    Bin { counts: 1, ms: 10, exposure: 1000, survey_exposure: 1000 },
+    Bin { counts: 22, ms: 17, exposure: 3100, survey_exposure: 1000 },
+    Bin { counts: 3, ms: 10, exposure: 1000, survey_exposure: 1000 },
     Bin {},
   ]
 }

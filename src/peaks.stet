@@ -10,11 +10,11 @@ const hint_clarity = 2.5       // Noise often reaches this, but it's worth a sec
 pub const certain_clarity = 5  // Noise almost never reaches this.
 
 // A hint of noise often outlasts a rescan, only lower, and each rescan costs four times the last.
-// So a hint is dropped once it's so low that a survey would have given it less than this clarity.
+// So a hint is dropped once it's so low that the survey would have given it less than this clarity.
 const min_survey_clarity = 1.25
 
 // Some steps taken together. `position` is their average, weighted by exposure.
-pub data Stretch { steps: Size, counts: F64, exposure: F64, position: F64 }
+pub data Stretch { steps: Size, counts: F64, exposure: F64, survey_exposure: F64, position: F64 }
 
 // A stretch that may hold a peak, and the background on each side of it.
 pub data Evidence { left: Stretch, top: Stretch, right: Stretch }
@@ -36,8 +36,11 @@ fn Stretch.at_level(self, level: F64) -> Stretch {
 
 fn Stretch.raised_to(self, level: F64) -> Stretch { @at_level(max(level, @level())) }
 
-fn Evidence.at_level(self, level: F64) -> Evidence {
-  Evidence { left: @left.at_level(level), top: @top.at_level(level), right: @right.at_level(level) }
+fn Stretch.as_surveyed(self) -> Stretch { @at_level(@survey_exposure / F64(@steps)) }
+
+// The evidence that the survey alone would have given, at the rates that are known now.
+fn Evidence.as_surveyed(self) -> Evidence {
+  Evidence { left: @left.as_surveyed(), top: @top.as_surveyed(), right: @right.as_surveyed() }
 }
 
 // The evidence to expect once each stretch has reached this level, if its rate stays the same.
@@ -86,10 +89,8 @@ pub fn Peak.center(self, bins: [Bin]) -> F64 {
 
 // Returns the peaks and the hints of peaks, from low angles to high.
 pub fn find(bins: [Bin]) -> List<Peak> {
-  require bins.all(bin => bin.exposure > 0)
+  require bins.all(bin => 0 < bin.survey_exposure <= bin.exposure)
   claim every peak in result { peak.first_step < peak.step < peak.last_step < bins.size }
-
-  survey_level = F64(bins.map(bin => bin.exposure).min() else return [])
 
   // A strong peak in a faint one's flank would hide it. So each pass takes the peaks that it's
   // certain of out of the background, until there are no more.
@@ -103,8 +104,7 @@ pub fn find(bins: [Bin]) -> List<Peak> {
 
     if not background.any(step => is_under_peak[step]) {
       return found.filter(
-        peak => peak.is_certain()
-          or peak.evidence.at_level(survey_level).clarity() >= min_survey_clarity
+        peak => peak.is_certain() or peak.evidence.as_surveyed().clarity() >= min_survey_clarity
       )
     }
 
@@ -145,14 +145,15 @@ fn measure_each_step(bins: [Bin], background: [Int]) -> List<Peak> {
 }
 
 fn pool(bins: [Bin], steps: [Int]) -> Stretch {
-  var counts = 0.0, exposure = 0.0, moment = 0.0
+  var counts = 0.0, exposure = 0.0, survey_exposure = 0.0, moment = 0.0
   for step in steps {
     counts += F64(bins[step].counts)
     exposure += F64(bins[step].exposure)
+    survey_exposure += F64(bins[step].survey_exposure)
     moment += F64(bins[step].exposure) * F64(step)
   }
 
-  Stretch { steps: steps.size, counts, exposure, position: moment / exposure }
+  Stretch { steps: steps.size, counts, exposure, survey_exposure, position: moment / exposure }
 }
 
 // A peak gives hints at the steps around it too. This keeps each that's as clear as its neighbors,

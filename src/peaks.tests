@@ -6,7 +6,7 @@ fn steps_found(peaks: [(Int, F64)]) -> List<Int> {
 }
 
 test "clarity is the height over its standard error" {
-  var bins = List.filled(100, Bin { counts: 100, ms: 1, exposure: 1 })
+  var bins = List.filled(100, Bin { counts: 100, ms: 1, exposure: 1, survey_exposure: 1 })
   for step in 47..=53 { bins[step].counts = 131 }
   [peak] = find(bins) else panic("there's one peak")
   expect (peak.step, peak.first_step, peak.last_step) == (50, 31, 69)
@@ -59,15 +59,18 @@ test "a long rescan of a sloping background isn't a peak" {
 }
 
 test "flanks that are empty by chance don't make a peak" {
-  var bins = List.filled(100, Bin { counts: 0, ms: 1, exposure: 1 })
-  for step in 47..=53 { bins[step] = Bin { counts: 100, ms: 1000, exposure: 1000 } }
+  var bins = List.filled(100, Bin { counts: 0, ms: 1, exposure: 1, survey_exposure: 1 })
+  for step in 47..=53 {
+    bins[step] = Bin { counts: 100, ms: 1000, exposure: 1000, survey_exposure: 1 }
+  }
+
   expect find(bins).is_empty()
 }
 
 test "any counts give peaks that are apart and in order" (readings: List<(u16, u8)>) {
   bins = List.filled_by(readings.size * 9, step => {
     (counts, ms) = readings[step / 9]
-    Bin { counts, ms: Int(ms) + 1, exposure: Int(ms) + 1 }
+    Bin { counts, ms: Int(ms) + 1, exposure: Int(ms) + 1, survey_exposure: 1 }
   })
 
   found = find(bins)
