@@ -91,3 +91,11 @@ test "frequent aborts slow a request down, but don't stop it" {
   expect night.ended.count(report => report.outcome is :aborted(_)) > 5
   expect night.clarities(0).min() is some(lowest) and lowest >= 150.0
 }
+
+test "a long request doesn't put an instrument that often aborts out of service" {
+  set_time_limit(120s)
+  machine = instrument("cu", more: `, "aborts_per_hour": 120`)
+  night = play(tray_of(480, [machine], [faint("s", 500)]), each(1..=3))
+  expect night.stations[0].is_in_service()
+  expect night.clarities(0).min() is some(lowest) and lowest >= 500.0
+}
