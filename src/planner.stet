@@ -1,4 +1,5 @@
 // Decides what each idle instrument does next. It only proposes jobs, and the Night checks them.
+import ./faults
 import ./needs { Need }
 import ./night { Night }
 import ./orders { Job, Order, Purpose, Report, Sweep }
@@ -51,6 +52,12 @@ spec fn is_needed(job: Job, sample_needs: [List<Need>]) -> Bool {
       and job.sweep.first_step + job.sweep.steps <= need.last_step + 1
 }
 
+// Empty scans put an instrument out of service, and long steps would cause them on a working one.
+// So once it has had one, no step is longer than a survey's.
+spec fn is_fair_trial(job: Job, log: [Report], tray: Tray) -> Bool {
+  faults.empty_scans_in_a_row(log, job.instrument) <= 0 or job.sweep.dwell_ms <= tray.survey_ms
+}
+
 pub fn Planner.new(take tray: Tray) -> Planner {
   sample_needs = List.filled(tray.samples.size, List<Need>())
   Planner { night: Night.new(tray), sample_needs }
@@ -71,6 +78,7 @@ pub fn Planner.start_jobs(edit self) -> List<Order> {
   claim @night.started == old @night.started + result
   claim @night.ended == old @night.ended and @night.now == old @night.now
   claim every order in result { is_needed(order.job, @sample_needs) }
+  claim every order in result { is_fair_trial(order.job, @night.ended, @night.tray) }
 
   var started = List<Order>()
   loop {
