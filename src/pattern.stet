@@ -42,6 +42,7 @@ pub type Pattern {
   // The totals at each step are the exact sums over the scans.
   claim every step, bin in @bins { is_sum_of(bin, @scans, step) }
   claim every bin in @bins { 0 <= bin.ms <= bin.exposure }
+  claim every bin in @bins { bin.ms == 0 or 0 < bin.survey_exposure <= bin.exposure }
   // No scan has counts that fall outside the bins.
   claim every scan in @scans { scan.first_step + scan.counts.size <= @bins.size }
   // No scan is included twice.
