@@ -32,7 +32,7 @@ Sharing the night
 Faults
 - An aborted scan keeps the steps that it finished, and a survey carries on from there. If it has to move to another wavelength it starts again, and the unfinished pattern is saved separately. A sample's row in the report is about just one pattern, the one whose survey got furthest.
 - A jam costs a sample change. An instrument gives up on a sample after three jams in a row.
-- An instrument is out of service for the night after five scans in a row that were aborted before their first step ended.
+- An instrument is out of service for the night after five scans in a row that were aborted before their first step ended. After one such scan, its steps are no longer than a survey's until it counts something.
 
 The tray
 - Wavelengths are the same only if their numbers are equal, so 1.5406 and 1.540598 aren't combined.

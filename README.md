@@ -68,7 +68,7 @@ Proved of the night in memory, for any tray and whatever the instruments report:
 - **Sums.** At every angle, the combined counts and counting times are the exact sums of the pattern's scans. Those are the scans that instruments reported for that sample, with none left out and none included twice.
 - **Wavelengths.** A pattern only has scans from instruments of one wavelength.
 - **Surveys first.** No rescan starts until each sample has been counted at every angle, or no instrument can load it. Until then, no angle of any pattern is counted for longer than `survey_ms`.
-- **Nobody is written off.** An instrument that takes a sample's holder and has its wavelength is only ruled out if the log shows three jams in a row with that sample, or five scans in a row that counted nothing.
+- **Nobody is written off.** An instrument that takes a sample's holder and has its wavelength is only ruled out if the log shows three jams in a row with that sample, or five scans in a row that counted nothing, of which the last four had steps no longer than a survey's.
 - **No double booking.** In the whole log, a scan had ended before the next one that needed its instrument or its sample began. Each is reported at most once, and ends by morning.
 - **No refused job.** Choosing and starting jobs always ends, and never crashes, so the planner never proposes a job that breaks these rules.
 - **No idle instrument.** Each time the planner has given out jobs, no idle instrument could finish a free sample's survey by morning. Once the surveys are over, none could fit in the next rescan of a free sample that has a weak peak at its wavelength.

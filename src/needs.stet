@@ -2,13 +2,13 @@
 import ./orders { Sweep }
 import ./pattern { Bin }
 import ./peaks { Evidence, Peak }
-import ./tray { Brightness }
+import ./tray { Brightness, Dwell }
 
 // Aiming a little high saves a string of tiny rescans when the noise is unlucky.
 const margin = 1.05
 
 // Between rescans the estimate is made again, and a more promising sample can take over.
-const max_rescan_ms = 600_000
+pub const max_rescan_ms = 600_000
 
 // The steps from `first_step` to `last_step` should each reach an exposure of `level`, which takes
 // `shortfall` more in all.
@@ -62,7 +62,13 @@ fn level_for(evidence: Evidence, goal: F64) -> F64 {
 pub fn Need.counting_ms(self, brightness: Brightness) -> F64 { @shortfall / F64(brightness) }
 
 // Returns the next rescan toward this need, or none if there's too little time left for one.
-pub fn Need.sweep(self, bins: [Bin], brightness: Brightness, available_ms: Int) -> Sweep? {
+pub fn Need.sweep(
+  self,
+  bins: [Bin],
+  brightness: Brightness,
+  available_ms: Int,
+  max_dwell_ms: Dwell = max_rescan_ms,
+) -> Sweep? {
   proved require @first_step <= @last_step < bins.size <= max_rescan_ms
   proved require every bin in bins { bin.exposure >= 0 }
   claim never panics
@@ -72,10 +78,11 @@ pub fn Need.sweep(self, bins: [Bin], brightness: Brightness, available_ms: Int) 
       and @first_step <= sweep.first_step
       and sweep.first_step + sweep.steps <= @last_step + 1
       and sweep.steps * sweep.dwell_ms <= min(available_ms, 600_000)
+      and sweep.dwell_ms <= max_dwell_ms
   }
 
   span = bins[@first_step..@last_step + 1]
-  longest_dwell = min(available_ms, max_rescan_ms) / span.size
+  longest_dwell = min(min(available_ms, max_rescan_ms) / span.size, max_dwell_ms)
   if longest_dwell < 1 { return none }
 
   lowest = span.map(bin => bin.exposure).min() else panic("a need has steps")

@@ -4,7 +4,7 @@ import ./needs { Need }
 import ./night { Night }
 import ./orders { Job, Order, Purpose, Report, Sweep }
 import ./peaks
-import ./tray { Tray }
+import ./tray { Dwell, Tray }
 
 // `sample_needs` has each sample's needs as of its latest scan.
 pub type Planner { pub readonly night: Night, sample_needs: List<List<Need>> }
@@ -141,6 +141,7 @@ fn Planner.best_rescan(self) -> Job? {
   proved require not @night.is_surveying()
   claim never panics
   claim if result is some(job) { @night.allows(job) and is_needed(job, @sample_needs) }
+  claim if result is some(job) { is_fair_trial(job, @night.ended, @night.tray) }
   claim if result is none {
     every instrument: Size, sample: Size { not @could_rescan(instrument, sample) }
   }
@@ -154,13 +155,26 @@ fn Planner.best_rescan(self) -> Job? {
     if best is not none and ms >= best_ms { continue }
 
     available_ms = @available_ms(instrument, sample)
-    sweep =
-      @sample_needs[sample][0].sweep(pattern.bins, machine.brightness, available_ms) else continue
+    sweep = @sample_needs[sample][0].sweep(
+      pattern.bins,
+      machine.brightness,
+      available_ms,
+      @max_dwell_ms(instrument),
+    ) else continue
     best = Job { instrument, sample, purpose: :rescan, sweep }
     best_ms = ms
   }
 
   best
+}
+
+// After a scan that counted nothing, short steps show whether the instrument is really broken.
+fn Planner.max_dwell_ms(self, instrument: Size) -> Dwell {
+  if @night.stations[instrument].empty_scans > 0 {
+    @night.tray.survey_ms
+  } else {
+    needs.max_rescan_ms
+  }
 }
 
 fn Planner.wants(self, sample: Size, purpose: Purpose) -> Bool {
