@@ -36,6 +36,12 @@ test "a faint peak is found beside a strong one, and between two" {
   expect steps_found([(100, 50_000.0), (114, 30.0), (128, 9000.0)]) == [100, 114, 128]
 }
 
+test "a peak isn't hidden by a line that's too close to another, or to an end, to be found" {
+  expect steps_found([(100, 9000.0), (109, 6000.0), (126, 1000.0)]).has(126)
+  expect steps_found([(4, 9000.0), (22, 1000.0)]).has(22)
+  expect steps_found([(277, 1000.0), (295, 9000.0)]).has(277)
+}
+
 test "a very strong peak's tails aren't peaks" { expect steps_found([(100, 1e12)]) == [100] }
 
 test "peaks within ten steps are taken for one" {
