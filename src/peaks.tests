@@ -1,3 +1,4 @@
+import random
 import ./helpers { smooth_bins }
 
 fn steps_found(peaks: [(Int, F64)]) -> List<Int> {
@@ -40,6 +41,30 @@ test "a peak isn't hidden by a line that's too close to another, or to an end, t
   expect steps_found([(100, 9000.0), (109, 6000.0), (126, 1000.0)]).has(126)
   expect steps_found([(4, 9000.0), (22, 1000.0)]).has(22)
   expect steps_found([(277, 1000.0), (295, 9000.0)]).has(277)
+}
+
+// This goes by the lines that are really there, and not by how the finder works.
+test "a clear line is found if it stands apart, whatever else is in the pattern" {
+  set_time_limit(120s)
+  heights = [30.0, 150.0, 2000.0, 100_000.0]
+  first = each(0, 110, 220)
+  var rng = random.new(first), lines_tried = 0
+  for _ in 0..400 {
+    lines = List.filled_by(4, _ => (first + rng.below(80), heights[rng.below(4)]))
+    found = steps_found(lines)
+    bare =
+      List.filled_by(300, step => step).filter(step => lines.all(line => (line.0 - step).abs() > 7))
+    for (step, height) in lines {
+      is_apart = lines.count(line => (line.0 - step).abs() < 15) == 1
+      has_background = min(bare.count(it => it < step), bare.count(it => it > step)) >= 3
+      if height < 150.0 or not is_apart or not has_background { continue }
+
+      expect found.any(center => (center - step).abs() <= 1)
+      lines_tried += 1
+    }
+  }
+
+  expect lines_tried > 200
 }
 
 test "a very strong peak's tails aren't peaks" { expect steps_found([(100, 1e12)]) == [100] }
