@@ -18,10 +18,10 @@ SPEC.md is a brief, so these are guesses that the owner should confirm.
 ## Other rules
 Peaks
 - A bump with a clarity of 2.5 is a hint, and one of 5 is a peak. A request for less than 5 is treated as 5, since noise reaches less.
-- A peak's height is measured over 7 steps, against the nearest 12 on each side that are over 7 steps from it and from every other peak. The error is worked out as if no part's rate were below that of all three together, so a tall peak's clarity is understated.
+- A peak's height is measured over 7 steps, against the nearest 12 on each side that are over 7 steps from it and from every other peak. A step that stands clearly, and over 5%, above others within 19 steps is left out too, unless that side has no other. The error is worked out as if no part's rate were below that of all three together, so a tall peak's clarity is understated.
 - A hint is counted until it's a peak, or falls below 2.5, or is so low that the survey's exposure at its angles would have given it less than 1.25. A request with an open hint isn't met.
 - A sample that shows no peak and no hint gets no more time, and its request isn't met.
-- Peaks within 0.2° of each other are taken for one, and none is looked for within 0.2° of either end of the range. Simulated peaks are all 0.08° wide.
+- Peaks within 0.2° of each other are taken for one, and none is looked for within 0.2° of either end of the range. A peak can be missed if lines leave no background between it and an end. Simulated peaks are all 0.08° wide.
 
 Sharing the night
 - Samples that the fewest instruments can load are surveyed first. A survey that couldn't finish by morning isn't begun.

@@ -12,13 +12,27 @@ data Bump { step: Int, height: F64, clarity: F64, clarity_in_survey: F64 }
 
 // Measures the seven steps around `center` against the nearest twelve of background on each side.
 // `surveyed` has the exposure that the survey gave each step.
-fn bump_at(bins: [Bin], surveyed: [Int], center: Int, is_background: [Bool]) -> Bump {
+fn bump_at(
+  bins: [Bin],
+  surveyed: [Int],
+  center: Int,
+  is_background: [Bool],
+  is_raised: [Bool],
+) -> Bump {
   steps = List.filled_by(bins.size, step => step)
   background = steps.filter(step => is_background[step])
+  sides = [
+    background.filter(step => step < center - 7),
+    background.filter(step => step > center + 7),
+  ].map(side => {
+    low = side.filter(step => not is_raised[step])
+    if low.size > 0 { low } else { side }
+  })
+
   parts: List<List<Int>> = [
-    copy background.filter(step => step < center - 7).last_items(12),
+    copy sides[0].last_items(12),
     steps.filter(step => (step - center).abs() <= 3),
-    copy background.filter(step => step > center + 7).first_items(12),
+    copy sides[1].first_items(12),
   ]
   exposures = parts.map(part => F64(part.sum(step => bins[step].exposure)))
   rates = List.filled_by(3, at => F64(parts[at].sum(step => bins[step].counts)) / exposures[at])
@@ -45,10 +59,29 @@ fn standard_error(weights: [F64], rates: [F64], exposures: [F64]) -> F64 {
   [0, 1, 2].sum(at => weights[at] * weights[at] * max(rates[at], overall) / exposures[at]).sqrt()
 }
 
+// Its rate is five standard errors more than 5% above that of any three steps in a row within 19.
+fn stands_out(bins: [Bin], step: Int) -> Bool {
+  exposure = F64(bins[step].exposure)
+  rate = F64(bins[step].counts) / exposure
+  for middle in max(step - 18, 1)..=min(step + 18, bins.size - 2) {
+    three = bins[middle - 1..middle + 2]
+    other_exposure = F64(three.sum(bin => bin.exposure))
+    other_rate = F64(three.sum(bin => bin.counts)) / other_exposure
+    error = (rate * (1.0 / exposure + 1.0 / other_exposure)).sqrt()
+    if rate > 1.05 * other_rate + 5.0 * error { return true }
+  }
+
+  false
+}
+
 fn plain_find(bins: [Bin], surveyed: [Int]) -> List<Bump> {
+  is_raised = List.filled_by(bins.size, step => stands_out(bins, step))
   var is_background = List.filled(bins.size, true)
   loop {
-    bumps = List.filled_by(bins.size - 20, at => bump_at(bins, surveyed, at + 10, is_background))
+    bumps = List.filled_by(
+      bins.size - 20,
+      at => bump_at(bins, surveyed, at + 10, is_background, is_raised),
+    )
     summits = bumps.filter(
       bump => bump.clarity >= 2.5
         and not bumps.any(
@@ -221,7 +254,15 @@ test "clarity is no more than repeating the measurement shows, however uneven th
       seed,
     )
     bins = night.samples[0].patterns[0].bins
-    heights.push(bump_at(bins, survey_exposures(night), 50, List.filled(101, true)).height)
+    heights.push(
+      bump_at(
+        bins,
+        survey_exposures(night),
+        50,
+        List.filled(101, true),
+        List.filled(101, false),
+      ).height
+    )
     peak =
       peaks.find(bins).first_where(peak => (peak.step - 50).abs() <= 3) else panic("it's found")
     clarities.push(peak.clarity)

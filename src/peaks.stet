@@ -4,7 +4,7 @@ import ./pattern { Bin }
 const top_reach = 3        // A peak is measured over this many steps on each side of its center.
 const foot_reach = 7       // Its tails can be ignored beyond this many.
 const flank_steps = 12     // The background on each side is measured over this many steps,
-const min_flank_steps = 3  // or at least this many, near the ends of the pattern.
+const min_flank_steps = 3  // and a peak needs room for this many at each end of the pattern.
 
 const hint_clarity = 2.5       // Noise often reaches this, but it's worth a second look.
 pub const certain_clarity = 5  // Noise almost never reaches this.
@@ -12,6 +12,9 @@ pub const certain_clarity = 5  // Noise almost never reaches this.
 // A hint of noise often outlasts a rescan, only lower, and each rescan costs four times the last.
 // So a hint is dropped once it's so low that the survey would have given it less than this clarity.
 const min_survey_clarity = 1.25
+
+// Between a peak and the far side of its flank, the background changes by less than this factor.
+const max_background_rise = 1.05
 
 // Some steps taken together. `position` is their average, weighted by exposure.
 pub data Stretch { steps: Size, counts: F64, exposure: F64, survey_exposure: F64, position: F64 }
@@ -92,11 +95,13 @@ pub fn find(bins: [Bin]) -> List<Peak> {
   require bins.all(bin => 0 < bin.survey_exposure <= bin.exposure)
   claim every peak in result { peak.first_step < peak.step < peak.last_step < bins.size }
 
+  is_raised = raised_steps(bins)
+
   // A strong peak in a faint one's flank would hide it. So each pass takes the peaks that it's
   // certain of out of the background, until there are no more.
   var background = List.filled_by(bins.size, step => step)
   loop {
-    found = separate_summits(measure_each_step(bins, background))
+    found = separate_summits(measure_each_step(bins, background, is_raised))
     var is_under_peak = List.filled(bins.size, false)
     for peak in found.filter(peak => peak.is_certain()) {
       for step in peak.step - foot_reach..=peak.step + foot_reach { is_under_peak[step] = true }
@@ -112,21 +117,44 @@ pub fn find(bins: [Bin]) -> List<Peak> {
   }
 }
 
+// Marks the steps that stand above some stretch near them. A line that's too close to another,
+// or to an end, isn't found as a peak, but in a flank it would hide one all the same.
+fn raised_steps(bins: [Bin]) -> List<Bool> {
+  reach = foot_reach + flank_steps
+  steps = List.filled_by(bins.size, step => step)
+  stretches = List.filled_by(
+    max(bins.size - min_flank_steps + 1, 0),
+    first => pool(bins, steps[first..first + min_flank_steps]),
+  )
+  steps.map(step => {
+    own = pool(bins, [step])
+    near = stretches[max(step - reach, 0)..min(step + reach - min_flank_steps + 2, stretches.size)]
+    near.any(other => own.stands_above(other))
+  })
+}
+
+// Neither noise nor the background's slope could make this rate so much higher than the other.
+fn Stretch.stands_above(self, other: Stretch) -> Bool {
+  height = @rate() - other.rate() * max_background_rise
+  height > F64(certain_clarity) * (@rate() / @exposure + @rate() / other.exposure).sqrt()
+}
+
 // Tries each step that has background on both sides as a peak's center, and keeps the hints.
-fn measure_each_step(bins: [Bin], background: [Int]) -> List<Peak> {
+fn measure_each_step(bins: [Bin], background: [Int], is_raised: [Bool]) -> List<Peak> {
   proved require background.is_sorted() and every step in background { 0 <= step < bins.size }
+  proved require is_raised.size == bins.size
   claim every peak in result { peak.first_step < peak.step < peak.last_step < bins.size }
 
+  low = background.filter(step => not is_raised[step])
   var hints = List<Peak>()
   for step in 0..bins.size {
-    left = background[..background.partition_point(other => other < step - foot_reach)].last_items(
-      flank_steps
-    )
-    right = background[
-      background.partition_point(other => other <= step + foot_reach)..
-    ].first_items(flank_steps)
-    if left.size < min_flank_steps or right.size < min_flank_steps { continue }
+    (below, above) = sides(background, step)
+    if below.size < min_flank_steps or above.size < min_flank_steps { continue }
 
+    // Raised steps stand in where a side has no others, which errs toward a lower clarity.
+    (low_below, low_above) = sides(low, step)
+    left = (if low_below.is_empty() { below } else { low_below }).last_items(flank_steps)
+    right = (if low_above.is_empty() { above } else { low_above }).first_items(flank_steps)
     top = List.filled_by(2 * top_reach + 1, offset => step - top_reach + offset)
     evidence = Evidence { left: pool(bins, left), top: pool(bins, top), right: pool(bins, right) }
     clarity = evidence.clarity()
@@ -142,6 +170,14 @@ fn measure_each_step(bins: [Bin], background: [Int]) -> List<Peak> {
   }
 
   hints
+}
+
+// Returns those of the steps that are beyond a peak's tails, below it and above it.
+fn sides(steps: [Int], center: Int) -> ([Int], [Int]) {
+  (
+    steps[..steps.partition_point(step => step < center - foot_reach)],
+    steps[steps.partition_point(step => step <= center + foot_reach)..],
+  )
 }
 
 fn pool(bins: [Bin], steps: [Int]) -> Stretch {

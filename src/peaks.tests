@@ -41,6 +41,7 @@ test "a peak isn't hidden by a line that's too close to another, or to an end, t
   expect steps_found([(100, 9000.0), (109, 6000.0), (126, 1000.0)]).has(126)
   expect steps_found([(4, 9000.0), (22, 1000.0)]).has(22)
   expect steps_found([(277, 1000.0), (295, 9000.0)]).has(277)
+  expect steps_found([(5, 100_000.0), (21, 150.0), (36, 2000.0), (53, 2000.0)]).has(53)
 }
 
 // This goes by the lines that are really there, and not by how the finder works.

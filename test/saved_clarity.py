@@ -10,11 +10,15 @@ def rows(path):
         return list(csv.DictReader(file))
 
 
-def clarity(counts, exposure, background, center, surveyed=None):
+def clarity(counts, exposure, background, raised, center, surveyed=None):
+    def flank(nearest_first):
+        low = [step for step in nearest_first if step not in raised]
+        return (low or nearest_first)[:12]
+
     parts = [
-        [step for step in background if step < center - 7][-12:],
+        flank([step for step in reversed(background) if step < center - 7]),
         range(center - 3, center + 4),
-        [step for step in background if step > center + 7][:12],
+        flank([step for step in background if step > center + 7]),
     ]
     exposures = [sum(exposure[step] for step in part) for part in parts]
     rates = [sum(counts[step] for step in part) / total for part, total in zip(parts, exposures)]
@@ -29,11 +33,21 @@ def clarity(counts, exposure, background, center, surveyed=None):
     return height / math.sqrt(sum(weight**2 * max(rate, overall) / total for weight, rate, total in zip(weights, rates, exposures)))
 
 
+def is_raised(counts, exposure, step):
+    rate = counts[step] / exposure[step]
+    for first in range(max(step - 19, 0), min(step + 18, len(counts) - 2)):
+        other = sum(exposure[first : first + 3])
+        if rate > 1.05 * sum(counts[first : first + 3]) / other + 5 * math.sqrt(rate / exposure[step] + rate / other):
+            return True
+    return False
+
+
 # Returns the step and the clarity of each peak and hint.
 def find(counts, exposure, surveyed):
     background = list(range(len(counts)))
+    raised = {step for step in background if is_raised(counts, exposure, step)}
     while True:
-        at = {step: clarity(counts, exposure, background, step) for step in range(10, len(counts) - 10)}
+        at = {step: clarity(counts, exposure, background, raised, step) for step in range(10, len(counts) - 10)}
         kept = []
         for step in sorted(at, key=lambda step: -at[step]):
             is_summit = at[step] >= max(2.5, at.get(step - 1, 0), at.get(step + 1, 0))
@@ -44,7 +58,7 @@ def find(counts, exposure, surveyed):
             return [
                 (step, at[step])
                 for step in sorted(kept)
-                if at[step] >= 5 or clarity(counts, exposure, background, step, surveyed) >= 1.25
+                if at[step] >= 5 or clarity(counts, exposure, background, raised, step, surveyed) >= 1.25
             ]
         background = rest
 
