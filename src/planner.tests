@@ -1,4 +1,4 @@
-import ./helpers { instrument, play, sample, tray_of }
+import ./helpers { instrument, play, sample, spacing_for, tray_of }
 
 // Its peak has a clarity of about 10 after the survey, and is at step 332 for 1.5406 Å.
 fn faint(name: Str, clarity: Int, more: Str = "") -> Text {
@@ -22,6 +22,16 @@ test "a faint peak gets the counting, and a strong one gets none" {
   expect bins[332].ms > 2000 and bins[43].ms == 100
   expect night.jobs(:rescan).all(job => job.sweep.steps <= 60)
   expect night.now < 10 * 60_000  // It stops when there's nothing left to do.
+}
+
+test "a faint peak in a crowd is rescanned without the strong ones around it" {
+  lines = List.filled_by(
+    30,
+    at => (spacing_for(22.0 + 0.28 * F64(at), 1.5406), if at == 15 { 300.0 } else { 50_000.0 }),
+  )
+  night = play(tray_of(15, [instrument("cu")], [sample("s", 50, lines)]))
+  expect night.jobs(:rescan).map(job => job.sweep.steps).max() is some(widest) and widest <= 39
+  expect night.clarities(0).size == 30 and night.clarities(0).all(clarity => clarity >= 50.0)
 }
 
 test "instruments survey at the same time, and the sample with the least choice goes first" {
