@@ -6,8 +6,8 @@ import ./pattern { Bin }
 import ./peaks { Peak }
 import ./tray { Tray }
 
-// One sample's totals by wavelength, and its peaks that aren't clear yet, with the weakest first.
-data Totals { bins: Map<Text, List<Bin>> = Map(), surveyed_at: Text? = none, weak: List<Peak> = [] }
+// One sample's totals by wavelength, and its peaks. The weak ones have the weakest first.
+data Totals { bins: Map<Text, List<Bin>> = Map(), surveyed_at: Text? = none, weak: List<Peak> = [], clear: List<Peak> = [] }
 
 data Replay {
   tray: Tray,
@@ -58,6 +58,7 @@ fn Replay.begin(edit self, order: Order) {
       expect totals.surveyed_at == @wavelength(job.instrument) and totals.weak.size > 0
       expect totals.weak[0].first_step <= sweep.first_step
       expect sweep.first_step + sweep.steps - 1 <= totals.weak[0].last_step
+      expect not totals.clear.any(peak => 0 <= peak.step - sweep.first_step < sweep.steps)
       expect sweep.steps * sweep.dwell_ms <= 10 * 60_000
     }
   }
@@ -89,8 +90,9 @@ fn Replay.end(edit self, report: Report) {
   if bins.all(bin => bin.ms > 0) {
     goal = F64(max(@tray.samples[job.sample].clarity, 5))
     totals.surveyed_at = wavelength
-    totals.weak =
-      peaks.find(bins).filter(peak => peak.clarity < goal).sorted_by(peak => peak.clarity)
+    found = peaks.find(bins)
+    totals.clear = found.filter(peak => peak.clarity >= goal)
+    totals.weak = found.filter(peak => peak.clarity < goal).sorted_by(peak => peak.clarity)
   }
 
   totals.bins[wavelength] = bins

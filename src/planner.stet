@@ -78,6 +78,8 @@ pub fn Planner.start_jobs(edit self) -> List<Order> {
   claim @night.started == old @night.started + result
   claim @night.ended == old @night.ended and @night.now == old @night.now
   claim every order in result { is_needed(order.job, @sample_needs) }
+  // A rescan is never wider than a peak and its two flanks.
+  claim every order in result { order.job.purpose is :survey or order.job.sweep.steps <= 39 }
   claim every order in result { is_fair_trial(order.job, @night.ended, @night.tray) }
 
   var started = List<Order>()
