@@ -26,7 +26,7 @@ Peaks
 Sharing the night
 - Samples that the fewest instruments can load are surveyed first. A survey that couldn't finish by morning isn't begun.
 - Extra time goes to the request that can be finished soonest, counting the sample change. Within a sample, the weakest peak goes first.
-- A rescan covers one peak and the background beside it, and counts for at most 10 minutes. A sample may move between instruments of the wavelength that it was surveyed at.
+- A rescan covers one peak and the background beside it, and counts for at most 10 minutes, and 16 s at each step. If other lines lie between them, the peak and its background are rescanned separately, the least counted first. A sample may move between instruments of the wavelength that it was surveyed at.
 - An instrument is never idle while it could do a survey that fits, or, once the surveys are over, a rescan of a free sample's weakest peak. The night ends early if there's neither.
 
 Faults

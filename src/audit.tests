@@ -7,7 +7,12 @@ import ./peaks { Peak }
 import ./tray { Tray }
 
 // One sample's totals by wavelength, and its peaks. The weak ones have the weakest first.
-data Totals { bins: Map<Text, List<Bin>> = Map(), surveyed_at: Text? = none, weak: List<Peak> = [], clear: List<Peak> = [] }
+data Totals {
+  bins: Map<Text, List<Bin>> = Map(),
+  surveyed_at: Text? = none,
+  weak: List<Peak> = [],
+  clear: List<Peak> = [],
+}
 
 data Replay {
   tray: Tray,
@@ -56,8 +61,7 @@ fn Replay.begin(edit self, order: Order) {
     :rescan => {
       expect not @is_anyone_waiting()
       expect totals.surveyed_at == @wavelength(job.instrument) and totals.weak.size > 0
-      expect totals.weak[0].first_step <= sweep.first_step
-      expect sweep.first_step + sweep.steps - 1 <= totals.weak[0].last_step
+      for offset in 0..sweep.steps { expect totals.weak[0].steps.has(sweep.first_step + offset) }
       expect not totals.clear.any(peak => 0 <= peak.step - sweep.first_step < sweep.steps)
       expect sweep.steps * sweep.dwell_ms <= 10 * 60_000
     }
@@ -111,7 +115,7 @@ fn Replay.expect_no_work_is_waiting(self) {
         expect ms_left < @uncounted_steps(instrument, sample) * @tray.survey_ms
       } else if not is_anyone_waiting and totals.surveyed_at == @wavelength(instrument) {
         // The shortest rescan counts for a millisecond at each step.
-        if totals.weak.first() is some(peak) { expect ms_left <= peak.last_step - peak.first_step }
+        if totals.weak.first() is some(peak) { expect ms_left < peak.steps.size }
       }
     }
   }

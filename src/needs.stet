@@ -8,10 +8,15 @@ import ./tray { Brightness, Dwell }
 const margin = 1.05
 
 // Between rescans the estimate is made again, and a more promising sample can take over.
-pub const max_rescan_ms = 600_000
+const max_rescan_ms = 600_000
 
-// The steps from `first_step` to `last_step` should each reach an exposure of `level`, which takes
-// `shortfall` more in all.
+// A short run of steps gets little longer at each than a whole peak would, so it doesn't get far
+// ahead.
+pub const longest_dwell_ms: Dwell = 16_000
+
+// A peak's steps should each reach an exposure of `level`, which takes `shortfall` more in all.
+// They may have gaps, and the run from `first_step` to `last_step` has the one that's furthest
+// behind.
 pub data Need { first_step: Size, last_step: Size, level: F64, shortfall: F64 }
 
 // Noise alone can look like a peak of clarity 3 or 4, so asking for less than 5 doesn't count.
@@ -23,32 +28,46 @@ spec fn is_weak(peak: Peak, requested: Int) -> Bool {
   not (peak.clarity >= F64(requested) and peak.clarity >= 5.0)
 }
 
-// There's a need if any peak is weak, and each need has just the steps of a weak peak's evidence.
+// There's a need if any peak is weak, and each need only has steps of a weak peak and its flanks.
 pub spec fn match_weak_peaks(wanted: [Need], found: [Peak], requested: Int) -> Bool {
   (wanted.size > 0 or every peak in found { not is_weak(peak, requested) })
     and every need in wanted {
       any peak in found {
         is_weak(peak, requested)
-          and peak.first_step == need.first_step
-          and peak.last_step == need.last_step
+          and every step in need.first_step..=need.last_step { peak.steps.has(step) }
       }
     }
 }
 
 // Returns a need for each peak that isn't clear yet, with the weakest first.
 pub fn estimate(bins: [Bin], found: [Peak], requested: Int) -> List<Need> {
-  proved require every peak in found { peak.first_step <= peak.last_step < bins.size }
+  proved require every peak in found { peak.fits(bins.size) }
   claim every need in result { need.first_step <= need.last_step < bins.size }
+  claim every need in result { need.last_step - need.first_step < peaks.max_steps }
   claim match_weak_peaks(result, found, requested)
 
   found.filter(peak => not is_clear(peak, requested)).sorted_by(peak => peak.clarity).map(peak => {
     // Most hints are noise, so a hint only gets enough time to find out.
     goal = if peak.is_certain() { requested } else { peaks.certain_clarity }
     level = level_for(peak.evidence, F64(goal) * margin)
-    shortfall =
-      bins[peak.first_step..peak.last_step + 1].sum(bin => max(level - F64(bin.exposure), 0.0))
-    Need { first_step: peak.first_step, last_step: peak.last_step, level, shortfall }
+    shortfall = peak.steps.sum(step => max(level - F64(bins[step].exposure), 0.0))
+    least_counted =
+      peak.steps.find_min_by(step => bins[step].exposure) else panic("a peak has steps")
+    (first_step, last_step) = run_around(peak.steps, least_counted)
+    Need { first_step, last_step, level, shortfall }
   })
+}
+
+// Returns the first and the last of the consecutive steps that include the one at this position.
+fn run_around(steps: [Int], at: Size) -> (Int, Int) {
+  proved require at < steps.size
+  claim 0 <= result.1 - result.0 < steps.size
+  claim every step in result.0..=result.1 { steps.has(step) }
+
+  var first = at, last = at
+  while first > 0 and steps[first - 1] == steps[first] - 1 { first -= 1 }
+  while last + 1 < steps.size and steps[last + 1] == steps[last] + 1 { last += 1 }
+  (steps[first], steps[last])
 }
 
 // Finds an exposure for each step that would give this clarity, if the rates stay as they are. It's
@@ -67,7 +86,7 @@ pub fn Need.sweep(
   bins: [Bin],
   brightness: Brightness,
   available_ms: Int,
-  max_dwell_ms: Dwell = max_rescan_ms,
+  max_dwell_ms: Dwell = longest_dwell_ms,
 ) -> Sweep? {
   proved require @first_step <= @last_step < bins.size <= max_rescan_ms
   proved require every bin in bins { bin.exposure >= 0 }

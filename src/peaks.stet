@@ -6,6 +6,9 @@ const foot_reach = 7       // Its tails can be ignored beyond this many.
 const flank_steps = 12     // The background on each side is measured over this many steps,
 const min_flank_steps = 3  // and a peak needs room for this many at each end of the pattern.
 
+const body_reach = foot_reach + top_reach  // No other peak is found within this many steps.
+pub const max_steps = 2 * (body_reach + flank_steps) + 1  // in a peak and both of its flanks
+
 const hint_clarity = 2.5       // Noise often reaches this, but it's worth a second look.
 pub const certain_clarity = 5  // Noise almost never reaches this.
 
@@ -22,8 +25,13 @@ pub data Stretch { steps: Size, counts: F64, exposure: F64, survey_exposure: F64
 // A stretch that may hold a peak, and the background on each side of it.
 pub data Evidence { left: Stretch, top: Stretch, right: Stretch }
 
-// The evidence for a peak at `step` lies between `first_step` and `last_step`.
-pub data Peak { step: Size, first_step: Size, last_step: Size, evidence: Evidence, clarity: F64 }
+// `steps` are those of the peak at `step` and of its flanks, in order. They have gaps where other
+// lines are in between.
+pub data Peak { step: Size, steps: List<Int>, evidence: Evidence, clarity: F64 }
+
+pub spec fn Peak.fits(self, pattern_steps: Int) -> Bool {
+  1 <= @steps.size <= max_steps and every step in @steps { 0 <= step < pattern_steps }
+}
 
 pub fn Peak.is_certain(self) -> Bool { @clarity >= F64(certain_clarity) }
 
@@ -93,7 +101,7 @@ pub fn Peak.center(self, bins: [Bin]) -> F64 {
 // Returns the peaks and the hints of peaks, from low angles to high.
 pub fn find(bins: [Bin]) -> List<Peak> {
   require bins.all(bin => 0 < bin.survey_exposure <= bin.exposure)
-  claim every peak in result { peak.first_step < peak.step < peak.last_step < bins.size }
+  claim every peak in result { peak.fits(bins.size) }
 
   is_raised = raised_steps(bins)
 
@@ -143,7 +151,7 @@ fn Stretch.stands_above(self, other: Stretch) -> Bool {
 fn measure_each_step(bins: [Bin], background: [Int], is_raised: [Bool]) -> List<Peak> {
   proved require background.is_sorted() and every step in background { 0 <= step < bins.size }
   proved require is_raised.size == bins.size
-  claim every peak in result { peak.first_step < peak.step < peak.last_step < bins.size }
+  claim every peak in result { peak.fits(bins.size) }
 
   low = background.filter(step => not is_raised[step])
   var hints = List<Peak>()
@@ -159,13 +167,11 @@ fn measure_each_step(bins: [Bin], background: [Int], is_raised: [Bool]) -> List<
     evidence = Evidence { left: pool(bins, left), top: pool(bins, top), right: pool(bins, right) }
     clarity = evidence.clarity()
     if clarity >= hint_clarity {
-      hints.push(Peak {
-        step,
-        first_step: left[0],
-        last_step: right[right.size - 1],
-        evidence,
-        clarity,
-      })
+      // A summit can shift between passes, and leave its flanks a little further off than its foot.
+      first = max(left[left.size - 1] + 1, step - body_reach)
+      last = min(right[0] - 1, step + body_reach)
+      body = List.filled_by(last - first + 1, offset => first + offset)
+      hints.push(Peak { step, steps: left + body + right, evidence, clarity })
     }
   }
 
@@ -211,9 +217,7 @@ fn separate_summits(hints: [Peak]) -> List<Peak> {
 
   var kept = List<Peak>()
   for summit in summits.sorted_by(peak => -peak.clarity) {
-    if kept.all(other => (other.step - summit.step).abs() > foot_reach + top_reach) {
-      kept.push(summit)
-    }
+    if kept.all(other => (other.step - summit.step).abs() > body_reach) { kept.push(summit) }
   }
 
   kept.sorted_by(peak => peak.step)

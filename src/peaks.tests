@@ -10,7 +10,7 @@ test "clarity is the height over its standard error" {
   var bins = List.filled(100, Bin { counts: 100, ms: 1, exposure: 1, survey_exposure: 1 })
   for step in 47..=53 { bins[step].counts = 131 }
   [peak] = find(bins) else panic("there's one peak")
-  expect (peak.step, peak.first_step, peak.last_step) == (50, 31, 69)
+  expect peak.step == 50 and peak.steps == List.filled_by(39, offset => 31 + offset)
 
   // The overall rate is 107, and the two flanks have 24 steps.
   expect (peak.clarity - 31.0 / (131.0 / 7.0 + 107.0 / 24.0).sqrt()).abs() < 1e-9

@@ -11,7 +11,9 @@ pub type Planner { pub readonly night: Night, sample_needs: List<List<Need>> }
   claim @sample_needs.size == @night.samples.size
   claim every at, sample in @night.samples {
     every need in @sample_needs[at] {
-      sample.surveyed_at is not none and need.first_step <= need.last_step < sample.steps
+      sample.surveyed_at is not none
+        and need.first_step <= need.last_step < sample.steps
+        and need.last_step - need.first_step < peaks.max_steps
     }
   }
   // The needs are never stale: they're for the weak peaks of the pattern as it is now.
@@ -78,8 +80,9 @@ pub fn Planner.start_jobs(edit self) -> List<Order> {
   claim @night.started == old @night.started + result
   claim @night.ended == old @night.ended and @night.now == old @night.now
   claim every order in result { is_needed(order.job, @sample_needs) }
+
   // A rescan is never wider than a peak and its two flanks.
-  claim every order in result { order.job.purpose is :survey or order.job.sweep.steps <= 39 }
+  claim every order in result { order.job.purpose is :survey or order.job.sweep.steps <= 45 }
   claim every order in result { is_fair_trial(order.job, @night.ended, @night.tray) }
 
   var started = List<Order>()
@@ -175,7 +178,7 @@ fn Planner.max_dwell_ms(self, instrument: Size) -> Dwell {
   if @night.stations[instrument].empty_scans > 0 {
     @night.tray.survey_ms
   } else {
-    needs.max_rescan_ms
+    needs.longest_dwell_ms
   }
 }
 
