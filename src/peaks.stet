@@ -134,10 +134,16 @@ fn raised_steps(bins: [Bin]) -> List<Bool> {
     max(bins.size - min_flank_steps + 1, 0),
     first => pool(bins, steps[first..first + min_flank_steps]),
   )
+  rates = stretches.map(stretch => stretch.rate())
   steps.map(step => {
     own = pool(bins, [step])
-    near = stretches[max(step - reach, 0)..min(step + reach - min_flank_steps + 2, stretches.size)]
-    near.any(other => own.stands_above(other))
+    first = max(step - reach, 0)
+    end = min(step + reach - min_flank_steps + 2, stretches.size)
+
+    // The step's own error rules out most stretches, and that's much quicker to test.
+    highest = own.rate() - F64(certain_clarity) * (own.rate() / own.exposure).sqrt()
+    rates[first..end].any(rate => rate < highest)
+      and stretches[first..end].any(other => own.stands_above(other))
   })
 }
 
