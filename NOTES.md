@@ -2,10 +2,13 @@
 
 ## Open questions
 SPEC.md is a brief, so these are guesses that the owner should confirm.
-- **What is clarity?** Here it's a peak's height above the background, divided by the standard error of that height. A request is met when at least one peak was found, and every peak that was found is that clear. A peak too faint to leave a hint in the survey is never found, so it can be missing from a request that's met.
+- **What is clarity?** Here it's a peak's height above the background, divided by the standard error of that height. A request is met when at least one peak was found, and every peak that was found is that clear. A peak too faint to leave a hint in the survey is never found, so it can be missing from a request that's met. So can lines in a crowd, or near an end of the range. The alternative is to have the customer name the faintest peak that matters, and count every angle until it would show.
+- **Should a dim instrument survey a sample while a bright one is idle?** Here a survey goes to whichever is quickest, however dim, and a sample that shows nothing gets no more time. So a faint sample can end with "no peaks found" and most of the night unused. The alternatives are to prefer the brightest, or to survey blank samples again.
+- **Should clarity err on the low side?** Here it does, so that a flank that's empty by chance can't make a peak. In the tested nights it's typically 2% low, and 33% at worst, which costs counting time. The alternative is each part's own error, with more false peaks at low counts.
 - **What is a sample change?** Here it's the time that an instrument takes to swap one sample for another, and it can jam. Powders don't decay during the night.
 - **What is loadable?** Here a sample is loadable while some instrument that's in service takes its holder, has the wavelength that it asks for, and hasn't given up on it after repeated jams.
-- **How strict is "survey before extra time"?** Here no rescan starts until every loadable sample's survey has *finished*, even if that leaves instruments idle. If the surveys don't fit in the night, nobody gets a rescan.
+- **How strict is "survey before extra time"?** Here no rescan starts until every loadable sample's survey has *finished*, even if that leaves instruments idle. If the surveys don't fit in the night, nobody gets a rescan, even if just one sample is too slow ever to be surveyed. The others are then "out of time", however much of the night is left. The alternative is not to call that sample loadable.
+- **Should scans be saved as they end?** Here nothing is saved until the night ends or is stopped, so a kill, a crash or a power cut loses it. The same tray and seed give it again, which real instruments wouldn't.
 
 ## Rules that must always hold
 1. My combined counts and counting times are the exact sums of my scans.

@@ -10,18 +10,18 @@ That takes a moment, and prints this report:
     sample               wavelength  peaks  hints  asked  weakest  scans  counting  request
     quartz               1.5406          6      0     20     21.3     11   0:05:43  met
     talc-with-tremolite  1.789           5      0     50     50.7     19   0:34:05  met
-    rust                 1.789           5      0     60     61.0     17   0:27:32  met
-    kidney-stone         1.5406          4      0     40     43.1     17   0:12:16  met
+    rust                 1.789           5      0     60     60.3     17   0:26:52  met
+    kidney-stone         1.5406          4      0     40     40.4     17   0:12:00  met
     meteorite-dust       1.5406          3      0    400    401.1     40   5:45:38  met
-    bottle-glass         1.5406          0      0     10        -     12   0:13:08  not met: no peaks found
+    bottle-glass         1.5406          0      0     10        -     12   0:12:04  not met: no peaks found
     cracked-holder       -               0      0     10        -      0   0:00:00  not met: can't be loaded
 
     instrument  wavelength  scans  aborted  changes  jammed     busy  state
-    cu-new      1.5406         66        0       10       5  6:23:54  in service
-    cu-old      1.5406         14        0        7       3  0:47:32  in service
-    cobalt      1.789          36        0        8       3  1:20:37  in service
+    cu-new      1.5406         66        0       10       5  6:23:38  in service
+    cu-old      1.5406         14        0        7       3  0:46:28  in service
+    cobalt      1.789          36        0        8       3  1:19:58  in service
 
-    Requests met: 5 of 7. Night used: 6:41:06 of 8:00:00.
+    Requests met: 5 of 7. Night used: 6:40:02 of 8:00:00.
 
 `weakest` is the clarity of the least clear peak, which is its height above the background divided by its standard error. `hints` are possible peaks that there was no time to confirm or dismiss.
 
@@ -72,13 +72,13 @@ Proved of the night in memory, for any tray and whatever the instruments report:
 - **No double booking.** In the whole log, a scan had ended before the next one that needed its instrument or its sample began. Each is reported at most once, and ends by morning.
 - **No refused job.** Choosing and starting jobs always ends, and never crashes, so the planner never proposes a job that breaks these rules.
 - **No idle instrument.** Each time the planner has given out jobs, no idle instrument could finish a free sample's survey by morning. Once the surveys are over, none could fit in the next rescan of a free sample that has a weak peak at its wavelength.
-- **Narrow rescans.** A rescan only covers a peak or hint that isn't clear yet, and the background beside it.
+- **Narrow rescans.** A rescan is at most 45 steps wide, and only covers steps that the peak finder lists for a peak or hint that isn't clear yet.
 - **Met.** A request is called met exactly when its surveyed pattern has a peak, and every peak or hint found there has the clarity that was asked for, and at least 5.
 
 Where the proofs stop, these are only tested:
-- **Finding peaks and measuring their clarity,** which the last three proofs take as given. src/clarity.tests compares them with a plain model on drawn patterns with uneven exposures, and with the scatter of repeated measurements. test/saved_clarity.py works out the peaks and verdicts again from the saved patterns.
+- **Finding peaks and measuring their clarity,** which the last three proofs take as given. src/clarity.tests compares them with a plain model on drawn patterns with uneven exposures, and with the scatter of repeated measurements. test/saved_clarity.py works out the peaks and verdicts again from the saved files. src/peaks.tests checks that a clear line which stands apart is found, and src/audit.tests that no rescan covers a clear peak.
 - **That the planner is asked again after every report,** until nothing is running, and whether a job needs a sample change. src/whole_nights.tests plays nights with many ranges of angles and survey times, and src/audit.tests replays each log to check that no instrument was idle while there was work that fitted.
 - **Which job goes first,** which weak peak is next, and how long its rescan should be. The planner is greedy, so it may not meet as many requests as it could.
 - **The simulator's** counts, jams and aborts. That a report is never late, or longer than its order, is proved.
 - **The instruments' tasks:** that they hand in each report once and in order of time, whichever task runs first. That's also checked on every report. A failure of that check, or a crash in simulating a scan or in finding peaks, would end the program without saving the night.
-- **The report and the saved files,** including that each sample is judged by its own request, and the writing under crashes and disk faults. test/large_night.py adds up the saved scans of 200 samples on 10 instruments again, checks them for overlaps, and compares the peaks with what's really in the powders.
+- **The report and the saved files,** including that each sample is judged by its own request, that its row doesn't add wavelengths together, and the writing under signals, crashes and disk faults. test/large_night.py adds up the saved scans of 200 samples on 10 instruments again, checks them for overlaps, and compares the peaks with what's really in the powders.
