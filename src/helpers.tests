@@ -64,11 +64,14 @@ pub fn smooth_bins(
   })
 }
 
-// Plays a whole night in one task, by always taking the report that ends first.
-pub fn play(tray: Tray, seed: Int = 1) -> Night {
+// Plays a whole night in one task, by always taking the report that ends first. It's stopped early
+// if it reaches `max_reports`.
+pub fn play(tray: Tray, seed: Int = 1, max_reports: Int? = none) -> Night {
   var planner = Planner.new(tray), pending = List<Report>()
   loop {
     for order in planner.start_jobs() { pending.push(simulator.carry_out(tray, seed, order)) }
+    if planner.night.ended.size == max_reports { return planner.night }
+
     next = pending.find_min_by(report => (report.ended_at, report.order.job.instrument))
       else return planner.night
     planner.finish(pending.remove(next))

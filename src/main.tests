@@ -33,7 +33,9 @@ fn expect_saved(expected: Results) {
   }
 }
 
-fn results_for(seed: Int) -> Results { results.of(play(tray.parse(small_tray()), seed)) }
+fn results_for(seed: Int, max_reports: Int? = none) -> Results {
+  results.of(play(tray.parse(small_tray()), seed, max_reports))
+}
 
 test "a night's results are saved, and its report is printed" with scenarios {
   with_tool(() => {
@@ -89,8 +91,12 @@ test "whatever fails, a folder that has a report is complete" with scenarios {
   set_time_limit(120s)
   with_tool(() => {
     result = simulate(() => run_command("tray --out out"))
-    if result.exit_code == 0 or read_file("out/report.txt") is not none {
+    if result.exit_code == 0 {
       expect_saved(results_for(1))
+    } else if read_file("out/report.txt") is not none {
+      // One of the faults is a signal, which ends the night early.
+      scans = read_file("out/scans.csv") else panic("the report is saved last")
+      expect_saved(results_for(1, scans.lines().size - 1))
     }
   })
 }
@@ -137,8 +143,7 @@ test "whenever a signal comes, every scan that had ended is saved" with scenario
 
     expect process.wait_for_exit(10m) is some(code) and code > 128
     ended = play(tray.parse(small_tray())).ended.count(report => report.ended_at < seconds * 60_000)
-    expect read_file("out/scans.csv")?.lines()[1..] == results_for(1).scans_csv.lines()[1..=ended]
-    expect read_file("out/report.txt") is not none
+    expect_saved(results_for(1, ended))
   })
 }
 
