@@ -109,6 +109,8 @@ pub fn find(bins: [Bin]) -> List<Peak> {
   // certain of out of the background, until there are no more.
   var background = List.filled_by(bins.size, step => step)
   loop {
+    invariant background.is_sorted() and every step in background { 0 <= step < bins.size }
+
     found = separate_summits(measure_each_step(bins, background, is_raised))
     var is_under_peak = List.filled(bins.size, false)
     for peak in found.filter(peak => peak.is_certain()) {
@@ -121,13 +123,15 @@ pub fn find(bins: [Bin]) -> List<Peak> {
       )
     }
 
-    background.retain(step => not is_under_peak[step])
+    background = background.filter(step => not is_under_peak[step])
   }
 }
 
 // Marks the steps that stand above some stretch near them. A line that's too close to another,
 // or to an end, isn't found as a peak, but in a flank it would hide one all the same.
 fn raised_steps(bins: [Bin]) -> List<Bool> {
+  claim result.size == bins.size
+
   reach = foot_reach + flank_steps
   steps = List.filled_by(bins.size, step => step)
   stretches = List.filled_by(
