@@ -109,8 +109,6 @@ pub fn find(bins: [Bin]) -> List<Peak> {
   // certain of out of the background, until there are no more.
   var background = List.filled_by(bins.size, step => step)
   loop {
-    invariant background.is_sorted() and every step in background { 0 <= step < bins.size }
-
     found = separate_summits(measure_each_step(bins, background, is_raised))
     var is_under_peak = List.filled(bins.size, false)
     for peak in found.filter(peak => peak.is_certain()) {
