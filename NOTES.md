@@ -1,14 +1,7 @@
 # Notes
 
 ## Open questions
-SPEC.md is a brief, so these are guesses that the owner should confirm.
-- **What is clarity?** Here it's a peak's height above the background, divided by the standard error of that height. A request is met when at least one peak was found, and every peak that was found is that clear. A peak too faint to leave a hint in the survey is never found, so it can be missing from a request that's met. So can lines in a crowd, or near an end of the range. The alternative is to have the customer name the faintest peak that matters, and count every angle until it would show.
-- **Should a dim instrument survey a sample while a bright one is idle?** Here a survey goes to whichever is quickest, however dim, and a sample that shows nothing gets no more time. So a faint sample can end with "no peaks found" and most of the night unused. The alternatives are to prefer the brightest, or to survey blank samples again.
-- **Should clarity err on the low side?** Here it does, so that a flank that's empty by chance can't make a peak. In the tested nights it's typically 2% low, and 33% at worst, which costs counting time. The alternative is each part's own error, with more false peaks at low counts.
-- **What is a sample change?** Here it's the time that an instrument takes to swap one sample for another, and it can jam. Powders don't decay during the night.
-- **What is loadable?** Here a sample is loadable while some instrument that's in service takes its holder, has the wavelength that it asks for, and hasn't given up on it after repeated jams.
-- **How strict is "survey before extra time"?** Here no rescan starts until every loadable sample's survey has *finished*, even if that leaves instruments idle. If the surveys don't fit in the night, nobody gets a rescan, even if just one sample is too slow ever to be surveyed. The others are then "out of time", however much of the night is left. The alternative is not to call that sample loadable.
-- **Should scans be saved as they end?** Here nothing is saved until the night ends or is stopped, so a kill, a crash or a power cut loses it. The same tray and seed give it again, which real instruments wouldn't.
+None.
 
 ## Rules that must always hold
 1. My combined counts and counting times are the exact sums of my scans.
@@ -21,12 +14,15 @@ SPEC.md is a brief, so these are guesses that the owner should confirm.
 ## Other rules
 Peaks
 - A bump with a clarity of 2.5 is a hint, and one of 5 is a peak. A request for less than 5 is treated as 5, since noise reaches less.
-- A peak's height is measured over 7 steps, against the nearest 12 on each side that are over 7 steps from it and from every other peak. A step that stands clearly, and over 5%, above others within 19 steps is left out too, unless that side has no other. The error is worked out as if no part's rate were below that of all three together, so a tall peak's clarity is understated.
+- A peak's height is measured over 7 steps, against the nearest 12 on each side that are over 7 steps from it and from every other peak. A step that stands clearly, and over 5%, above others within 19 steps is left out too, unless that side has no other. The error is worked out as if no part's rate were below that of all three together, so that a flank that's empty by chance can't make a peak. So clarity errs low, most of all for a tall peak.
 - A hint is counted until it's a peak, or falls below 2.5, or is so low that the survey's exposure at its angles would have given it less than 1.25. A request with an open hint isn't met.
 - A sample that shows no peak and no hint gets no more time, and its request isn't met.
 - Peaks within 0.2° of each other are taken for one, and none is looked for within 0.2° of either end of the range. A peak can be missed if lines leave no background between it and an end. Simulated peaks are all 0.08° wide.
 
 Sharing the night
+- A sample is loadable while some instrument that's in service takes its holder, has the wavelength that it asks for, and hasn't given up on it.
+- Extra time waits until every loadable sample's survey has *finished*, even if that leaves instruments idle, and even if one survey can never fit.
+- A sample change is the time that an instrument takes to swap one sample for another. Powders don't decay during the night.
 - Samples that the fewest instruments can load are surveyed first. A survey that couldn't finish by morning isn't begun.
 - Extra time goes to the request that can be finished soonest, counting the sample change. Within a sample, the weakest peak goes first.
 - A rescan covers one peak and the background beside it, and counts for at most 10 minutes, and 16 s at each step. If other lines lie between them, the peak and its background are rescanned separately, the least counted first. A sample may move between instruments of the wavelength that it was surveyed at.

@@ -25,9 +25,13 @@ That takes a moment, and prints this report:
 
 `weakest` is the clarity of the least clear peak, which is its height above the background divided by its standard error. `hints` are possible peaks that there was no time to confirm or dismiss.
 
+**A request that's met can still lack a line.** "Met" is about the peaks that were found. A line can be missed if it's too faint to leave a hint, if it's crowded by others, or if it's near an end of the range.
+
 - `--out` names a new or empty folder.
 - `--seed 2` gives a different night. The same tray and seed always give the same results.
 - `--speed 3600` passes an hour each second, with the instruments working side by side. Ctrl-C ends the night early, and saves the scans that had ended. A second Ctrl-C stops it without waiting for that.
+
+Nothing is saved until the night ends or is stopped, so a kill, a crash or a power cut loses it.
 
 It exits with 0 if the night ran, whether or not the requests were met, with 2 for a bad tray, option or folder, and with 3 if results couldn't be written.
 
