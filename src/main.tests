@@ -114,6 +114,17 @@ test "a signal ends the night, and what was counted is saved" with scenarios {
   })
 }
 
+test "a request that Ctrl-C cut short isn't told that time ran out" with scenarios {
+  with_tool(() => {
+    process = start_command("tray --out out --speed 1")
+    wait(10m)
+    process.signal(:int)
+    expect process.wait_for_exit(1s) == 130
+    rows = (read_file("out/report.txt") else panic("the night is saved")).lines()
+    expect rows[1].ends_with("  met") and rows[2].ends_with("  not met: stopped early")
+  })
+}
+
 test "Ctrl-C doesn't lose a night that's being saved" with scenarios {
   with_tool(() => {
     process = start_command("tray --out out --speed 60")
