@@ -1,8 +1,8 @@
 // Judges each request from the sample's combined pattern.
 import ./needs
+import ./night { Night }
 import ./peaks { Peak }
 import ./progress { Progress }
-import ./tray { Tray }
 
 pub table Verdict | text: Str {
   met             | "met"
@@ -13,9 +13,20 @@ pub table Verdict | text: Str {
   not_loadable    | "not met: can't be loaded"
 }
 
+// Every scan that was ordered has been reported.
+spec fn ran_to_its_end(night: Night) -> Bool {
+  every order in night.started {
+    any report in night.ended { report.order == order }
+  }
+}
+
+spec fn are_surveys_over(night: Night) -> Bool {
+  every sample in night.samples { sample.surveyed_at is not none or sample.loaders.is_empty() }
+}
+
 pub data Assessment { verdict: Verdict, found: List<Peak> = [] }
 
-pub fn assess(tray: Tray, progress: Progress, requested: Int) -> Assessment {
+pub fn assess(night: Night, progress: Progress, requested: Int) -> Assessment {
   claim (result.verdict is :met)
     == (result.found.size > 0
       and every peak in result.found { peak.clarity >= F64(requested) and peak.clarity >= 5.0 })
@@ -27,6 +38,9 @@ pub fn assess(tray: Tray, progress: Progress, requested: Int) -> Assessment {
     result.found.is_empty()
   }
 
+  // Time is only blamed if nothing else kept the instruments from counting.
+  claim if result.verdict is :out_of_time { ran_to_its_end(night) and are_surveys_over(night) }
+
   pattern = progress.surveyed() else return Assessment {
     verdict: if progress.awaits_survey() { :not_surveyed } else { :not_loadable },
   }
@@ -37,7 +51,7 @@ pub fn assess(tray: Tray, progress: Progress, requested: Int) -> Assessment {
   } else if found.all(peak => needs.is_clear(peak, requested)) {
     :met
   } else if progress.loaders.any(
-    loader => tray.instruments[loader].wavelength == pattern.wavelength
+    loader => night.tray.instruments[loader].wavelength == pattern.wavelength
   ) {
     :out_of_time
   } else {

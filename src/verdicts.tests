@@ -2,7 +2,7 @@ import ./helpers { Survey, instrument, play, sample, tray_of }
 import ./night { Night }
 
 fn Night.assessment(self, at: Int) -> Assessment {
-  assess(@tray, @samples[at], @tray.samples[at].clarity)
+  assess(self, @samples[at], @tray.samples[at].clarity)
 }
 
 test "each way that a request can end" {
@@ -28,7 +28,7 @@ test "each way that a request can end" {
 
   var stranded = copy night.samples[1]
   stranded.rule_out(0)
-  expect assess(night.tray, stranded, 5000).verdict is :no_instrument
+  expect assess(night, stranded, 5000).verdict is :no_instrument
 }
 
 test "an instrument at another wavelength is no use to a sample that has been surveyed" {
@@ -42,7 +42,7 @@ test "an instrument at another wavelength is no use to a sample that has been su
   var stranded = copy night.samples[0]
   stranded.rule_out(0)
   expect stranded.surveyed()?.wavelength == 1.5406 and stranded.loaders == [1]
-  expect assess(night.tray, stranded, 5000).verdict is :no_instrument
+  expect assess(night, stranded, 5000).verdict is :no_instrument
 }
 
 // The faint peak's clarity in a survey is about 4.5, so noise hides it about one night in fifty.

@@ -76,6 +76,17 @@ fn check_report(night: Night) {
   }
 }
 
+// Each request that only lacks more counting is given the true reason why it didn't get it.
+// Returns false if there's no such request.
+fn check_reasons(night: Night, was_stopped: Bool) -> Bool {
+  report = results.of(night).report
+  reasons = ["stopped early", "held for other surveys", "out of time"]
+  at = if was_stopped { 0 } else if report.contains("not met: survey unfinished") { 1 } else { 2 }
+  given = reasons.filter(reason => report.contains("not met: {reason}"))
+  expect given.all(reason => reason == reasons[at])
+  not given.is_empty()
+}
+
 type Instruments = List<InstrumentKind> where it.size <= 4
 type Samples = List<SampleKind> where it.size <= 6
 type Minutes = Int where 1 <= it <= 40
@@ -91,6 +102,7 @@ test "any night keeps the rules" (
   width: Width,
   survey_ms: SurveyMs,
   seed: u8,
+  stop_after: u8,
 ) {
   set_time_limit(120s)
   survey = Survey { from, to: min(from + width, 179), ms: survey_ms }
@@ -99,6 +111,19 @@ test "any night keeps the rules" (
   check_night(night)
   check_report(night)
   expect lab.run(tray, seed).ended == night.ended
+  _ = check_reasons(play(tray, seed, stop_after), was_stopped: stop_after < night.ended.size)
+}
+
+test "wherever a night is stopped or held up, a request that isn't met is told why" {
+  set_time_limit(120s)
+  samples: List<SampleKind> = [:hopeless, :faint] + List.filled(each(0, 1, 9), SampleKind.in_tube)
+  tray = tray_with([:copper, :flaky, :bright], samples, 6, Survey { from: 20, to: 24 })
+  reports = play(tray).ended.size
+  for stop_after in 0..reports {
+    _ = check_reasons(play(tray, 1, stop_after), was_stopped: true)
+  }
+
+  expect check_reasons(play(tray), was_stopped: false)
 }
 
 // Drawn nights are mostly small, so these have every kind of instrument and sample at once.
