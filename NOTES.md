@@ -10,6 +10,7 @@ None.
 4. If my sample can be loaded, it gets its survey before anyone gets extra time.
 5. I'm only told that my request was met if every peak found in my pattern is as clear as I asked.
 6. An instrument runs one scan at a time, a sample is in one scan at a time, and everything ends by morning.
+7. I'm only told "out of time" if the surveys were over and the night ran to its end.
 
 ## Other rules
 Peaks

@@ -23,7 +23,7 @@ That takes a moment, and prints this report:
 
     Requests met: 5 of 7. Night used: 6:40:02 of 8:00:00.
 
-`weakest` is the clarity of the least clear peak, which is its height above the background divided by its standard error. `hints` are possible peaks that there was no time to confirm or dismiss.
+`weakest` is the clarity of the least clear peak, which is its height above the background divided by its standard error. `hints` are possible peaks that were neither confirmed nor dismissed.
 
 **A request that's met can still lack a line.** "Met" is about the peaks that were found. A line can be missed if it's too faint to leave a hint, if it's crowded by others, or if it's near an end of the range.
 
@@ -34,6 +34,20 @@ That takes a moment, and prints this report:
 Nothing is saved until the night ends or is stopped, so a kill, a crash or a power cut loses it.
 
 It exits with 0 if the night ran, whether or not the requests were met, with 2 for a bad tray, option or folder, and with 3 if results couldn't be written.
+
+## The verdicts
+A request gets the first of these that applies. All but "met" begin with "not met:".
+
+| Verdict | What it means | What an operator can do |
+|-|-|-|
+| can't be loaded | The survey wasn't finished, and no instrument can load the sample. None takes its holder and has its wavelength, or those that do have given up after jams or are out of service. | Check its `holder` and `wavelength`. Look for jams in scans.csv and remount it, or repair the instrument. |
+| survey unfinished | It could be loaded, but its survey didn't fit before morning, or the night was stopped first. | Allow a longer night, or have fewer samples, fewer `angles` or a lower `survey_ms`. |
+| no peaks found | Its pattern shows no peak and no hint. | Raise `survey_ms`, or use a brighter instrument. The powder may have no lines within `angles`. |
+| met | It has a peak, and every peak that was found is as clear as was asked. | Nothing, but remember that a line can be missing. |
+| no instrument left | A peak or hint is still too weak, and every instrument at its wavelength that could load it has given up after jams or is out of service. | Remount it or repair the instrument, and run it again. |
+| stopped early | A peak or hint is still too weak, and the night was stopped by Ctrl-C or another signal. | Run it again, and let the night end. |
+| held for other surveys | A peak or hint is still too weak, and nobody got extra time, because another sample's survey didn't fit. Instruments may have stood idle. | Take the samples that say "survey unfinished" off the tray, or make room for their surveys. |
+| out of time | A peak or hint is still too weak, though the surveys were over and the night ran to its end. | Allow a longer night, have fewer samples, use a brighter instrument, or ask for less clarity. |
 
 ## The tray
 A tray is a JSON file like [examples/tray.json](examples/tray.json). A field with no default is required.
@@ -78,9 +92,10 @@ Proved of the night in memory, for any tray and whatever the instruments report:
 - **No idle instrument.** Each time the planner has given out jobs, no idle instrument could finish a free sample's survey by morning. Once the surveys are over, none could fit in the next rescan of a free sample that has a weak peak at its wavelength.
 - **Narrow rescans.** A rescan is at most 45 steps wide, and only covers steps that the peak finder lists for a peak or hint that isn't clear yet.
 - **Met.** A request is called met exactly when its surveyed pattern has a peak, and every peak or hint found there has the clarity that was asked for, and at least 5.
+- **Why not.** A request is only called "out of time" if every loadable sample was surveyed and every scan that was ordered had ended. It's only "stopped early" if a scan was still under way, and only "held for other surveys" if none was, and a loadable sample's survey was unfinished.
 
 Where the proofs stop, these are only tested:
-- **Finding peaks and measuring their clarity,** which the last three proofs take as given. src/clarity.tests compares them with a plain model on drawn patterns with uneven exposures, and with the scatter of repeated measurements. test/saved_clarity.py works out the peaks and verdicts again from the saved files. src/peaks.tests checks that a clear line which stands apart is found, and src/audit.tests that no rescan covers a clear peak.
+- **Finding peaks and measuring their clarity,** which the proofs about weak and clear peaks take as given. src/clarity.tests compares them with a plain model on drawn patterns with uneven exposures, and with the scatter of repeated measurements. test/saved_clarity.py works out the peaks and verdicts again from the saved files. src/peaks.tests checks that a clear line which stands apart is found, and src/audit.tests that no rescan covers a clear peak.
 - **That the planner is asked again after every report,** until nothing is running, and whether a job needs a sample change. src/whole_nights.tests plays nights with many ranges of angles and survey times, and src/audit.tests replays each log to check that no instrument was idle while there was work that fitted.
 - **Which job goes first,** which weak peak is next, and how long its rescan should be. The planner is greedy, so it may not meet as many requests as it could.
 - **The simulator's** counts, jams and aborts. That a report is never late, or longer than its order, is proved.

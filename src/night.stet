@@ -172,6 +172,11 @@ pub fn Night.is_surveying(self) -> Bool {
   @samples.any(sample => sample.awaits_survey())
 }
 
+// Asked once the night is over. A night that runs to its end leaves no scan under way.
+pub fn Night.was_stopped_early(self) -> Bool {
+  @stations.any(station => station.running is not none)
+}
+
 pub fn Night.is_being_scanned(self, sample: Size) -> Bool {
   @stations.any(station => station.running?.job.sample == sample)
 }

@@ -25,7 +25,7 @@ pub fn of(night: Night) -> Results {
 
   met = assessments.count(assessment => assessment.verdict is :met)
   used = "{clock_text(night.now)} of {clock_text(tray.morning())}"
-  stopped = if night.ended.size < night.started.size { " It was stopped early." } else { "" }
+  stopped = if night.was_stopped_early() { " It was stopped early." } else { "" }
   summary = "Requests met: {met} of {assessments.size}. Night used: {used}.{stopped}"
   Results {
     report: "{sample_table(night, assessments)}\n{instrument_table(night)}\n{summary}\n",

@@ -54,7 +54,7 @@ test "the report says which requests were met" {
 test "a peak that just misses its request isn't called clear, or the request met" {
   results = of(short_night(asked_of_a: 7))
   expect results.report.lines()[1]
-    == "a       1.5406          1      0      7      6.4      1   0:01:00  not met: out of time"
+    == "a       1.5406          1      0      7      6.4      1   0:01:00  not met: held for other surveys"
   expect results.report.contains("Requests met: 0 of 2.")
   expect results.peaks_csv.ends_with(",6.4,false\n")
 }

@@ -6,6 +6,8 @@ import ./progress { Progress }
 
 pub table Verdict | text: Str {
   met             | "met"
+  stopped_early   | "not met: stopped early"
+  held_up         | "not met: held for other surveys"
   out_of_time     | "not met: out of time"
   no_instrument   | "not met: no instrument left"
   no_peaks        | "not met: no peaks found"
@@ -40,6 +42,8 @@ pub fn assess(night: Night, progress: Progress, requested: Int) -> Assessment {
 
   // Time is only blamed if nothing else kept the instruments from counting.
   claim if result.verdict is :out_of_time { ran_to_its_end(night) and are_surveys_over(night) }
+  claim if result.verdict is :held_up { ran_to_its_end(night) and not are_surveys_over(night) }
+  claim if result.verdict is :stopped_early { not ran_to_its_end(night) }
 
   pattern = progress.surveyed() else return Assessment {
     verdict: if progress.awaits_survey() { :not_surveyed } else { :not_loadable },
@@ -50,12 +54,16 @@ pub fn assess(night: Night, progress: Progress, requested: Int) -> Assessment {
     :no_peaks
   } else if found.all(peak => needs.is_clear(peak, requested)) {
     :met
-  } else if progress.loaders.any(
+  } else if not progress.loaders.any(
     loader => night.tray.instruments[loader].wavelength == pattern.wavelength
   ) {
-    :out_of_time
-  } else {
     :no_instrument
+  } else if night.was_stopped_early() {
+    :stopped_early
+  } else if night.is_surveying() {
+    :held_up
+  } else {
+    :out_of_time
   }
 
   Assessment { verdict, found }

@@ -31,6 +31,28 @@ test "each way that a request can end" {
   expect assess(night, stranded, 5000).verdict is :no_instrument
 }
 
+test "stopping the night only changes the verdict of a request that could have had more time" {
+  quartz = [(3.343, 350.0)]
+  tray = tray_of(
+    30,
+    [instrument("cu")],
+    [
+      sample("easy", 5, [(3.343, 9000.0)]),
+      sample("hopeless", 5000, quartz),
+      sample("odd", 5, quartz, `, "holder": "tube"`),
+      sample("last", 5, quartz),
+    ],
+    Survey { from: 26, to: 27 },
+  )
+  night = play(tray, max_reports: 2)
+  expect List.filled_by(4, at => night.assessment(at).verdict)
+    == [:met, :stopped_early, :not_loadable, :not_surveyed]
+
+  var stranded = copy night.samples[1]
+  stranded.rule_out(0)
+  expect assess(night, stranded, 5000).verdict is :no_instrument
+}
+
 test "an instrument at another wavelength is no use to a sample that has been surveyed" {
   night = play(
     tray_of(
