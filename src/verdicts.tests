@@ -91,6 +91,18 @@ test "a faint peak is found as often if a dim instrument began the survey" {
   expect nights.count(night => night.assessment(0).found.size == 2) >= 95
 }
 
+test "a faint sample is found as often if there's a dim instrument beside the bright one" {
+  set_time_limit(120s)
+  bright = instrument("bright", more: `, "brightness": 250`)
+  dim = instrument("dim", more: `, "brightness": 25, "change_seconds": 60`)
+  faint = `{"name": "s", "clarity": 10, "powder": {"background": 150, "lines": [`
+    + `{"spacing": 2.976, "height": 100}, {"spacing": 2.013, "height": 60}]}}`
+  instruments: List<Text> = each([bright], [bright, dim])
+  tray = tray_of(480, instruments, [faint], Survey { from: 10, to: 70 })
+  verdicts = List.filled_by(60, at => play(tray, at + 1).assessment(0).verdict)
+  expect verdicts.count(verdict => verdict is :met) >= 58
+}
+
 test "the highest counts that a tray allows still add up" {
   set_time_limit(120s)
   lines = List.filled(10_000, (3.343, 1_000_000.0))
