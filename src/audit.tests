@@ -39,6 +39,7 @@ pub fn check_night(night: Night) {
   }
 
   for at, progress in night.samples {
+    replay.expect_no_blank_is_neglected(at)
     expect Map.of(progress.patterns, pattern => (pattern.wavelength.text(), pattern.bins))
       == replay.samples[at].bins
   }
@@ -86,7 +87,7 @@ fn Replay.end(edit self, report: Report) {
     edit bin = bins[job.sweep.first_step + offset]
     bin.counts += counts
     bin.ms += job.sweep.dwell_ms
-    bin.exposure += job.sweep.dwell_ms * @tray.instruments[job.instrument].brightness
+    bin.exposure += job.sweep.dwell_ms * @brightness(job.instrument)
     if job.purpose is :survey { bin.survey_exposure = bin.exposure }
   }
 
@@ -119,6 +120,39 @@ fn Replay.expect_no_work_is_waiting(self) {
       }
     }
   }
+}
+
+// If a sample ends the night blank, and a brighter instrument could have looked again, every step
+// was counted twice over, unless surveys held it up or there's no time left.
+fn Replay.expect_no_blank_is_neglected(self, sample: Int) {
+  totals = @samples[sample]
+  wavelength = totals.surveyed_at else return
+  if not totals.is_blank() or @is_anyone_waiting() { return }
+
+  is_counted_twice = totals.bins[wavelength].all(bin => bin.ms >= 2 * @tray.survey_ms)
+  for instrument in @second_lookers(sample) {
+    expect is_counted_twice or @ms_left(instrument, sample) < @steps() * @tray.survey_ms
+  }
+}
+
+fn Totals.is_blank(self) -> Bool { @weak.is_empty() and @clear.is_empty() }
+
+// The brightest of the instruments that can still load the sample at its pattern's wavelength, and
+// are brighter than one that counted any of its survey.
+fn Replay.second_lookers(self, sample: Int) -> List<Int> {
+  wavelength = @samples[sample].surveyed_at else return []
+  surveyors = @ended
+    .filter(report => report.order.job.sample == sample and report.order.job.purpose is :survey)
+    .filter(report => not report.outcome.counts().is_empty())
+    .map(report => report.order.job.instrument)
+    .filter(instrument => @wavelength(instrument) == wavelength)
+  brighter = List.filled_by(@tray.instruments.size, instrument => instrument).filter(
+    instrument => @wavelength(instrument) == wavelength
+      and @can_load(instrument, sample)
+      and surveyors.any(surveyor => @brightness(surveyor) < @brightness(instrument))
+  )
+  highest = brighter.map(instrument => @brightness(instrument)).max()
+  brighter.filter(instrument => @brightness(instrument) == highest)
 }
 
 fn Replay.is_anyone_waiting(self) -> Bool {
@@ -154,6 +188,8 @@ fn Replay.uncounted_steps(self, instrument: Int, sample: Int) -> Int {
 }
 
 fn Replay.steps(self) -> Size { (@tray.angles.to - @tray.angles.from) * 50 + 1 }
+
+fn Replay.brightness(self, instrument: Int) -> Int { @tray.instruments[instrument].brightness }
 
 fn Replay.wavelength(self, instrument: Int) -> Text {
   @tray.instruments[instrument].wavelength.text()

@@ -10,6 +10,9 @@ table InstrumentKind | wavelength: Str | more: Str {
   copper             | "1.5406"        | ""
   bright             | "1.5406"        | `, "brightness": 700, "holders": ["flat", "tube"], "change_seconds": 30`
   flaky              | "1.5406"        | `, "aborts_per_hour": 90`
+  dim                | "1.5406"        | `, "brightness": 10, "change_seconds": 2, "aborts_per_hour": 60`
+  bright_flaky       | "1.5406"        | `, "brightness": 700, "change_seconds": 30, "aborts_per_hour": 400`
+  bright_broken      | "1.5406"        | `, "brightness": 900, "change_seconds": 40, "aborts_per_hour": 30000`
   broken             | "1.789"         | `, "aborts_per_hour": 40000`
   cobalt             | "1.789"         | `, "brightness": 40, "aborts_per_hour": 10`
   slow_to_start      | "1.789"         | `, "change_seconds": 1, "setup_seconds": 200`
@@ -152,6 +155,25 @@ test "a night keeps the rules when an instrument breaks down partway through a s
   }
 
   expect nights.any(night => night.samples[0].patterns.size == patterns)
+}
+
+// Few drawn nights have blank samples, a dim instrument and a brighter one.
+test "a night keeps the rules when a dim instrument does most of the surveys" {
+  set_time_limit(120s)
+  brighter: List<InstrumentKind> =
+    each([:copper, :bright], [:bright_flaky, :bright_flaky], [:bright_broken, :bright_flaky])
+  minutes = each(3, 5, 8)
+  tray = tray_with(
+    brighter + [InstrumentKind.dim],
+    [:blank, :faint, :blank, :sticky, :hopeless, :faint],
+    minutes,
+    Survey { from: 20, to: 22 },
+  )
+  for seed in 0..12 {
+    night = play(tray, seed)
+    check_night(night)
+    check_report(night)
+  }
 }
 
 test "a night over the widest range of angles keeps the rules" {
