@@ -10,6 +10,7 @@ import ./tray { Tray }
 data Totals {
   bins: Map<Text, List<Bin>> = Map(),
   surveyed_at: Text? = none,
+  looked_steps: Int = 0,
   weak: List<Peak> = [],
   clear: List<Peak> = [],
 }
@@ -59,6 +60,11 @@ fn Replay.begin(edit self, order: Order) {
       expect sweep.steps == @uncounted_steps(job.instrument, job.sample)
       expect sweep.first_step + sweep.steps == @steps()
     }
+    :second_look => {
+      expect not @is_anyone_waiting() and totals.surveyed_at == @wavelength(job.instrument)
+      expect sweep.first_step == totals.looked_steps and sweep.dwell_ms == @tray.survey_ms
+      expect sweep.first_step + sweep.steps == @steps()
+    }
     :rescan => {
       expect not @is_anyone_waiting()
       expect totals.surveyed_at == @wavelength(job.instrument) and totals.weak.size > 0
@@ -87,11 +93,13 @@ fn Replay.end(edit self, report: Report) {
     edit bin = bins[job.sweep.first_step + offset]
     bin.counts += counts
     bin.ms += job.sweep.dwell_ms
-    bin.exposure += job.sweep.dwell_ms * @brightness(job.instrument)
-    if job.purpose is :survey { bin.survey_exposure = bin.exposure }
+    exposure = job.sweep.dwell_ms * @brightness(job.instrument)
+    bin.exposure += exposure
+    if job.purpose is :survey | :second_look { bin.survey_exposure += exposure }
   }
 
   edit totals = @samples[job.sample]
+  if job.purpose is :second_look { totals.looked_steps += report.outcome.counts().size }
   if bins.all(bin => bin.ms > 0) {
     goal = F64(max(@tray.samples[job.sample].clarity, 5))
     totals.surveyed_at = wavelength
@@ -146,11 +154,13 @@ fn Replay.second_lookers(self, sample: Int) -> List<Int> {
     .filter(report => not report.outcome.counts().is_empty())
     .map(report => report.order.job.instrument)
     .filter(instrument => @wavelength(instrument) == wavelength)
-  brighter = List.filled_by(@tray.instruments.size, instrument => instrument).filter(
-    instrument => @wavelength(instrument) == wavelength
-      and @can_load(instrument, sample)
-      and surveyors.any(surveyor => @brightness(surveyor) < @brightness(instrument))
-  )
+  brighter = List
+    .filled_by(@tray.instruments.size, instrument => instrument)
+    .filter(
+      instrument => @wavelength(instrument) == wavelength
+        and @can_load(instrument, sample)
+        and surveyors.any(surveyor => @brightness(surveyor) < @brightness(instrument))
+    )
   highest = brighter.map(instrument => @brightness(instrument)).max()
   brighter.filter(instrument => @brightness(instrument) == highest)
 }

@@ -2,7 +2,7 @@
 import random
 import ./helpers { Survey, instrument, sample, spacing_for, tray_of }
 import ./night { Night }
-import ./orders { Job, Sweep }
+import ./orders { Job, Report, Sweep }
 import ./pattern { Bin }
 import ./peaks
 import ./simulator
@@ -11,7 +11,7 @@ import ./verdicts
 data Bump { step: Int, height: F64, clarity: F64, clarity_in_survey: F64 }
 
 // Measures the seven steps around `center` against the nearest twelve of background on each side.
-// `surveyed` has the exposure that the survey gave each step.
+// `surveyed` has the exposure that the survey and any second look gave each step.
 fn bump_at(
   bins: [Bin],
   surveyed: [Int],
@@ -125,13 +125,23 @@ data Rescan { ends: (Step, Step), instrument: Position, dwell_ms: Dwell }
 // The survey moves from one instrument to another at this step.
 data Handover { from: Position = 0, step: Step = 0, to: Position = 0 }
 
+// It comes after the rescans, and only counts its first `steps` steps.
+data SecondLook { instrument: Position, steps: Steps }
+
+type Steps = Int where 0 <= it <= 101
 type Position = Int where 0 <= it <= 2
 type Dwell = Int where 1 <= it <= 5000
 type Lines = List<Line> where it.size <= 5
 type Rescans = List<Rescan> where it.size <= 6
 
 // Surveys one sample from 20° to 22°, and rescans it wherever it's told to, useful or not.
-fn counted(lines: [Line], rescans: [Rescan], seed: Int, handover: Handover = Handover {}) -> Night {
+fn counted(
+  lines: [Line],
+  rescans: [Rescan],
+  seed: Int,
+  handover: Handover = Handover {},
+  second_look: SecondLook? = none,
+) -> Night {
   powder =
     lines.map(line => (spacing_for(20.0 + F64(line.step) / 50.0, 1.5406), line.strength.height))
   instruments = [100, 3, 2500].map(
@@ -161,14 +171,28 @@ fn counted(lines: [Line], rescans: [Rescan], seed: Int, handover: Handover = Han
     night.finish(simulator.carry_out(night.tray, seed, order))
   }
 
+  if second_look is some(look) {
+    sweep = Sweep { first_step: 0, steps: 101, dwell_ms: 100 }
+    order =
+      night.start(Job { instrument: look.instrument, sample: 0, purpose: :second_look, sweep })
+    report = simulator.carry_out(night.tray, seed, order)
+    night.finish(Report { ..report, outcome: :aborted(copy report.outcome.counts()[..look.steps]) })
+  }
+
   night
 }
 
 fn survey_exposures(night: Night) -> List<Int> {
-  night.started.filter(order => order.job.purpose is :survey).flat_map(order => {
-    brightness = night.tray.instruments[order.job.instrument].brightness
-    List.filled(order.job.sweep.steps, order.job.sweep.dwell_ms * brightness)
-  })
+  var exposures = List.filled(101, 0)
+  for report in night.ended.filter(report => report.order.job.purpose is :survey | :second_look) {
+    job = report.order.job
+    for offset in 0..report.outcome.counts().size {
+      exposures[job.sweep.first_step + offset] += job.sweep.dwell_ms
+        * night.tray.instruments[job.instrument].brightness
+    }
+  }
+
+  exposures
 }
 
 // Returns what the model found.
@@ -197,9 +221,10 @@ test "a plain model agrees on the peaks and the verdict, for any uneven exposure
   rescans: Rescans,
   seed: u16,
   handover: Handover,
+  second_look: SecondLook?,
 ) {
   set_time_limit(120s)
-  _ = compare_with_model(counted(lines, rescans, seed, handover))
+  _ = compare_with_model(counted(lines, rescans, seed, handover, second_look))
 }
 
 // Drawn patterns are mostly sparse, so these always have three lines and four rescans.
@@ -231,6 +256,19 @@ test "no hint is dropped before it has been rescanned, whoever surveyed it" {
     exposures = bins.map(bin => bin.exposure)
     expect peaks.find(bins).size == plain_find(bins, exposures).size
   }
+}
+
+test "a hint that a bright second look shows is kept, however dim the survey was" {
+  set_time_limit(120s)
+  var hints = 0
+  for seed in 0..30 {
+    look = SecondLook { instrument: 0, steps: 101 }
+    lines = [Line { step: 50, strength: :faint }]
+    found = compare_with_model(counted(lines, [], seed, Handover { from: 1, to: 1 }, look))
+    hints += found.count(bump => (bump.step - 50).abs() <= 3 and bump.clarity < 5.0)
+  }
+
+  expect hints >= 15
 }
 
 // The model shares the finder's formula for the standard error. This measures that error instead,

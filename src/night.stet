@@ -1,6 +1,6 @@
 // The state of the night, and the rules that every job has to pass, whoever proposes it.
 import ./faults
-import ./orders { Job, Order, Report }
+import ./orders { Job, Order, Report, Sweep }
 import ./pattern { Scan }
 import ./progress { Progress }
 import ./tray { Tray }
@@ -18,6 +18,7 @@ spec fn matches(scan: Scan, report: Report, tray: Tray) -> Bool {
   job = report.order.job
   job.instrument < tray.instruments.size
     and scan.id == report.order.id
+    and scan.purpose == job.purpose
     and scan.counts == report.outcome.counts()
     and scan.first_step == job.sweep.first_step
     and scan.dwell_ms == job.sweep.dwell_ms
@@ -91,19 +92,19 @@ pub type Night {
     if station.running is some(order) { faults.can_load(@tray, @ended, at, order.job.sample) }
   }
   // Once anyone has had extra time, every sample is surveyed or can't be loaded anywhere.
-  claim if @started.any(order => order.job.purpose is :rescan) {
+  claim if @started.any(order => order.job.purpose is not :survey) {
     every at, sample in @samples {
       sample.surveyed_at is not none or every instrument in 0..@stations.size {
         not faults.can_load(@tray, @ended, instrument, at)
       }
     }
   }
-  // Extra time can't pass for a survey: until a rescan starts, no step is counted for any longer.
-  claim if not @started.any(order => order.job.purpose is :rescan) {
+  // Extra time can't pass for a survey: until it starts, no step is counted for any longer.
+  claim if not @started.any(order => order.job.purpose is not :survey) {
     every sample in @samples { sample.has_no_extra_time(@tray.survey_ms) }
   }
   claim every order in @started {
-    if order.job.purpose is :survey { order.job.sweep.dwell_ms == @tray.survey_ms }
+    if order.job.purpose is not :rescan { order.job.sweep.dwell_ms == @tray.survey_ms }
   }
   claim every at, station in @stations {
     if station.running is some(order) and order.job.purpose is :survey {
@@ -185,15 +186,22 @@ pub fn Night.needs_change(self, instrument: Size, sample: Size) -> Bool {
   @stations[instrument].holding != sample
 }
 
-pub table Refusal  | reason: Str {
-  instrument_busy  | "the instrument is busy"
-  sample_busy      | "the sample is being scanned"
-  cannot_load      | "the instrument can't load the sample"
-  out_of_range     | "the steps are outside the range"
-  past_morning     | "it would end after morning"
-  not_a_survey     | "it isn't what's left of a survey"
-  surveys_first    | "a sample is still waiting for its survey"
-  other_wavelength | "the sample was surveyed at another wavelength"
+// It has no steps if the second look is complete.
+pub fn Night.rest_of_second_look(self, sample: Size) -> Sweep {
+  first_step = @samples[sample].looked_steps
+  Sweep { first_step, steps: @samples[sample].steps - first_step, dwell_ms: @tray.survey_ms }
+}
+
+pub table Refusal   | reason: Str {
+  instrument_busy   | "the instrument is busy"
+  sample_busy       | "the sample is being scanned"
+  cannot_load       | "the instrument can't load the sample"
+  out_of_range      | "the steps are outside the range"
+  past_morning      | "it would end after morning"
+  not_a_survey      | "it isn't what's left of a survey"
+  not_a_second_look | "it isn't what's left of the sample's one second look"
+  surveys_first     | "a sample is still waiting for its survey"
+  other_wavelength  | "the sample was surveyed at another wavelength"
 }
 
 fn Night.refusal(self, order: Order) -> Refusal? {
@@ -216,10 +224,14 @@ fn Night.refusal(self, order: Order) -> Refusal? {
         or job.sweep.dwell_ms != @tray.survey_ms {
       return :not_a_survey
     }
-    :rescan => {
+    :second_look | :rescan => {
       if @is_surveying() { return :surveys_first }
       if sample.surveyed()?.wavelength != instrument.wavelength { return :other_wavelength }
     }
+  }
+
+  if job.purpose is :second_look and job.sweep != @rest_of_second_look(job.sample) {
+    return :not_a_second_look
   }
 
   none
@@ -253,8 +265,12 @@ pub spec fn Night.allows(self, job: Job) -> Bool {
       :survey => sample.surveyed_at is none
         and sample.resumes_at(wavelength, sweep.first_step)
         and sweep.dwell_ms == @tray.survey_ms
-      :rescan => not @is_surveying() and sample.surveyed()?.wavelength == wavelength
+      :second_look | :rescan => not @is_surveying() and sample.surveyed()?.wavelength == wavelength
     }
+    and (job.purpose is not :second_look
+      or sweep.first_step == sample.looked_steps
+        and sweep.first_step + sweep.steps == sample.steps
+        and sweep.dwell_ms == @tray.survey_ms)
 }
 
 // Starts a job now. If the sample is sitting in another instrument, it's taken from there.
@@ -314,6 +330,7 @@ pub fn Night.finish(edit self, take report: Report) {
   if not counts.is_empty() {
     @samples[job.sample].add(Scan {
       id: order.id,
+      purpose: job.purpose,
       wavelength: instrument.wavelength,
       brightness: instrument.brightness,
       dwell_ms: job.sweep.dwell_ms,

@@ -21,6 +21,10 @@ fn survey(instrument: Size, sample: Size, first_step: Size = 0) -> Job {
   }
 }
 
+fn second_look(instrument: Size, sample: Size, first_step: Size = 0) -> Job {
+  Job { ..survey(instrument, sample, first_step), purpose: :second_look }
+}
+
 fn rescan(
   instrument: Size,
   sample: Size,
@@ -64,6 +68,36 @@ test "extra time can't pass for a survey" {
   expect night.start(survey(0, 0)) fails Refusal.not_a_survey
   night.run(survey(0, 0, first_step: 50))
   expect night.start(survey(2, 0)) fails Refusal.not_a_survey
+}
+
+test "a second look waits for the surveys, and keeps to the sample's wavelength" {
+  var night = dusk()
+  night.run(survey(0, 0))
+  expect night.start(second_look(1, 0)) fails Refusal.surveys_first
+  night.run(survey(2, 1))
+  expect night.start(second_look(2, 0)) fails Refusal.other_wavelength
+  night.run(second_look(1, 0))
+  expect night.samples[0].patterns.size == 1
+  expect night.samples[0].patterns[0].bins.all(bin => (bin.counts, bin.ms) == (14, 200))
+}
+
+test "a sample gets one second look, which carries on where it stopped" {
+  var night = dusk()
+  night.run(survey(0, 0))
+  night.run(survey(2, 1))
+  for sweep in [
+    Sweep { first_step: 0, steps: 600, dwell_ms: 100 },
+    Sweep { first_step: 0, steps: 601, dwell_ms: 101 },
+  ] {
+    expect night.start(Job { ..second_look(1, 0), sweep }) fails Refusal.not_a_second_look
+  }
+
+  night.run(second_look(1, 0), :aborted(sevens(50)))
+  night.run(second_look(1, 0, first_step: 50), :aborted([]))
+  expect night.start(second_look(1, 0)) fails Refusal.not_a_second_look
+  night.run(second_look(0, 0, first_step: 50))
+  expect night.start(second_look(1, 0)) fails Refusal.not_a_second_look
+  expect night.start(second_look(1, 0, first_step: 601)) fails Refusal.out_of_range
 }
 
 test "a job needs a free instrument that can load a free sample" {

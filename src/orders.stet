@@ -1,7 +1,11 @@
 // What passes between the planner and an instrument. Times are milliseconds since the night began.
 import ./tray { Dwell, Instrument }
 
-pub type Purpose = survey | rescan
+pub table Purpose | text: Str {
+  survey          | "survey"
+  second_look     | "second-look"
+  rescan          | "rescan"
+}
 
 // The steps to scan, and how long to count at each.
 pub data Sweep { first_step: Size, steps: Size, dwell_ms: Dwell }

@@ -1,9 +1,11 @@
 // Combines one sample's scans at one wavelength.
+import ./orders { Purpose }
 import ./tray { Brightness, Dwell, Wavelength }
 
 // What an instrument counted at consecutive steps.
 pub data Scan {
   id: Int,
+  purpose: Purpose,
   wavelength: Wavelength,
   brightness: Brightness,
   dwell_ms: Dwell,
@@ -13,7 +15,7 @@ pub data Scan {
 
 // The totals at one step. `exposure` is milliseconds times brightness. Rates are worked out from
 // it, since a stretch that a brighter instrument rescanned would otherwise look like a peak.
-// `survey_exposure` is the part that came from the first scan at this step.
+// `survey_exposure` is the part that came from the first scan at this step, and any second look.
 pub data Bin { counts: Int = 0, ms: Int = 0, exposure: Int = 0, survey_exposure: Int = 0 }
 
 spec fn counts_at(scan: Scan, step: Int) -> Int {
@@ -42,7 +44,8 @@ pub type Pattern {
   // The totals at each step are the exact sums over the scans.
   claim every step, bin in @bins { is_sum_of(bin, @scans, step) }
   claim every bin in @bins { 0 <= bin.ms <= bin.exposure }
-  claim every bin in @bins { bin.ms == 0 or 0 < bin.survey_exposure <= bin.exposure }
+  claim every bin in @bins { 0 <= bin.survey_exposure <= bin.exposure }
+  claim every bin in @bins { bin.ms == 0 or bin.survey_exposure > 0 }
   // No scan has counts that fall outside the bins.
   claim every scan in @scans { scan.first_step + scan.counts.size <= @bins.size }
   // No scan is included twice.
@@ -94,7 +97,10 @@ pub fn Pattern.add(edit self, take scan: Scan) {
 
   for offset, counts in scan.counts {
     edit bin = @bins[scan.first_step + offset]
-    if bin.ms == 0 { bin.survey_exposure = scan.dwell_ms * scan.brightness }
+    if bin.ms == 0 or scan.purpose is :second_look {
+      bin.survey_exposure += scan.dwell_ms * scan.brightness
+    }
+
     bin.counts += counts
     bin.ms += scan.dwell_ms
     bin.exposure += scan.dwell_ms * scan.brightness

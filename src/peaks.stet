@@ -13,7 +13,8 @@ const hint_clarity = 2.5       // Noise often reaches this, but it's worth a sec
 pub const certain_clarity = 5  // Noise almost never reaches this.
 
 // A hint of noise often outlasts a rescan, only lower, and each rescan costs four times the last.
-// So a hint is dropped once it's so low that the survey would have given it less than this clarity.
+// So a hint is dropped once it's so low that the survey, with any second look, would have given it
+// less than this clarity.
 const min_survey_clarity = 1.25
 
 // Between a peak and the far side of its flank, the background changes by less than this factor.

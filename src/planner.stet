@@ -185,6 +185,7 @@ fn Planner.max_dwell_ms(self, instrument: Size) -> Dwell {
 fn Planner.wants(self, sample: Size, purpose: Purpose) -> Bool {
   match purpose {
     :survey => @night.samples[sample].awaits_survey()
+    :second_look => false
     :rescan => not @sample_needs[sample].is_empty()
   }
 }

@@ -10,10 +10,12 @@ pub type Progress {
   pub readonly steps: Size,
   pub readonly patterns: List<Pattern> = [],
   pub readonly surveyed_at: Size? = none,  // the position of the pattern whose survey is complete
+  pub readonly looked_steps: Size = 0,     // how many steps its second look has counted
   pub readonly loaders: List<Int>,         // positions in the tray's instruments
   pub readonly jams_in_a_row: Map<Int, Int> = Map(),
 }
   claim every pattern in @patterns { pattern.bins.size == @steps }
+  claim @looked_steps <= @steps
   // A sample only counts as surveyed once every step has been counted at one wavelength.
   claim if @surveyed_at is some(at) {
     at < @patterns.size and every bin in @patterns[at].bins { bin.ms > 0 }
@@ -32,6 +34,7 @@ pub type Progress {
 
 pub fn Progress.new(tray: Tray, sample: Sample) -> Progress {
   claim result.steps == tray.angles.steps() and result.patterns.is_empty()
+  claim result.looked_steps == 0
   claim every at, instrument in tray.instruments {
     result.loaders.has(at) == instrument.suits(sample)
   }
@@ -98,6 +101,7 @@ pub fn Progress.add(edit self, take scan: Scan) {
   at = @patterns.find_where(pattern => pattern.wavelength == scan.wavelength) else @patterns.size
   if at == @patterns.size { @patterns.push(Pattern.new(scan.wavelength, @steps)) }
   @patterns[at].add(scan)
+  if scan.purpose is :second_look { @looked_steps = scan.first_step + scan.counts.size }
   if @surveyed_at is none and @patterns[at].bins.all(bin => bin.ms > 0) { @surveyed_at = at }
 }
 

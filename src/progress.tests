@@ -16,6 +16,7 @@ fn fresh() -> Progress {
 fn scan(id: Int, wavelength: Wavelength, first_step: Size, steps: Size) -> Scan {
   Scan {
     id,
+    purpose: :survey,
     wavelength,
     brightness: 100,
     dwell_ms: 100,

@@ -140,7 +140,7 @@ fn scans_csv(night: Night) -> Text {
       "{report.order.id}",
       night.tray.instruments[job.instrument].name,
       night.tray.samples[job.sample].name,
-      job.purpose.name,
+      job.purpose.text,
       match report.outcome {
         :jammed => "jammed"
         :complete(_) => "complete"

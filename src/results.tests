@@ -77,6 +77,17 @@ test "peaks and scans are listed" {
   ]
 }
 
+test "a second look is listed as one, and counts in its sample's row" {
+  var night = short_night()
+  rest = Sweep { first_step: 2, steps: 599, dwell_ms: 100 }
+  night.run(0, 1, :survey, rest, :complete(List.filled(599, Size(3))))
+  night.run(0, 1, :second_look, night.rest_of_second_look(1), :aborted(List.filled(300, Size(3))))
+  results = of(night)
+  expect results.report.lines()[2]
+    == "b       1.5406          0      0      9        -      3   0:01:30  not met: no peaks found"
+  expect results.scans_csv.lines()[6].starts_with("5,cu,b,second-look,aborted,")
+}
+
 test "a sample's row leaves out a survey that was abandoned at another wavelength" {
   var night = short_night()
   rest = Sweep { first_step: 2, steps: 599, dwell_ms: 100 }
