@@ -1,6 +1,6 @@
 # Count Until the Peaks Show
 
-Shares a night on several simulated X-ray instruments among a tray of powder samples. It surveys every sample, finds the peaks, and rescans only the angles around those that are too weak. Then it saves the combined patterns, and says which requests were met.
+Shares a night on several simulated X-ray instruments among a tray of powder samples. It surveys every sample, looks again at blank ones if a brighter instrument can, and rescans only the angles around the peaks that are too weak. Then it saves the combined patterns, and says which requests were met.
 
     stet build
     tmp/main examples/tray.json --out tmp/night
@@ -35,6 +35,13 @@ Nothing is saved until the night ends or is stopped, so a kill, a crash or a pow
 
 It exits with 0 if the night ran, whether or not the requests were met, with 2 for a bad tray, option or folder, and with 3 if results couldn't be written.
 
+## Second looks
+A survey goes to whichever instrument is quickest, however dim. So a sample whose pattern shows no peak and no hint is owed a second look, if an instrument that can load it at that wavelength is brighter than one that counted any of its survey.
+- It covers the whole range at `survey_ms` a step, on the brightest such instrument. That instrument does it before any rescan, taking samples in the tray's order.
+- It waits until every loadable sample is surveyed, and isn't begun unless it can finish by morning.
+- A sample gets one at most. An aborted one carries on where it stopped, whatever it has shown, while there's time and such an instrument.
+- It's added to the same pattern, and counts in the report's `scans` and `counting`. What it shows is rescanned and judged as usual.
+
 ## The verdicts
 A request gets the first of these that applies. All but "met" begin with "not met:".
 
@@ -42,7 +49,7 @@ A request gets the first of these that applies. All but "met" begin with "not me
 |-|-|-|
 | can't be loaded | The survey wasn't finished, and no instrument can load the sample. None takes its holder and has its wavelength, or those that do have given up after jams or are out of service. | Check its `holder` and `wavelength`. Look for jams in scans.csv and remount it, or repair the instrument. |
 | survey unfinished | It could be loaded, but its survey didn't fit before morning, or the night was stopped first. | Allow a longer night, or have fewer samples, fewer `angles` or a lower `survey_ms`. |
-| no peaks found | Its pattern shows no peak and no hint. | Raise `survey_ms`, or use a brighter instrument. The powder may have no lines within `angles`. |
+| no peaks found | Its pattern shows no peak and no hint, whether or not it had a second look. | If scans.csv lacks a second look that it was owed, make time for one, as for the last three verdicts. Otherwise raise `survey_ms`, or use a brighter instrument. The powder may have no lines within `angles`. |
 | met | It has a peak, and every peak that was found is as clear as was asked. | Nothing, but remember that a line can be missing. |
 | no instrument left | A peak or hint is still too weak, and every instrument at its wavelength that could load it has given up after jams or is out of service. | Remount it or repair the instrument, and run it again. |
 | stopped early | A peak or hint is still too weak, and the night was stopped by Ctrl-C or another signal. | Run it again, and let the night end. |
@@ -78,7 +85,7 @@ A tray is a JSON file like [examples/tray.json](examples/tray.json). A field wit
 |-|-|
 | patterns/SAMPLE-WAVELENGTH.csv | The total `counts`, `ms` and `exposure` (ms × brightness) at each angle. Plot counts ÷ exposure, since rescanned angles were counted for longer. |
 | peaks.csv | Each peak and hint, with its angle, spacing and clarity. |
-| scans.csv | Every scan and jam, with its times and its own counts. |
+| scans.csv | Every scan and jam, with its times and its own counts. Its `purpose` is `survey`, `second-look` or `rescan`. |
 | report.txt | The report. It's written last, so a folder that has it is complete. |
 
 ## What's proved, and what's tested

@@ -1,7 +1,7 @@
 // Replays a night from its log alone, and checks the rules at each moment that anything happened.
 // It's written from NOTES.md, and shares nothing with the Night or the Planner.
 import ./night { Night }
-import ./orders { Order, Report }
+import ./orders { Job, Order, Report }
 import ./pattern { Bin }
 import ./peaks { Peak }
 import ./tray { Tray }
@@ -34,8 +34,14 @@ pub fn check_night(night: Night) {
   moments.dedup()
   for now in moments {
     replay.now = now
-    for report in night.ended.filter(report => report.ended_at == now) { replay.end(report) }
-    for order in night.started.filter(order => order.starts_at == now) { replay.begin(order) }
+    reports = night.ended.filter(report => report.ended_at == now)
+    for report in reports { replay.end(report) }
+    for order in night.started.filter(order => order.starts_at == now) {
+      // If several scans end at once, the log doesn't say which of them an order came after.
+      if reports.size == 1 { replay.expect_no_second_look_is_passed_over(order.job) }
+      replay.begin(order)
+    }
+
     replay.expect_no_work_is_waiting()
   }
 
@@ -61,7 +67,7 @@ fn Replay.begin(edit self, order: Order) {
       expect sweep.first_step + sweep.steps == @steps()
     }
     :second_look => {
-      expect not @is_anyone_waiting() and totals.surveyed_at == @wavelength(job.instrument)
+      expect not @is_anyone_waiting() and @is_due_a_second_look(job.instrument, job.sample)
       expect sweep.first_step == totals.looked_steps and sweep.dwell_ms == @tray.survey_ms
       expect sweep.first_step + sweep.steps == @steps()
     }
@@ -77,6 +83,14 @@ fn Replay.begin(edit self, order: Order) {
   @sample_places.retain((_, instrument) => instrument != job.instrument)
   @sample_places[job.sample] = job.instrument
   @running.push(order)
+}
+
+fn Replay.expect_no_second_look_is_passed_over(self, job: Job) {
+  if job.purpose is :survey { return }
+  if job.purpose is :rescan { expect not @awaits_second_look(job.sample) }
+  for sample in 0..if job.purpose is :rescan { @samples.size } else { job.sample } {
+    expect not (@is_free(job.instrument, sample) and @is_due_a_second_look(job.instrument, sample))
+  }
 }
 
 fn Replay.end(edit self, report: Report) {
@@ -111,8 +125,8 @@ fn Replay.end(edit self, report: Report) {
   totals.bins[wavelength] = bins
 }
 
-// No instrument is idle while it could do a survey or a useful rescan. At the last moment they're
-// all idle, so a night only ends when nothing is left that would fit.
+// No instrument is idle while it could do a survey, a second look or a useful rescan. At the last
+// moment they're all idle, so a night only ends when nothing is left that would fit.
 fn Replay.expect_no_work_is_waiting(self) {
   is_anyone_waiting = @is_anyone_waiting()
   for sample, totals in @samples {
@@ -123,6 +137,9 @@ fn Replay.expect_no_work_is_waiting(self) {
       if totals.surveyed_at is none {
         expect ms_left < @uncounted_steps(instrument, sample) * @tray.survey_ms
       } else if not is_anyone_waiting and totals.surveyed_at == @wavelength(instrument) {
+        expect not @is_due_a_second_look(instrument, sample)
+        if @awaits_second_look(sample) { continue }
+
         // The shortest rescan counts for a millisecond at each step.
         if totals.weak.first() is some(peak) { expect ms_left < peak.steps.size }
       }
@@ -144,6 +161,19 @@ fn Replay.expect_no_blank_is_neglected(self, sample: Int) {
 }
 
 fn Totals.is_blank(self) -> Bool { @weak.is_empty() and @clear.is_empty() }
+
+// The sample is owed a second look, or the rest of one, and this instrument has time for it.
+fn Replay.is_due_a_second_look(self, instrument: Int, sample: Int) -> Bool {
+  totals = @samples[sample]
+  steps = @steps() - totals.looked_steps
+  (totals.is_blank() or totals.looked_steps > 0)
+    and 0 < steps * @tray.survey_ms <= @ms_left(instrument, sample)
+    and @second_lookers(sample).has(instrument)
+}
+
+fn Replay.awaits_second_look(self, sample: Int) -> Bool {
+  any instrument in 0..@tray.instruments.size { @is_due_a_second_look(instrument, sample) }
+}
 
 // The brightest of the instruments that can still load the sample at its pattern's wavelength, and
 // are brighter than one that counted any of its survey.

@@ -6,9 +6,10 @@ import ./orders { Job, Order, Purpose, Report, Sweep }
 import ./peaks
 import ./tray { Dwell, Tray }
 
-// `sample_needs` has each sample's needs as of its latest scan.
-pub type Planner { pub readonly night: Night, sample_needs: List<List<Need>> }
-  claim @sample_needs.size == @night.samples.size
+// `sample_needs` has each sample's needs as of its latest scan. `is_blank` says whether its
+// surveyed pattern then showed no peak and no hint.
+pub type Planner { pub readonly night: Night, sample_needs: List<List<Need>>, is_blank: List<Bool> }
+  claim @sample_needs.size == @night.samples.size and @is_blank.size == @night.samples.size
   claim every at, sample in @night.samples {
     every need in @sample_needs[at] {
       sample.surveyed_at is not none
@@ -48,7 +49,7 @@ spec fn Planner.could_rescan(self, instrument: Size, sample: Size) -> Bool {
 
 // A rescan stays within its sample's first need.
 spec fn is_needed(job: Job, sample_needs: [List<Need>]) -> Bool {
-  job.purpose is :survey
+  job.purpose is not :rescan
     or sample_needs.get(job.sample)?.first() is some(need)
       and need.first_step <= job.sweep.first_step
       and job.sweep.first_step + job.sweep.steps <= need.last_step + 1
@@ -62,7 +63,8 @@ spec fn is_fair_trial(job: Job, log: [Report], tray: Tray) -> Bool {
 
 pub fn Planner.new(take tray: Tray) -> Planner {
   sample_needs = List.filled(tray.samples.size, List<Need>())
-  Planner { night: Night.new(tray), sample_needs }
+  is_blank = List.filled(tray.samples.size, false)
+  Planner { night: Night.new(tray), sample_needs, is_blank }
 }
 
 // Gives work to every idle instrument that can do something useful.
@@ -82,14 +84,17 @@ pub fn Planner.start_jobs(edit self) -> List<Order> {
   claim every order in result { is_needed(order.job, @sample_needs) }
 
   // A rescan is never wider than a peak and its two flanks.
-  claim every order in result { order.job.purpose is :survey or order.job.sweep.steps <= 45 }
+  claim every order in result {
+    order.job.purpose is not :rescan or order.job.sweep.steps <= 45
+  }
+
   claim every order in result { is_fair_trial(order.job, @night.ended, @night.tray) }
 
   var started = List<Order>()
   loop {
     decreases @night.stations.count(station => station.running is none)
 
-    job = (if @night.is_surveying() { @best_survey() } else { @best_rescan() }) else return started
+    job = @next_job() else return started
     started.push(@night.start(job) catch refusal {
       panic("a planned job was refused: {refusal.reason}")
     })
@@ -105,8 +110,14 @@ pub fn Planner.finish(edit self, take report: Report) {
   }
 
   pattern = @night.samples[sample].surveyed() else return
-  @sample_needs[sample] =
-    needs.estimate(pattern.bins, peaks.find(pattern.bins), @night.tray.samples[sample].clarity)
+  found = peaks.find(pattern.bins)
+  @sample_needs[sample] = needs.estimate(pattern.bins, found, @night.tray.samples[sample].clarity)
+  @is_blank[sample] = found.is_empty()
+}
+
+fn Planner.next_job(self) -> Job? {
+  if @night.is_surveying() { return @best_survey() }
+  @next_second_look() else @best_rescan()
 }
 
 // Samples that are already in place come first, then those that the fewest instruments can load,
@@ -138,6 +149,30 @@ fn Planner.best_survey(self) -> Job? {
   }
 
   best?.0
+}
+
+// Samples go in the tray's order. Of equally bright instruments, the quickest is taken.
+fn Planner.next_second_look(self) -> Job? {
+  (instrument, sample) = try @free_pairs(:second_look)
+    .filter(((instrument, sample)) => @suits_second_look(instrument, sample))
+    .min_by(((instrument, sample)) => (sample, -@available_ms(instrument, sample)))
+  Job { instrument, sample, purpose: :second_look, sweep: @night.rest_of_second_look(sample) }
+}
+
+// None of the sample's loaders at its wavelength is brighter than this one, which is brighter than
+// one that counted some of the survey, and has time for the rest of a second look.
+fn Planner.suits_second_look(self, instrument: Size, sample: Size) -> Bool {
+  machines = @night.tray.instruments[..]
+  machine = machines[instrument]
+  pattern = @night.samples[sample].surveyed() else return false
+  sweep = @night.rest_of_second_look(sample)
+  machine.wavelength == pattern.wavelength
+    and pattern.scans.any(scan => scan.purpose is :survey and scan.brightness < machine.brightness)
+    and @night.samples[sample].loaders.all(
+      other => machines[other].wavelength != pattern.wavelength
+        or machines[other].brightness <= machine.brightness
+    )
+    and sweep.steps * sweep.dwell_ms <= @available_ms(instrument, sample)
 }
 
 // The request that can be finished soonest comes first. That tends to meet the most requests, and
@@ -185,9 +220,17 @@ fn Planner.max_dwell_ms(self, instrument: Size) -> Dwell {
 fn Planner.wants(self, sample: Size, purpose: Purpose) -> Bool {
   match purpose {
     :survey => @night.samples[sample].awaits_survey()
-    :second_look => false
-    :rescan => not @sample_needs[sample].is_empty()
+    :second_look => @is_blank[sample] and @night.samples[sample].looked_steps == 0
+      or @night.samples[sample].is_partway_through_second_look()
+    :rescan => not @sample_needs[sample].is_empty() and not @will_resume_second_look(sample)
   }
+}
+
+// Such a sample isn't rescanned meanwhile, or other instruments could keep it busy all night.
+fn Planner.will_resume_second_look(self, sample: Size) -> Bool {
+  progress = @night.samples[sample]
+  progress.is_partway_through_second_look()
+    and progress.loaders.any(instrument => @suits_second_look(instrument, sample))
 }
 
 // Pairs each idle instrument with each sample that wants such a scan, and that it could load now.

@@ -1,4 +1,5 @@
 import ./helpers { instrument, play, sample, spacing_for, tray_of }
+import ./orders { Outcome }
 
 // Its peak has a clarity of about 10 after the survey, and is at step 332 for 1.5406 Å.
 fn faint(name: Str, clarity: Int, more: Str = "") -> Text {
@@ -108,4 +109,89 @@ test "a long request doesn't put an instrument that often aborts out of service"
   night = play(tray_of(480, [machine], [faint("s", 500)]), each(1..=3))
   expect night.stations[0].is_in_service()
   expect night.clarities(0).min() is some(lowest) and lowest >= 500.0
+}
+
+// Ends the instrument's scan a second from now, and returns the jobs that then start.
+fn Planner.end(edit self, instrument: Size, take outcome: Outcome) -> List<Job> {
+  order = @night.stations[instrument].running else panic("the instrument is idle")
+  @finish(Report { order, ended_at: @night.now + 1000, outcome })
+  @start_jobs().map(started => started.job)
+}
+
+// Counts with no noise, which are `height` above the background around step 100.
+fn counts_with(steps: Size, background: Size, height: Size = 0) -> List<Size> {
+  List.filled_by(steps, step => Size(background + if 97 <= step <= 103 { height } else { 0 }))
+}
+
+// A count for each millisecond, which is the rate of a survey's 100 at each step.
+fn only_background(job: Job) -> Outcome {
+  :complete(counts_with(job.sweep.steps, job.sweep.dwell_ms))
+}
+
+fn look(instrument: Size, sample: Size, first_step: Size = 0) -> Job {
+  sweep = Sweep { first_step, steps: 601 - first_step, dwell_ms: 100 }
+  Job { instrument, sample, purpose: :second_look, sweep }
+}
+
+// Instrument 0 is surveying the only sample, and the others are brighter but slower to load.
+fn surveying_on_dim(brighter: [Int]) -> Planner {
+  dim = instrument("dim", more: `, "change_seconds": 1`)
+  others = List.filled_by(
+    brighter.size,
+    at => instrument("i{at}", more: ", \"brightness\": {brighter[at]}"),
+  )
+  var planner = Planner.new(tray_of(600, [dim] + others, [faint("s", 50)]))
+  _ = planner.start_jobs()
+  planner
+}
+
+test "a sample is owed a second look once its last hint is dismissed, and only one" {
+  var planner = surveying_on_dim([200])
+  [rescan] = planner.end(0, :complete(counts_with(601, 100, height: 14))) else panic("one job")
+  expect rescan.purpose is :rescan
+  expect planner.end(0, only_background(rescan)) == [look(1, 0)]
+  expect planner.end(1, :complete(counts_with(601, 200))).is_empty()
+}
+
+test "an instrument that counted nothing doesn't make a survey dim, but one step does" {
+  steps = each(0, 1)
+  expected: List<Job> = if steps == 0 { [] } else { [look(1, 0)] }
+  var planner = surveying_on_dim([200])
+  _ = planner.end(0, :aborted(counts_with(steps, 100)))
+  while planner.night.stations[0].is_in_service() { _ = planner.end(0, :aborted([])) }
+  expect planner.end(1, :complete(counts_with(601 - steps, 200))) == expected
+}
+
+test "the next brightest takes over a second look, for as long as it beats the survey's" {
+  var planner = surveying_on_dim([200, 400])
+  expect planner.end(0, :complete(counts_with(601, 100))) == [look(2, 0)]
+  for _ in 0..2 { expect planner.end(2, :jammed) == [look(2, 0)] }
+  expect planner.end(2, :jammed) == [look(1, 0)]
+
+  // It shows a peak, which is only rescanned once nothing can finish the second look.
+  expect planner.end(1, :aborted(counts_with(300, 200, height: 200))) == [look(1, 0, 300)]
+  for _ in 0..4 { expect planner.end(1, :aborted([])) == [look(1, 0, 300)] }
+  expect planner.end(1, :aborted([])).map(job => (job.instrument, job.purpose)) == [(0, :rescan)]
+}
+
+test "the rest of a second look takes its turn, and no rescan gets in its way" {
+  quick = `, "change_seconds": 1`
+  instruments = [
+    instrument("a", more: quick),
+    instrument("b", more: quick),
+    instrument("bright", more: `, "brightness": 200`),
+  ]
+  var planner = Planner.new(tray_of(600, instruments, [faint("first", 50), faint("second", 50)]))
+  _ = planner.start_jobs()
+  expect planner.end(1, :complete(counts_with(601, 100))).is_empty()
+  [second_look, rescan] =
+    planner.end(0, :complete(counts_with(601, 100, height: 14))) else panic("two jobs")
+  expect second_look == look(2, 1) and rescan.sample == 0
+
+  // The first sample turns blank, and then the second one's look is aborted after it shows a peak.
+  expect planner.end(0, only_background(rescan)).is_empty()
+  expect planner.end(2, :aborted(counts_with(300, 200, height: 200))) == [look(2, 0)]
+  expect planner.end(2, :complete(counts_with(601, 200))) == [look(2, 1, 300)]
+  expect planner.end(2, :complete(counts_with(301, 200))).map(job => (job.sample, job.purpose))
+    == [(1, :rescan)]
 }

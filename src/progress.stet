@@ -53,7 +53,9 @@ pub fn Progress.awaits_survey(self) -> Bool {
   @surveyed_at is none and not @loaders.is_empty()
 }
 
-// The pattern that rescans add to, and that the request is judged by.
+pub fn Progress.is_partway_through_second_look(self) -> Bool { 0 < @looked_steps < @steps }
+
+// The pattern that extra time adds to, and that the request is judged by.
 pub fn Progress.surveyed(self) -> read Pattern? { @patterns[try @surveyed_at] }
 
 pub spec fn Progress.has_no_extra_time(self, survey_ms: Int) -> Bool {

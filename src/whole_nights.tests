@@ -162,18 +162,21 @@ test "a night keeps the rules when a dim instrument does most of the surveys" {
   set_time_limit(120s)
   brighter: List<InstrumentKind> =
     each([:copper, :bright], [:bright_flaky, :bright_flaky], [:bright_broken, :bright_flaky])
-  minutes = each(3, 5, 8)
+  minutes = each(4, 6, 9)
   tray = tray_with(
     brighter + [InstrumentKind.dim],
     [:blank, :faint, :blank, :sticky, :hopeless, :faint],
     minutes,
     Survey { from: 20, to: 22 },
   )
-  for seed in 0..12 {
-    night = play(tray, seed)
+  nights = List.filled_by(12, seed => play(tray, seed))
+  for night in nights {
     check_night(night)
     check_report(night)
   }
+
+  expect nights.any(night => night.started.any(order => order.job.purpose is :second_look))
+  expect lab.run(tray, 0).ended == nights[0].ended
 }
 
 test "a night over the widest range of angles keeps the rules" {

@@ -99,18 +99,18 @@ for night, shape in enumerate([(20, 32, 100, 60), (5, 7, 10, 15), (150, 156, 700
         report = {line.split()[0]: line.split(maxsplit=8)[1:] for line in file.read().split("\n\n")[0].splitlines()}
     saved_peaks = rows(f"{out}/peaks.csv")
     brightness = {instrument["name"]: instrument["brightness"] for instrument in tray["instruments"]}
-    surveys = [scan for scan in rows(f"{out}/scans.csv") if scan["purpose"] == "survey"]
+    surveys = [scan for scan in rows(f"{out}/scans.csv") if scan["purpose"] in ("survey", "second-look")]
+    seen["second looks"] += sum(scan["purpose"] == "second-look" for scan in surveys)
 
     for sample in tray["samples"]:
         name, goal = sample["name"], max(sample["clarity"], 5)
         pattern = rows(f"{out}/patterns/{name}-1.5406.csv")
         exposure = [int(row["exposure"]) for row in pattern]
-        surveyed = [
-            int(scan["dwell_ms"]) * brightness[scan["instrument"]]
-            for scan in surveys
-            if scan["sample"] == name
-            for _ in scan["counts"].split()
-        ]
+        surveyed = [0] * len(pattern)
+        for scan in (scan for scan in surveys if scan["sample"] == name):
+            first = round((float(scan["first_angle"]) - tray["angles"]["from"]) * 50)
+            for step, _ in enumerate(scan["counts"].split(), first):
+                surveyed[step] += int(scan["dwell_ms"]) * brightness[scan["instrument"]]
         found = find([int(row["counts"]) for row in pattern], exposure, surveyed)
         saved = [peak for peak in saved_peaks if peak["sample"] == name]
         assert len(saved) == len(found), (out, name, saved, found)
@@ -130,4 +130,4 @@ for night, shape in enumerate([(20, 32, 100, 60), (5, 7, 10, 15), (150, 156, 700
         seen["hints"] += int(hints)
 
 # These nights have to reach each kind of ending, or the comparison would show little.
-assert all(seen[kind] >= 5 for kind in ("met", "not met: out of time", "not met: no peaks found", "hints", "uneven")), seen
+assert all(seen[kind] >= 5 for kind in ("met", "not met: out of time", "not met: no peaks found", "hints", "uneven", "second looks")), seen
