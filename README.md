@@ -92,19 +92,20 @@ A tray is a JSON file like [examples/tray.json](examples/tray.json). A field wit
 Proved of the night in memory, for any tray and whatever the instruments report:
 - **Sums.** At every angle, the combined counts and counting times are the exact sums of the pattern's scans. Those are the scans that instruments reported for that sample, with none left out and none included twice.
 - **Wavelengths.** A pattern only has scans from instruments of one wavelength.
-- **Surveys first.** No rescan starts until each sample has been counted at every angle, or no instrument can load it. Until then, no angle of any pattern is counted for longer than `survey_ms`.
+- **Surveys first.** No second look or rescan starts until each sample has been counted at every angle, or no instrument can load it. Until then, no angle of any pattern is counted for longer than `survey_ms`.
 - **Nobody is written off.** An instrument that takes a sample's holder and has its wavelength is only ruled out if the log shows three jams in a row with that sample, or five scans in a row that counted nothing, of which the last four had steps no longer than a survey's.
 - **No double booking.** In the whole log, a scan had ended before the next one that needed its instrument or its sample began. Each is reported at most once, and ends by morning.
 - **No refused job.** Choosing and starting jobs always ends, and never crashes, so the planner never proposes a job that breaks these rules.
-- **No idle instrument.** Each time the planner has given out jobs, no idle instrument could finish a free sample's survey by morning. Once the surveys are over, none could fit in the next rescan of a free sample that has a weak peak at its wavelength.
+- **No idle instrument.** Each time the planner has given out jobs, no idle instrument could finish a free sample's survey by morning. Once the surveys are over, none could finish a second look that it owes to a free sample. Nor could any fit in the next rescan of a free sample that has a weak peak at its wavelength, unless that sample is waiting to finish its second look.
+- **Second looks.** One is only given to a sample that's owed it, on the brightest instrument that qualifies. It runs from where the sample's last one stopped to the end of the range, at `survey_ms` a step, so a sample gets one at most. A job that's chosen is never a rescan while an idle instrument could start a second look, and never a second look while one could start on an earlier sample in the tray.
 - **Narrow rescans.** A rescan is at most 45 steps wide, and only covers steps that the peak finder lists for a peak or hint that isn't clear yet.
 - **Met.** A request is called met exactly when its surveyed pattern has a peak, and every peak or hint found there has the clarity that was asked for, and at least 5.
 - **Why not.** A request is only called "out of time" if every loadable sample was surveyed and every scan that was ordered had ended. It's only "stopped early" if a scan was still under way, and only "held for other surveys" if none was, and a loadable sample's survey was unfinished.
 
 Where the proofs stop, these are only tested:
-- **Finding peaks and measuring their clarity,** which the proofs about weak and clear peaks take as given. src/clarity.tests compares them with a plain model on drawn patterns with uneven exposures, and with the scatter of repeated measurements. test/saved_clarity.py works out the peaks and verdicts again from the saved files. src/peaks.tests checks that a clear line which stands apart is found, and src/audit.tests that no rescan covers a clear peak.
-- **That the planner is asked again after every report,** until nothing is running, and whether a job needs a sample change. src/whole_nights.tests plays nights with many ranges of angles and survey times, and src/audit.tests replays each log to check that no instrument was idle while there was work that fitted.
-- **Which job goes first,** which weak peak is next, and how long its rescan should be. The planner is greedy, so it may not meet as many requests as it could.
+- **Finding peaks and measuring their clarity,** which the proofs about blank samples and weak or clear peaks take as given. That includes counting a second look's exposure as part of the survey's. src/clarity.tests compares them with a plain model on drawn patterns with uneven exposures, and with the scatter of repeated measurements. test/saved_clarity.py works out the peaks and verdicts again from the saved files. src/peaks.tests checks that a clear line which stands apart is found, and src/audit.tests that no rescan covers a clear peak.
+- **That the planner is asked again after every report,** until nothing is running, and whether a job needs a sample change. src/whole_nights.tests plays nights with many ranges of angles and survey times, and src/audit.tests replays each log to check that no instrument was idle while there was work that fitted, and that no blank sample went without a second look that it was owed.
+- **Which survey or rescan goes first,** which weak peak is next, and how long its rescan should be. The planner is greedy, so it may not meet as many requests as it could.
 - **The simulator's** counts, jams and aborts. That a report is never late, or longer than its order, is proved.
 - **The instruments' tasks:** that they hand in each report once and in order of time, whichever task runs first. That's also checked on every report. A failure of that check, or a crash in simulating a scan or in finding peaks, would end the program without saving the night.
 - **The report and the saved files,** including that each sample is judged by its own request, that its row doesn't add wavelengths together, and the writing under signals, crashes and disk faults. test/large_night.py adds up the saved scans of 200 samples on 10 instruments again, checks them for overlaps, and compares the peaks with what's really in the powders.

@@ -35,6 +35,14 @@ spec fn is_included(report: Report, samples: [Progress], tray: Tray) -> Bool {
       }
 }
 
+// How many steps the log's second looks at this sample have counted.
+spec fn looked_steps(log: [Report], sample: Int) -> Int {
+  last = log.last() else return 0
+  before = looked_steps(log[..log.size - 1], sample)
+  if last.order.job.sample != sample or last.order.job.purpose is not :second_look { return before }
+  before + last.outcome.counts().size
+}
+
 spec fn compete(a: Order, b: Order) -> Bool {
   a.job.instrument == b.job.instrument or a.job.sample == b.job.sample
 }
@@ -113,6 +121,13 @@ pub type Night {
           @tray.instruments[at].wavelength,
           order.job.sweep.first_step,
         )
+    }
+  }
+  // A sample's second looks add up to one at most, and each starts where the last one stopped.
+  claim every at, sample in @samples { sample.looked_steps == looked_steps(@ended, at) }
+  claim every station in @stations {
+    if station.running is some(order) and order.job.purpose is :second_look {
+      order.job.sweep.first_step == looked_steps(@ended, order.job.sample)
     }
   }
   // The log is whole: an order that has started is either running, or has been reported once.

@@ -4,7 +4,8 @@ import ./needs { Need }
 import ./night { Night }
 import ./orders { Job, Order, Purpose, Report, Sweep }
 import ./peaks
-import ./tray { Dwell, Tray }
+import ./progress { Progress }
+import ./tray { Dwell, Instrument, Tray }
 
 // `sample_needs` has each sample's needs as of its latest scan. `is_blank` says whether its
 // surveyed pattern then showed no peak and no hint.
@@ -27,6 +28,11 @@ pub type Planner { pub readonly night: Night, sample_needs: List<List<Need>>, is
       )
     }
   }
+  claim every at, sample in @night.samples {
+    if sample.surveyed_at is some(position) {
+      @is_blank[at] == peaks.find(sample.patterns[position].bins).is_empty()
+    }
+  }
 
 // What's left of this sample's survey could start on this instrument now, and end by morning.
 spec fn Planner.could_survey(self, instrument: Size, sample: Size) -> Bool {
@@ -38,9 +44,52 @@ spec fn Planner.could_survey(self, instrument: Size, sample: Size) -> Bool {
     and steps * @night.tray.survey_ms <= @night.ms_left(instrument, sample)
 }
 
+// The sample is blank and has had no second look, or has had part of one. This is the brightest of
+// its loaders at its wavelength, and is brighter than one that counted some of its survey.
+spec fn is_owed_second_look(
+  progress: Progress,
+  is_blank: Bool,
+  machines: [Instrument],
+  instrument: Int,
+) -> Bool {
+  pattern = progress.surveyed() else return false
+  machine = machines.get(instrument) else return false
+  (is_blank or progress.looked_steps > 0)
+    and progress.looked_steps < progress.steps
+    and progress.loaders.has(instrument)
+    and machine.wavelength == pattern.wavelength
+    and any scan in pattern.scans {
+      scan.purpose is :survey and scan.brightness < machine.brightness
+    }
+    and every loader in progress.loaders {
+      if machines.get(loader) is some(other) and other.wavelength == pattern.wavelength {
+        other.brightness <= machine.brightness
+      }
+    }
+}
+
+// This instrument owes the sample a second look, which would end by morning if it started now.
+spec fn Planner.is_due_second_look(self, instrument: Int, sample: Int) -> Bool {
+  progress = @night.samples.get(sample) else return false
+  is_owed_second_look(progress, @is_blank[sample], @night.tray.instruments, instrument)
+    and (progress.steps - progress.looked_steps) * @night.tray.survey_ms
+      <= @night.ms_left(instrument, sample)
+}
+
+spec fn Planner.could_look(self, instrument: Size, sample: Size) -> Bool {
+  @night.is_free(instrument, sample) and @is_due_second_look(instrument, sample)
+}
+
+spec fn Planner.awaits_second_look(self, sample: Int) -> Bool {
+  progress = @night.samples.get(sample) else return false
+  any instrument in progress.loaders { @is_due_second_look(instrument, sample) }
+}
+
 // This instrument could give the sample's first need a millisecond at each step before morning.
 spec fn Planner.could_rescan(self, instrument: Size, sample: Size) -> Bool {
   if not @night.is_free(instrument, sample) { return false }
+
+  if @awaits_second_look(sample) { return false }
 
   need = @sample_needs[sample].first() else return false
   @night.samples[sample].surveyed()?.wavelength == @night.tray.instruments[instrument].wavelength
@@ -73,15 +122,28 @@ pub fn Planner.start_jobs(edit self) -> List<Order> {
   claim never panics
   claim terminates
 
-  // No instrument is left idle that could do a survey, or a rescan once the surveys are over.
+  // No instrument is left idle that could do a survey, or give extra time once they're over.
   claim every instrument: Size, sample: Size { not @could_survey(instrument, sample) }
   claim if not @night.is_surveying() {
-    every instrument: Size, sample: Size { not @could_rescan(instrument, sample) }
+    every instrument: Size, sample: Size {
+      not @could_look(instrument, sample) and not @could_rescan(instrument, sample)
+    }
   }
 
   claim @night.started == old @night.started + result
   claim @night.ended == old @night.ended and @night.now == old @night.now
   claim every order in result { is_needed(order.job, @sample_needs) }
+  claim every order in result {
+    job = order.job
+    job.purpose is not :second_look
+      or job.sample < @night.samples.size
+        and is_owed_second_look(
+          @night.samples[job.sample],
+          @is_blank[job.sample],
+          @night.tray.instruments,
+          job.instrument,
+        )
+  }
 
   // A rescan is never wider than a peak and its two flanks.
   claim every order in result {
@@ -116,6 +178,19 @@ pub fn Planner.finish(edit self, take report: Report) {
 }
 
 fn Planner.next_job(self) -> Job? {
+  // A second look goes only to a sample that's owed one, and to the first such in the tray.
+  claim if result is some(job) and job.purpose is :second_look {
+    @could_look(job.instrument, job.sample) and every instrument: Size, sample: Size {
+      sample >= job.sample or not @could_look(instrument, sample)
+    }
+  }
+
+  // A rescan neither goes ahead of a second look, nor takes a sample that's waiting for one.
+  claim if result is some(job) and job.purpose is :rescan {
+    not @awaits_second_look(job.sample)
+      and every instrument: Size, sample: Size { not @could_look(instrument, sample) }
+  }
+
   if @night.is_surveying() { return @best_survey() }
   @next_second_look() else @best_rescan()
 }
@@ -153,15 +228,48 @@ fn Planner.best_survey(self) -> Job? {
 
 // Samples go in the tray's order. Of equally bright instruments, the quickest is taken.
 fn Planner.next_second_look(self) -> Job? {
-  (instrument, sample) = try @free_pairs(:second_look)
-    .filter(((instrument, sample)) => @suits_second_look(instrument, sample))
-    .min_by(((instrument, sample)) => (sample, -@available_ms(instrument, sample)))
-  Job { instrument, sample, purpose: :second_look, sweep: @night.rest_of_second_look(sample) }
+  proved require not @night.is_surveying()
+  claim never panics
+  claim if result is some(job) {
+    @night.allows(job) and job.purpose is :second_look and @could_look(job.instrument, job.sample)
+  }
+
+  claim every instrument: Size, sample: Size {
+    if @could_look(instrument, sample) { result is some(job) and job.sample <= sample }
+  }
+
+  var best: (Job, (Int, Int))? = none
+  pairs = @free_pairs(:second_look)
+  for at, (instrument, sample) in pairs {
+    invariant if best is some((job, rank)) {
+      rank.0 == job.sample
+        and job.purpose is :second_look
+        and @could_look(job.instrument, job.sample)
+        and @night.allows(job)
+    }
+
+    invariant every pair in pairs[..at] {
+      if @could_look(pair.0, pair.1) { best is some((job, _)) and job.sample <= pair.1 }
+    }
+
+    if not @suits_second_look(instrument, sample) { continue }
+
+    rank = (Int(sample), -@available_ms(instrument, sample))
+    if best is some((_, best_rank)) and best_rank <= rank { continue }
+    sweep = @night.rest_of_second_look(sample)
+    best = (Job { instrument, sample, purpose: :second_look, sweep }, rank)
+  }
+
+  best?.0
 }
 
 // None of the sample's loaders at its wavelength is brighter than this one, which is brighter than
 // one that counted some of the survey, and has time for the rest of a second look.
 fn Planner.suits_second_look(self, instrument: Size, sample: Size) -> Bool {
+  proved require sample < @night.samples.size and @night.samples[sample].loaders.has(instrument)
+  claim never panics
+  claim @is_due_second_look(instrument, sample) == (result and @wants_second_look(sample))
+
   machines = @night.tray.instruments[..]
   machine = machines[instrument]
   pattern = @night.samples[sample].surveyed() else return false
@@ -182,6 +290,10 @@ fn Planner.best_rescan(self) -> Job? {
   claim never panics
   claim if result is some(job) { @night.allows(job) and is_needed(job, @sample_needs) }
   claim if result is some(job) { is_fair_trial(job, @night.ended, @night.tray) }
+  claim if result is some(job) {
+    job.purpose is :rescan and not @awaits_second_look(job.sample)
+  }
+
   claim if result is none {
     every instrument: Size, sample: Size { not @could_rescan(instrument, sample) }
   }
@@ -220,17 +332,25 @@ fn Planner.max_dwell_ms(self, instrument: Size) -> Dwell {
 fn Planner.wants(self, sample: Size, purpose: Purpose) -> Bool {
   match purpose {
     :survey => @night.samples[sample].awaits_survey()
-    :second_look => @is_blank[sample] and @night.samples[sample].looked_steps == 0
-      or @night.samples[sample].is_partway_through_second_look()
-    :rescan => not @sample_needs[sample].is_empty() and not @will_resume_second_look(sample)
+    :second_look => @wants_second_look(sample)
+    :rescan => not @sample_needs[sample].is_empty() and not @is_kept_for_second_look(sample)
   }
 }
 
-// Such a sample isn't rescanned meanwhile, or other instruments could keep it busy all night.
-fn Planner.will_resume_second_look(self, sample: Size) -> Bool {
+fn Planner.wants_second_look(self, sample: Size) -> Bool {
   progress = @night.samples[sample]
-  progress.is_partway_through_second_look()
-    and progress.loaders.any(instrument => @suits_second_look(instrument, sample))
+  (@is_blank[sample] or progress.looked_steps > 0) and progress.looked_steps < progress.steps
+}
+
+// An aborted second look may have shown a peak. The sample isn't rescanned while the look could
+// still finish, or other instruments could keep it busy all night.
+fn Planner.is_kept_for_second_look(self, sample: Size) -> Bool {
+  proved require sample < @night.samples.size
+  claim never panics
+  claim result == @awaits_second_look(sample)
+
+  @wants_second_look(sample)
+    and @night.samples[sample].loaders.any(instrument => @suits_second_look(instrument, sample))
 }
 
 // Pairs each idle instrument with each sample that wants such a scan, and that it could load now.

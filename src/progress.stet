@@ -53,8 +53,6 @@ pub fn Progress.awaits_survey(self) -> Bool {
   @surveyed_at is none and not @loaders.is_empty()
 }
 
-pub fn Progress.is_partway_through_second_look(self) -> Bool { 0 < @looked_steps < @steps }
-
 // The pattern that extra time adds to, and that the request is judged by.
 pub fn Progress.surveyed(self) -> read Pattern? { @patterns[try @surveyed_at] }
 
@@ -98,6 +96,12 @@ pub fn Progress.add(edit self, take scan: Scan) {
   }
 
   claim @loaders == old @loaders
+  claim if succeeds and scan.purpose is :second_look {
+    @looked_steps == scan.first_step + scan.counts.size
+  } else {
+    @looked_steps == old @looked_steps
+  }
+
   claim if old @surveyed_at is not none { @surveyed_at == old @surveyed_at }
 
   at = @patterns.find_where(pattern => pattern.wavelength == scan.wavelength) else @patterns.size
