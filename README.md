@@ -108,4 +108,4 @@ Where the proofs stop, these are only tested:
 - **Which survey or rescan goes first,** which weak peak is next, and how long its rescan should be. The planner is greedy, so it may not meet as many requests as it could.
 - **The simulator's** counts, jams and aborts. That a report is never late, or longer than its order, is proved.
 - **The instruments' tasks:** that they hand in each report once and in order of time, whichever task runs first. That's also checked on every report. A failure of that check, or a crash in simulating a scan or in finding peaks, would end the program without saving the night.
-- **The report and the saved files,** including that each sample is judged by its own request, that its row doesn't add wavelengths together, and the writing under signals, crashes and disk faults. test/large_night.py adds up the saved scans of 200 samples on 10 instruments again, checks them for overlaps, and compares the peaks with what's really in the powders.
+- **The report and the saved files,** including that each sample is judged by its own request, that its row doesn't add wavelengths together, and the writing under signals, crashes and disk faults. test/large_night.py adds up the saved scans of 220 samples on 10 instruments again, checks them for overlaps and for the second looks that were owed, and compares the peaks with what's really in the powders.

@@ -9,7 +9,7 @@ const min_flank_steps = 3  // and a peak needs room for this many at each end of
 const body_reach = foot_reach + top_reach  // No other peak is found within this many steps.
 pub const max_steps = 2 * (body_reach + flank_steps) + 1  // in a peak and both of its flanks
 
-const hint_clarity = 2.5       // Noise often reaches this, but it's worth a second look.
+const hint_clarity = 2.5       // Noise often reaches this, but it's worth a rescan.
 pub const certain_clarity = 5  // Noise almost never reaches this.
 
 // A hint of noise often outlasts a rescan, only lower, and each rescan costs four times the last.
@@ -50,7 +50,7 @@ fn Stretch.raised_to(self, level: F64) -> Stretch { @at_level(max(level, @level(
 
 fn Stretch.as_surveyed(self) -> Stretch { @at_level(@survey_exposure / F64(@steps)) }
 
-// The evidence that the survey alone would have given, at the rates that are known now.
+// The evidence that there would be without the rescans, at the rates that are known now.
 fn Evidence.as_surveyed(self) -> Evidence {
   Evidence { left: @left.as_surveyed(), top: @top.as_surveyed(), right: @right.as_surveyed() }
 }

@@ -87,9 +87,7 @@ spec fn Planner.awaits_second_look(self, sample: Int) -> Bool {
 
 // This instrument could give the sample's first need a millisecond at each step before morning.
 spec fn Planner.could_rescan(self, instrument: Size, sample: Size) -> Bool {
-  if not @night.is_free(instrument, sample) { return false }
-
-  if @awaits_second_look(sample) { return false }
+  if not @night.is_free(instrument, sample) or @awaits_second_look(sample) { return false }
 
   need = @sample_needs[sample].first() else return false
   @night.samples[sample].surveyed()?.wavelength == @night.tray.instruments[instrument].wavelength

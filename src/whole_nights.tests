@@ -83,10 +83,18 @@ fn check_report(night: Night) {
 // Returns false if there's no such request.
 fn check_reasons(night: Night, was_stopped: Bool) -> Bool {
   report = results.of(night).report
-  reasons = ["stopped early", "held for other surveys", "out of time"]
-  at = if was_stopped { 0 } else if report.contains("not met: survey unfinished") { 1 } else { 2 }
-  given = reasons.filter(reason => report.contains("not met: {reason}"))
-  expect given.all(reason => reason == reasons[at])
+  true_reason = if was_stopped {
+    "stopped early"
+  } else if report.contains("not met: survey unfinished") {
+    "held for other surveys"
+  } else {
+    "out of time"
+  }
+
+  given = ["stopped early", "held for other surveys", "out of time"].filter(
+    reason => report.contains("not met: {reason}")
+  )
+  expect given.all(reason => reason == true_reason)
   not given.is_empty()
 }
 

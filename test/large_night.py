@@ -19,6 +19,8 @@ samples = {
     }
     for n in range(200)
 }
+blanks = {f"blank{n}": {"clarity": 10, "powder": {"background": 0}} for n in range(20)}
+samples.update(blanks)
 with open("tray.json", "w") as file:
     json.dump({
         "night_minutes": 720,
@@ -52,11 +54,20 @@ for name, expected in totals.items():
     saved = [[int(row[column]) for column in ("counts", "ms", "exposure")] for row in rows(f"out/patterns/{name}")]
     assert saved == expected, name
 
-# Every survey was over before the first rescan, and everything by morning.
+# Every survey was over before any extra time began, and everything by morning.
 surveys = [scan for scan in scans if scan["purpose"] == "survey"]
 assert {scan["sample"] for scan in surveys if scan["outcome"] == "complete"} == set(samples)
-assert max(int(scan["end_ms"]) for scan in surveys) <= min(int(scan["start_ms"]) for scan in scans if scan["purpose"] == "rescan")
+assert max(int(scan["end_ms"]) for scan in surveys) <= min(int(scan["start_ms"]) for scan in scans if scan["purpose"] != "survey")
 assert max(int(scan["end_ms"]) for scan in scans) <= 720 * 60_000
+
+# A blank sample had one whole second look on a brightest instrument, unless such did all its survey.
+for name in blanks:
+    counted = [(scan, instruments[scan["instrument"]]) for scan in scans if scan["sample"] == name and scan["counts"]]
+    wavelength = counted[-1][1]["wavelength"]
+    is_owed = any(scan["purpose"] == "survey" and on["wavelength"] == wavelength and on["brightness"] < 250 for scan, on in counted)
+    assert {ms for _, ms, _ in totals[f"{name}-{wavelength}.csv"]} == {200 if is_owed else 100}, name
+    assert all(on["brightness"] == 250 for scan, on in counted if scan["purpose"] == "second-look"), name
+assert sum(scan["purpose"] == "second-look" for scan in scans) >= 10
 
 # No instrument or sample was in two scans at once.
 for column in ("instrument", "sample"):

@@ -23,5 +23,6 @@ code=0
 wait "$program" || code=$?
 [ "$code" = 143 ]
 grep -q 'It was stopped early' report
+grep -q 'not met: stopped early' report
 cmp report stopped/report.txt
 [ -s stopped/patterns/hopeless-1.5406.csv ]
