@@ -76,9 +76,15 @@ A tray is a JSON file like [examples/tray.json](examples/tray.json). A field wit
 | | `holder` | its kind of holder | `"flat"` |
 | | `wavelength` | the only wavelength that it may be scanned at | any |
 | | `jam_percent` | the chance that loading it jams | 0 |
+| | `targets` | up to 50 lines to look for | none |
 | | `powder` | what's really in it, which only the simulator sees | |
+| `targets` | `name` | as for a sample, and distinct within it | |
+| | `spacing` | in ångströms | |
+| | `limit` | the least height that matters, a whole number from 1 to 1000000, in the units of a line's `height` | |
 | `powder` | `background` | counts per second on a standard instrument | |
 | | `lines` | each peak's `spacing` in ångströms, and `height` in counts per second | none |
+
+An instrument can only load a sample if its wavelength puts every target at least 0.4° inside `angles`. If that rules out every instrument that otherwise could, the tray is refused.
 
 ## The results
 | File | Contents |

@@ -212,7 +212,9 @@ fn Replay.can_load(self, instrument: Int, sample: Int) -> Bool {
   scans = own.filter(report => report.outcome is not :jammed)
   gave_up = tries.last_items(3).count(report => report.outcome is :jammed) == 3
   broke = scans.last_items(5).count(report => report.outcome.counts().is_empty()) == 5
-  @tray.instruments[instrument].suits(@tray.samples[sample]) and not gave_up and not broke
+  @tray.instruments[instrument].suits(@tray.samples[sample], @tray.angles)
+    and not gave_up
+    and not broke
 }
 
 // How long a scan that was ordered now could count before morning.

@@ -1,17 +1,25 @@
 // When the log of reports allows a sample to be written off. Only claims use this module, and its
 // numbers come from NOTES.md, so they don't follow a change to the code's own limits.
 import ./orders { Report }
-import ./tray { Tray }
+import ./tray { Angles, Sample, Tray, Wavelength }
 
-// The instrument takes the sample's holder and has its wavelength, and has neither given up on the
-// sample nor broken down.
+// The instrument takes the sample's holder, has its wavelength and can see its targets, and has
+// neither given up on the sample nor broken down.
 pub spec fn can_load(tray: Tray, log: [Report], instrument: Int, sample: Int) -> Bool {
   machine = tray.instruments.get(instrument) else return false
   wanted = tray.samples.get(sample) else return false
   machine.holders.has(wanted.holder)
     and (wanted.wavelength is none or wanted.wavelength == machine.wavelength)
+    and sees_targets(machine.wavelength, wanted, tray.angles)
     and jams_in_a_row(log, instrument, sample) < 3
     and empty_scans_in_a_row(log, instrument) < 5
+}
+
+spec fn sees_targets(wavelength: Wavelength, sample: Sample, angles: Angles) -> Bool {
+  every target in sample.targets {
+    target.angle(wavelength) is some(angle)
+      and F64(angles.from) + 0.4 <= angle <= F64(angles.to) - 0.4
+  }
 }
 
 // How many of this instrument's latest tries at this sample have jammed.

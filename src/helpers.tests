@@ -17,6 +17,15 @@ pub fn sample(name: Str, clarity: Int, lines: [(F64, F64)], more: Str = "") -> T
   "\{\"name\": \"{name}\", \"clarity\": {clarity}, \"powder\": {powder}{more}}"
 }
 
+// A sample's field of targets, which are named t0, t1 and so on. Each is a spacing and a limit.
+pub fn looking_for(wanted: [(F64, Int)]) -> Text {
+  listed = List.filled_by(
+    wanted.size,
+    at => "\{\"name\": \"t{at}\", \"spacing\": {wanted[at].0}, \"limit\": {wanted[at].1}}",
+  )
+  ", \"targets\": [{listed.join(", ")}]"
+}
+
 // The spacing of a line whose peak is at this angle, by Bragg's law.
 pub fn spacing_for(angle: F64, wavelength: F64) -> F64 {
   wavelength / 2.0 / (angle / 2.0).to_radians().sin()

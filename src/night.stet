@@ -173,7 +173,7 @@ pub type Night {
 pub fn Night.new(take tray: Tray) -> Night {
   claim every at, sample in result.samples {
     every position, instrument in result.tray.instruments {
-      sample.loaders.has(position) == instrument.suits(result.tray.samples[at])
+      sample.loaders.has(position) == instrument.suits(result.tray.samples[at], result.tray.angles)
     }
   }
 

@@ -4,7 +4,7 @@ import json { Json }
 
 // Counts per second in one step, on an instrument whose brightness is 100.
 type Rate = F64 where 0.0 <= it <= 1_000_000.0, "must be 0 to 1000000"
-type Spacing = F64 where 0.01 <= it <= 1000.0, "must be 0.01 to 1000"
+pub type Spacing = F64 where 0.01 <= it <= 1000.0, "must be 0.01 to 1000"
 
 // A family of crystal planes that are `spacing` ångströms apart, and the height of its peak.
 data Line { spacing: Spacing, height: Rate }
@@ -35,7 +35,7 @@ pub fn Powder.rates(self, wavelength: F64, angles: [F64]) -> List<F64> {
 }
 
 // Planes that are less than half a wavelength apart give no peak.
-fn bragg_angle(wavelength: F64, spacing: F64) -> F64? {
+pub fn bragg_angle(wavelength: F64, spacing: F64) -> F64? {
   sine = wavelength / (2.0 * spacing)
   if sine > 1.0 { none } else { 2.0 * sine.asin().to_degrees() }
 }

@@ -36,12 +36,12 @@ pub fn Progress.new(tray: Tray, sample: Sample) -> Progress {
   claim result.steps == tray.angles.steps() and result.patterns.is_empty()
   claim result.looked_steps == 0
   claim every at, instrument in tray.instruments {
-    result.loaders.has(at) == instrument.suits(sample)
+    result.loaders.has(at) == instrument.suits(sample, tray.angles)
   }
 
   var loaders = List<Int>()
   for at, instrument in tray.instruments {
-    if instrument.suits(sample) { loaders.push(at) }
+    if instrument.suits(sample, tray.angles) { loaders.push(at) }
   }
 
   Progress { steps: tray.angles.steps(), loaders }

@@ -1,8 +1,9 @@
 // The night's input: the instruments, the samples and what each customer needs.
 import json { Json }
-import ./powder { Powder }
+import ./powder { Powder, Spacing }
 
 const steps_per_degree = 50
+const target_inset_degrees = 0.4  // This leaves room for the background on both sides of a target.
 const name_characters = ascii_set_where(c => c is 'a'..='z' | 'A'..='Z' | '0'..='9' | '-' | '_')
 
 // A sample's name becomes part of a file's name.
@@ -21,6 +22,7 @@ type Seconds = Int where 1 <= it <= 86_400
 type Degrees = Int where 1 <= it <= 179
 type Percent = Int where 0 <= it <= 100
 type Clarity = Int where 1 <= it
+type Limit = Int where 1 <= it <= 1_000_000
 type AbortRate = F64 where 0.0 <= it <= 1_000_000.0, "must be 0 to 1000000"
 
 // The scattering angles (2θ) that a survey covers, including both ends.
@@ -36,12 +38,18 @@ pub data Instrument {
   aborts_per_hour: AbortRate = 0.0,
 }
 
+// A line to look for. `limit` is the least height that matters, in the units of a line's height.
+pub data Target { name: Name, spacing: Spacing, limit: Limit }
+
+type Targets = List<Target> where it.size <= 50, "must be at most 50"
+
 pub data Sample {
   name: Name,
   clarity: Clarity,
   holder: Text = "flat",
   wavelength: Wavelength? = none,  // Any will do if this is none.
   jam_percent: Percent = 0,
+  targets: Targets = [],
   powder: Powder,
 }
 
@@ -61,10 +69,26 @@ RepeatedName is Shown {
   fn text(self) -> LogLine { "the name {@name} is used twice" }
 }
 
+pub data TargetsOutOfRange { sample: Text }
+
+TargetsOutOfRange is Shown {
+  fn text(self) -> LogLine {
+    "no instrument that takes {@sample} puts all of its targets at least 0.4° inside the angles"
+  }
+}
+
 pub fn parse(source: [u8]) -> Tray {
   tray = json.decode_strict<Tray>(source)
   check_distinct(tray.instruments.map(instrument => instrument.name.lower_ascii()))
   check_distinct(tray.samples.map(sample => sample.name.lower_ascii()))
+  for sample in tray.samples {
+    check_distinct(sample.targets.map(target => target.name.lower_ascii()))
+    if tray.instruments.any(instrument => instrument.takes(sample))
+        and not tray.instruments.any(instrument => instrument.suits(sample, tray.angles)) {
+      fail TargetsOutOfRange { sample: sample.name }
+    }
+  }
+
   tray
 }
 
@@ -89,6 +113,20 @@ pub fn Angles.steps(self) -> Size {
 
 pub fn Angles.degrees_at(self, step: F64) -> F64 { F64(@from) + step / F64(steps_per_degree) }
 
-pub fn Instrument.suits(self, sample: Sample) -> Bool {
+// It's none if this wavelength gives the target's spacing no peak.
+pub fn Target.angle(self, wavelength: Wavelength) -> F64? {
+  powder.bragg_angle(F64(wavelength), @spacing)
+}
+
+fn Angles.has_room_for(self, target: Target, wavelength: Wavelength) -> Bool {
+  angle = target.angle(wavelength) else return false
+  F64(@from) + target_inset_degrees <= angle <= F64(@to) - target_inset_degrees
+}
+
+pub fn Instrument.suits(self, sample: Sample, angles: Angles) -> Bool {
+  @takes(sample) and sample.targets.all(target => angles.has_room_for(target, @wavelength))
+}
+
+fn Instrument.takes(self, sample: Sample) -> Bool {
   @holders.has(sample.holder) and (sample.wavelength else @wavelength) == @wavelength
 }

@@ -1,4 +1,4 @@
-import ./helpers { instrument, sample, tray_json, tray_of }
+import ./helpers { instrument, looking_for, sample, spacing_for, tray_json, tray_of }
 
 fn problem(source: Str) -> Text {
   _ = parse(source) catch e { return "{e}" }
@@ -22,9 +22,9 @@ test "an instrument suits a sample if the holder and any wavelength that's asked
       sample("neither", 5, [], `, "holder": "tube", "wavelength": 1.5406`),
     ],
   )
-  expect tray.samples.map(each_one => tray.instruments[0].suits(each_one))
+  expect tray.samples.map(each_one => tray.instruments[0].suits(each_one, tray.angles))
     == [true, true, false, false]
-  expect tray.samples.map(each_one => tray.instruments[1].suits(each_one))
+  expect tray.samples.map(each_one => tray.instruments[1].suits(each_one, tray.angles))
     == [true, false, true, false]
 }
 
@@ -48,6 +48,54 @@ test "a mistake in a tray is refused, and its place is named" {
   expect problem(tray_json(60, [], [sample("a", 0, [])])).contains("samples[0].clarity")
   expect problem(tray_json(60, [], [sample("a", 5, [(3.0, -1.0)])])).contains("lines[0].height")
   expect problem(tray_json(60, [], [sample("a", 5, [], `, "holdr": "tube"`)])).contains("holdr")
+}
+
+fn problem_with(more: Str) -> Text {
+  problem(tray_json(60, [instrument("cu")], [sample("talc", 5, [], more)]))
+}
+
+test "bad targets are refused" {
+  expect problem_with(looking_for([(3.343, 1), (3.343, 1_000_000)])) == "none"
+  expect problem_with(looking_for(List.filled(each(0, 50), (3.343, 9)))) == "none"
+  expect problem_with(looking_for(List.filled(51, (3.343, 9)))).contains("samples[0].targets")
+  expect problem_with(looking_for([(3.343, each(0, 1_000_001))])).contains("targets[0].limit")
+  expect problem_with(looking_for([(0.0, 9)])).contains("targets[0].spacing")
+
+  two = looking_for([(3.343, 9), (3.0, 8)])
+  expect problem_with(two.replace("9", "9.5")).contains("targets[0].limit")
+  expect problem_with(two.replace("t1", "a b")).contains("targets[1].name")
+  expect problem_with(two.replace("t1", "T0")) == "the name t0 is used twice"
+}
+
+test "two samples may have targets of the same name" {
+  samples = ["a", "b"].map(name => sample(name, 5, [], looking_for([(3.343, 9)])))
+  expect problem(tray_json(60, [instrument("cu")], samples)) == "none"
+}
+
+const out_of_range =
+  "no instrument that takes talc puts all of its targets at least 0.4° inside the angles"
+
+test "every target has to be at least 0.4 degrees inside the range" {
+  (angle, is_inside) = each((20.399, false), (20.401, true), (31.599, true), (31.601, false))
+  expect problem_with(looking_for([(3.343, 9), (spacing_for(angle, 1.5406), 9)]))
+    == if is_inside { "none" } else { out_of_range }
+  expect problem_with(looking_for([(0.7, 9)])) == out_of_range  // It has no angle at all.
+}
+
+// A spacing of 3 Å is at 29.8° for copper, and at 34.7° for cobalt.
+test "a tray is only refused for its targets if they rule out the last instrument" {
+  instruments = [instrument("cu"), instrument("co", "1.789")]
+  (more, expected) = each(
+    ("", "none"),
+    (`, "wavelength": 1.789`, out_of_range),
+    (`, "wavelength": 1.789, "holder": "tube"`, "none"),
+  )
+  wanted = looking_for([(3.0, 9)])
+  expect problem(tray_json(60, instruments, [sample("talc", 5, [], wanted + more)])) == expected
+
+  tray = tray_of(60, instruments, [sample("talc", 5, [], wanted)])
+  expect tray.instruments.map(machine => machine.suits(tray.samples[0], tray.angles))
+    == [true, false]
 }
 
 test "a damaged tray never causes a panic" (position: u16, new_byte: u8?) {
