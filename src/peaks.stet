@@ -1,12 +1,12 @@
 // Finds peaks in a combined pattern, whose steps may have had very different exposures.
 import ./pattern { Bin }
 
-const top_reach = 3        // A peak is measured over this many steps on each side of its center.
-const foot_reach = 7       // Its tails can be ignored beyond this many.
-const flank_steps = 12     // The background on each side is measured over this many steps,
-const min_flank_steps = 3  // and a peak needs room for this many at each end of the pattern.
+pub const top_reach = 3     // A peak is measured over this many steps on each side of its center.
+pub const foot_reach = 7    // Its tails can be ignored beyond this many.
+pub const flank_steps = 12  // The background on each side is measured over this many steps,
+const min_flank_steps = 3   // and a peak needs room for this many at each end of the pattern.
 
-const body_reach = foot_reach + top_reach  // No other peak is found within this many steps.
+pub const body_reach = foot_reach + top_reach  // No other peak is found within this many steps.
 pub const max_steps = 2 * (body_reach + flank_steps) + 1  // in a peak and both of its flanks
 
 const hint_clarity = 2.5       // Noise often reaches this, but it's worth a rescan.
@@ -126,6 +126,16 @@ pub fn find(bins: [Bin]) -> List<Peak> {
   }
 }
 
+// Returns the steps that show only background, given the peaks that were found.
+pub fn bare_steps(bins: [Bin], found: [Peak]) -> List<Int> {
+  var is_taken = raised_steps(bins)
+  for peak in found.filter(peak => peak.is_certain()) {
+    for step in peak.step - foot_reach..=peak.step + foot_reach { is_taken[step] = true }
+  }
+
+  List.filled_by(bins.size, step => step).filter(step => not is_taken[step])
+}
+
 // Marks the steps that stand above some stretch near them. A line that's too close to another,
 // or to an end, isn't found as a peak, but in a flank it would hide one all the same.
 fn raised_steps(bins: [Bin]) -> List<Bool> {
@@ -188,14 +198,14 @@ fn measure_each_step(bins: [Bin], background: [Int], is_raised: [Bool]) -> List<
 }
 
 // Returns those of the steps that are beyond a peak's tails, below it and above it.
-fn sides(steps: [Int], center: Int) -> ([Int], [Int]) {
+pub fn sides(steps: [Int], center: Int) -> ([Int], [Int]) {
   (
     steps[..steps.partition_point(step => step < center - foot_reach)],
     steps[steps.partition_point(step => step <= center + foot_reach)..],
   )
 }
 
-fn pool(bins: [Bin], steps: [Int]) -> Stretch {
+pub fn pool(bins: [Bin], steps: [Int]) -> Stretch {
   var counts = 0.0, exposure = 0.0, survey_exposure = 0.0, moment = 0.0
   for step in steps {
     counts += F64(bins[step].counts)

@@ -17,7 +17,7 @@ pub type Powder { background: Rate, lines: Lines = [] }
 pub Powder is Json
 
 // A peak is a bell curve with this standard deviation, so it's 0.08° wide at half its height.
-const peak_sigma_degrees = 0.034
+pub const peak_sigma_degrees = 0.034
 
 // Returns the counts per second at each of these angles (2θ), for a brightness of 100.
 pub fn Powder.rates(self, wavelength: F64, angles: [F64]) -> List<F64> {

@@ -2,7 +2,7 @@
 import json { Json }
 import ./powder { Powder, Spacing }
 
-const steps_per_degree = 50
+pub const steps_per_degree = 50
 const target_inset_degrees = 0.4  // This leaves room for the background on both sides of a target.
 const name_characters = ascii_set_where(c => c is 'a'..='z' | 'A'..='Z' | '0'..='9' | '-' | '_')
 
