@@ -6,6 +6,7 @@ import ./orders { Job, Report, Sweep }
 import ./pattern { Bin }
 import ./peaks
 import ./simulator
+import ./tray { Sample }
 import ./verdicts
 
 data Bump { step: Int, height: F64, clarity: F64, clarity_in_survey: F64 }
@@ -199,7 +200,7 @@ fn survey_exposures(night: Night) -> List<Int> {
 fn compare_with_model(night: Night) -> List<Bump> {
   progress = night.samples[0]
   expected = plain_find(progress.patterns[0].bins, survey_exposures(night))
-  found = verdicts.assess(night, progress, 5).found
+  found = verdicts.assess(night, progress, night.tray.samples[0]).found
   expect found.map(peak => Int(peak.step)) == expected.map(bump => bump.step)
   for at, peak in found {
     expect (peak.clarity / expected[at].clarity - 1.0).abs() < 1e-9
@@ -209,7 +210,8 @@ fn compare_with_model(night: Night) -> List<Bump> {
   weakest = expected.map(bump => bump.clarity).min() else 0.0
   below = weakest.to_int() else panic("a clarity is a number")
   for requested in [1, max(below, 1), below + 1] {
-    is_met = verdicts.assess(night, progress, requested).verdict is :met
+    request = Sample { ..night.tray.samples[0], clarity: requested }
+    is_met = verdicts.assess(night, progress, request).verdict is :met
     expect is_met == (weakest >= F64(max(requested, 5)))
   }
 

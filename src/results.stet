@@ -16,7 +16,7 @@ pub fn of(night: Night) -> Results {
   tray = night.tray
   var assessments = List<Assessment>(), patterns = List<File>()
   for at, sample in tray.samples {
-    assessments.push(verdicts.assess(night, night.samples[at], sample.clarity))
+    assessments.push(verdicts.assess(night, night.samples[at], sample))
     for pattern in night.samples[at].patterns {
       name = "{sample.name}-{wavelength_text(pattern.wavelength)}.csv"
       patterns.push(File { name, contents: pattern_csv(tray.angles, pattern) })

@@ -113,6 +113,8 @@ pub fn Angles.steps(self) -> Size {
 
 pub fn Angles.degrees_at(self, step: F64) -> F64 { F64(@from) + step / F64(steps_per_degree) }
 
+pub fn Angles.step_at(self, degrees: F64) -> F64 { (degrees - F64(@from)) * F64(steps_per_degree) }
+
 // It's none if this wavelength gives the target's spacing no peak.
 pub fn Target.angle(self, wavelength: Wavelength) -> F64? {
   powder.bragg_angle(F64(wavelength), @spacing)

@@ -3,9 +3,12 @@ import ./needs
 import ./night { Night }
 import ./peaks { Peak }
 import ./progress { Progress }
+import ./targets { Finding }
+import ./tray { Sample }
 
 pub table Verdict | text: Str {
   met             | "met"
+  target_hidden   | "not met: target hidden"
   stopped_early   | "not met: stopped early"
   held_up         | "not met: held for other surveys"
   out_of_time     | "not met: out of time"
@@ -26,12 +29,18 @@ spec fn are_surveys_over(night: Night) -> Bool {
   every sample in night.samples { sample.surveyed_at is not none or sample.loaders.is_empty() }
 }
 
-pub data Assessment { verdict: Verdict, found: List<Peak> = [] }
+// Without a finished survey there are no findings, and every target is undecided.
+pub data Assessment { verdict: Verdict, found: List<Peak> = [], findings: List<Finding> = [] }
 
-pub fn assess(night: Night, progress: Progress, requested: Int) -> Assessment {
+spec fn Assessment.is_clear(self, requested: Int) -> Bool {
+  every peak in @found { peak.clarity >= F64(requested) and peak.clarity >= 5.0 }
+}
+
+pub fn assess(night: Night, progress: Progress, sample: Sample) -> Assessment {
   claim (result.verdict is :met)
-    == (result.found.size > 0
-      and every peak in result.found { peak.clarity >= F64(requested) and peak.clarity >= 5.0 })
+    == (result.found.size + result.findings.size > 0
+      and result.is_clear(sample.clarity)
+      and every finding in result.findings { finding.answer is :present | :absent })
   claim (result.verdict is :not_loadable)
     == (progress.surveyed_at is none and progress.loaders.is_empty())
   claim if progress.surveyed_at is some(at) {
@@ -50,10 +59,12 @@ pub fn assess(night: Night, progress: Progress, requested: Int) -> Assessment {
   }
 
   found = peaks.find(pattern.bins)
-  verdict: Verdict = if found.is_empty() {
+  findings = targets.judge(pattern, found, night.tray.angles, sample.targets)
+  verdict: Verdict = if found.is_empty() and sample.targets.is_empty() {
     :no_peaks
-  } else if found.all(peak => needs.is_clear(peak, requested)) {
-    :met
+  } else if found.all(peak => needs.is_clear(peak, sample.clarity))
+      and findings.all(finding => finding.answer is not :undecided) {
+    if findings.any(finding => finding.answer is :hidden) { :target_hidden } else { :met }
   } else if not progress.loaders.any(
     loader => night.tray.instruments[loader].wavelength == pattern.wavelength
   ) {
@@ -66,5 +77,5 @@ pub fn assess(night: Night, progress: Progress, requested: Int) -> Assessment {
     :out_of_time
   }
 
-  Assessment { verdict, found }
+  Assessment { verdict, found, findings }
 }

@@ -1,9 +1,7 @@
-import ./helpers { Survey, instrument, play, sample, tray_of }
+import ./helpers { Survey, instrument, looking_for, play, sample, spacing_for, tray_of }
 import ./night { Night }
 
-fn Night.assessment(self, at: Int) -> Assessment {
-  assess(self, @samples[at], @tray.samples[at].clarity)
-}
+fn Night.assessment(self, at: Int) -> Assessment { assess(self, @samples[at], @tray.samples[at]) }
 
 test "each way that a request can end" {
   quartz = [(3.343, 350.0)]
@@ -28,7 +26,7 @@ test "each way that a request can end" {
 
   var stranded = copy night.samples[1]
   stranded.rule_out(0)
-  expect assess(night, stranded, 5000).verdict is :no_instrument
+  expect assess(night, stranded, night.tray.samples[1]).verdict is :no_instrument
 }
 
 test "stopping the night only changes the verdict of a request that could have had more time" {
@@ -50,7 +48,7 @@ test "stopping the night only changes the verdict of a request that could have h
 
   var stranded = copy night.samples[1]
   stranded.rule_out(0)
-  expect assess(night, stranded, 5000).verdict is :no_instrument
+  expect assess(night, stranded, night.tray.samples[1]).verdict is :no_instrument
 }
 
 test "an instrument at another wavelength is no use to a sample that has been surveyed" {
@@ -64,7 +62,7 @@ test "an instrument at another wavelength is no use to a sample that has been su
   var stranded = copy night.samples[0]
   stranded.rule_out(0)
   expect stranded.surveyed()?.wavelength == 1.5406 and stranded.loaders == [1]
-  expect assess(night, stranded, 5000).verdict is :no_instrument
+  expect assess(night, stranded, night.tray.samples[0]).verdict is :no_instrument
 }
 
 // The faint peak's clarity in a survey is about 4.5, so noise hides it about one night in fifty.
@@ -116,4 +114,33 @@ test "the highest counts that a tray allows still add up" {
   )
   expect night.assessment(0).verdict is :out_of_time
   expect night.samples[0].patterns[0].bins[32].counts > 10.pow(16)
+}
+
+// The sample has one tall line, at 26.64°. Each target is an angle and a limit.
+fn with_targets(clarity: Int, wanted: [(F64, Int)]) -> Text {
+  listed = looking_for(wanted.map(((angle, limit)) => (spacing_for(angle, 1.5406), limit)))
+  sample("s", clarity, [(3.343, 9000.0)], listed)
+}
+
+test "a request with targets is only met if each is present or absent, and its peaks are clear" {
+  present = (26.64, 1)
+  hidden = (26.8, 1)
+  absent = (30.0, 1000)
+  undecided = (30.0, 1)
+  (clarity, wanted, verdict): (Int, List<(F64, Int)>, Verdict) = each(
+    (20, [present, absent], :met),
+    (20, [present, hidden, absent], :target_hidden),
+    (20, [present, undecided], :out_of_time),
+    (20, [hidden, undecided], :out_of_time),
+    (5000, [present], :out_of_time),
+    (5000, [hidden], :out_of_time),
+  )
+  night = play(tray_of(10, [instrument("cu")], [with_targets(clarity, wanted)]))
+  expect night.assessment(0).verdict == verdict
+}
+
+test "a sample with targets is never told that no peaks were found" {
+  (limit, verdict): (Int, Verdict) = each((1000, :met), (1, :out_of_time))
+  night = play(tray_of(10, [instrument("cu")], [sample("s", 5, [], looking_for([(3.0, limit)]))]))
+  expect night.assessment(0).verdict == verdict
 }

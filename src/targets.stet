@@ -1,0 +1,34 @@
+// Rules a sample's targets in or out, from its surveyed pattern.
+import ./ceilings { Site }
+import ./pattern { Pattern }
+import ./peaks { Peak }
+import ./tray { Angles, Target }
+
+const present_degrees = 0.06
+const hidden_degrees = 0.3
+
+pub type Answer = present | hidden | absent | undecided
+
+pub data Finding { target: Target, angle: F64, site: Site, answer: Answer }
+
+// Returns a finding for each of the targets, in order. `found` has the pattern's peaks and hints.
+pub fn judge(pattern: Pattern, found: [Peak], angles: Angles, wanted: [Target]) -> List<Finding> {
+  if wanted.is_empty() { return [] }  // This saves the search for bare steps.
+
+  bare = peaks.bare_steps(pattern.bins, found)
+  peak_angles = found
+    .filter(peak => peak.is_certain())
+    .map(peak => angles.degrees_at(peak.center(pattern.bins)))
+  wanted.map(target => {
+    angle = target.angle(pattern.wavelength) else panic("only a suitable instrument surveys")
+    site = ceilings.measure(pattern.bins, found, bare, angles.step_at(angle))
+    answer = answer_for(angle, peak_angles, site.reading.ceiling(), target.limit)
+    Finding { target, angle, site, answer }
+  })
+}
+
+fn answer_for(angle: F64, peak_angles: [F64], ceiling: F64, limit: Int) -> Answer {
+  if peak_angles.any(other => (other - angle).abs() <= present_degrees) { return :present }
+  if peak_angles.any(other => (other - angle).abs() <= hidden_degrees) { return :hidden }
+  if ceiling < F64(limit) { :absent } else { :undecided }
+}
