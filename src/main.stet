@@ -39,6 +39,7 @@ fn save(folder: Path, results: Results) {
   io.make_folders("{folder}/patterns")
   for file in results.patterns { io.save("{folder}/patterns/{file.name}", file.contents) }
   io.save("{folder}/peaks.csv", results.peaks_csv)
+  if results.targets_csv is some(text) { io.save("{folder}/targets.csv", text) }
   io.save("{folder}/scans.csv", results.scans_csv)
   io.save("{folder}/report.txt", results.report)
 }

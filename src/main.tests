@@ -5,13 +5,16 @@ import server/scenarios {
 import file_details
 import system { FakeDisk }
 import unix
-import ./helpers { instrument, play, sample, tray_json }
+import ./helpers { instrument, looking_for, play, sample, tray_json }
 
 fn small_tray() -> Text {
   tray_json(
     60,
     [instrument("cu-1"), instrument("cu-2")],
-    [sample("easy", 20, [(3.343, 500.0)]), sample("hard", 9000, [(3.343, 500.0)])],
+    [
+      sample("easy", 20, [(3.343, 500.0)], looking_for([(3.0, 500)])),
+      sample("hard", 9000, [(3.343, 500.0)]),
+    ],
   )
 }
 
@@ -27,6 +30,7 @@ fn with_tool(scene: fn()) {
 fn expect_saved(expected: Results) {
   expect read_file("out/report.txt") == expected.report
   expect read_file("out/peaks.csv") == expected.peaks_csv
+  expect read_file("out/targets.csv") == expected.targets_csv
   expect read_file("out/scans.csv") == expected.scans_csv
   for file in expected.patterns {
     expect read_file("out/patterns/{file.name}") == file.contents
@@ -108,6 +112,7 @@ test "a signal ends the night, and what was counted is saved" with scenarios {
     process.signal(:int)
     expect process.wait_for_exit(1s) == 130
     expect read_file("out/scans.csv")?.lines().size == 3
+    expect read_file("out/targets.csv")?.ends_with(",absent\n") == true
     expect read_file("out/report.txt")
         ?.contains("Night used: 0:03:05 of 1:00:00. It was stopped early.")
       == true

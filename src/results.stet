@@ -10,7 +10,13 @@ import ./verdicts { Assessment }
 
 pub data File { name: Text, contents: Text }
 
-pub data Results { report: Text, peaks_csv: Text, scans_csv: Text, patterns: List<File> }
+pub data Results {
+  report: Text,
+  peaks_csv: Text,
+  targets_csv: Text?,  // none if the tray has no targets
+  scans_csv: Text,
+  patterns: List<File>,
+}
 
 pub fn of(night: Night) -> Results {
   tray = night.tray
@@ -27,9 +33,13 @@ pub fn of(night: Night) -> Results {
   used = "{clock_text(night.now)} of {clock_text(tray.morning())}"
   stopped = if night.was_stopped_early() { " It was stopped early." } else { "" }
   summary = "Requests met: {met} of {assessments.size}. Night used: {used}.{stopped}"
+  has_targets = tray.samples.any(sample => not sample.targets.is_empty())
+  var report = "{sample_table(night, assessments)}\n"
+  if has_targets { report += "{target_table(night, assessments)}\n" }
   Results {
-    report: "{sample_table(night, assessments)}\n{instrument_table(night)}\n{summary}\n",
+    report: "{report}{instrument_table(night)}\n{summary}\n",
     peaks_csv: peaks_csv(night, assessments),
+    targets_csv: if has_targets { targets_csv(night, assessments) } else { none },
     scans_csv: scans_csv(night),
     patterns,
   }
@@ -49,7 +59,7 @@ fn sample_table(night: Night, assessments: [Assessment]) -> Text {
       "{found.count(peak => peak.is_certain())}",
       "{found.count(peak => not peak.is_certain())}",
       "{sample.clarity}",
-      weakest.map(peak => clarity_text(peak.clarity)) else "-",
+      weakest.map(peak => tenths_text(peak.clarity)) else "-",
       "{shown?.scans.size else 0}",
       clock_text(shown.map(pattern => pattern.bins.sum(bin => bin.ms)) else 0),
       assessments[at].verdict.text,
@@ -63,6 +73,23 @@ fn sample_table(night: Night, assessments: [Assessment]) -> Text {
 // whose survey got furthest, which is the one that its request is judged by, if any is complete.
 fn main_pattern(progress: Progress) -> read Pattern? {
   progress.patterns.max_by(pattern => progress.first_uncounted(pattern.wavelength))
+}
+
+fn target_table(night: Night, assessments: [Assessment]) -> Text {
+  var rows: List<List<Text>> = [["sample", "target", "angle", "limit", "result"]]
+  for at, sample in night.tray.samples {
+    for position, target in sample.targets {
+      rows.push([
+        sample.name,
+        target.name,
+        assessments[at].findings.get(position)?.angle.to_fixed(2) else "-",
+        "{target.limit}",
+        assessments[at].answer(position).name,
+      ])
+    }
+  }
+
+  unicode.format_table(rows, [:left, :left, :right, :right])
 }
 
 fn instrument_table(night: Night) -> Text {
@@ -119,8 +146,32 @@ fn peaks_csv(night: Night, assessments: [Assessment]) -> Text {
         wavelength_text(pattern.wavelength),
         angle.to_fixed(2),
         spacing.to_fixed(3),
-        clarity_text(peak.clarity),
+        tenths_text(peak.clarity),
         "{needs.is_clear(peak, sample.clarity)}",
+      ])
+    }
+  }
+
+  writer.take_text()
+}
+
+fn targets_csv(night: Night, assessments: [Assessment]) -> Text {
+  var writer = new_csv([
+    "sample", "target", "wavelength", "angle", "spacing", "limit", "height", "ceiling", "result",
+  ])
+  for at, sample in night.tray.samples {
+    for position, target in sample.targets {
+      finding = assessments[at].findings.get(position)
+      writer.write_row([
+        sample.name,
+        target.name,
+        night.samples[at].surveyed().map(pattern => wavelength_text(pattern.wavelength)) else "",
+        finding?.angle.to_fixed(2) else "",
+        "{target.spacing}",
+        "{target.limit}",
+        finding.map(found => tenths_text(found.site.reading.height())) else "",
+        finding.map(found => tenths_text(found.site.reading.ceiling())) else "",
+        assessments[at].answer(position).name,
       ])
     }
   }
@@ -160,14 +211,15 @@ fn scans_csv(night: Night) -> Text {
 
 fn wavelength_text(wavelength: Wavelength) -> Text { wavelength.text().without_trailing_zeros() }
 
-// Rounds down, so that a peak which just misses a request doesn't seem to meet it.
-fn clarity_text(clarity: F64) -> Text { ((clarity * 10.0).floor() / 10.0).to_fixed(1) }
+// Rounds down, so that a peak which just misses a request doesn't seem to meet it, and a ceiling
+// that's just below a limit doesn't seem to reach it.
+fn tenths_text(value: F64) -> Text { ((value * 10.0).floor() / 10.0).to_fixed(1) }
 
 fn clock_text(ms: Int) -> Text {
   seconds = ms / 1000
   "{seconds / 3600}:{(seconds / 60 % 60).zero_pad(2)}:{(seconds % 60).zero_pad(2)}"
 }
 
-expect clarity_text(19.99) == "19.9"
+expect tenths_text(19.99) == "19.9"
 expect clock_text(36_065_999) == "10:01:05"
 expect wavelength_text(1.5406) == "1.5406" and wavelength_text(10) == "10"

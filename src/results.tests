@@ -1,4 +1,4 @@
-import ./helpers { instrument, sample, tray_of }
+import ./helpers { instrument, looking_for, sample, tray_of }
 import ./orders { Job, Outcome, Purpose, Report, Sweep }
 
 fn Night.run(
@@ -14,12 +14,12 @@ fn Night.run(
 }
 
 // Sample a has one flat-topped peak at 21°, and b has two steps at each of two wavelengths.
-fn short_night(asked_of_a: Int = 6) -> Night {
+fn short_night(asked_of_a: Int = 6, more: Str = "") -> Night {
   var night = Night.new(
     tray_of(
       60,
       [instrument("cu"), instrument("co", "1.789", `, "brightness": 50`)],
-      [sample("a", asked_of_a, []), sample("b", 9, [])],
+      [sample("a", asked_of_a, [], more), sample("b", 9, [], more)],
     )
   )
   whole = Sweep { first_step: 0, steps: 601, dwell_ms: 100 }
@@ -95,4 +95,28 @@ test "a sample's row leaves out a survey that was abandoned at another wavelengt
   night.run(1, 1, :survey, rest, :complete(List.filled(599, Size(5))))
   expect of(night).report.lines()[2]
     == "b       1.789           0      0      9        -      2   0:01:00  not met: no peaks found"
+}
+
+// The top of a is 310 a second above its background, and a line of height 1 would add 0.586.
+test "targets are listed, with no measurements for an unfinished survey" {
+  results = of(short_night(more: looking_for([(4.227, 10), (3.5, 300), (3.5, 200)])))
+  expect results.targets_csv == """
+    sample,target,wavelength,angle,spacing,limit,height,ceiling,result
+    a,t0,1.5406,21.00,4.227,10,528.6,842.1,present
+    a,t1,1.5406,25.43,3.5,300,0.0,287.4,absent
+    a,t2,1.5406,25.43,3.5,200,0.0,287.4,undecided
+    b,t0,,,4.227,10,,,undecided
+    b,t1,,,3.5,300,,,undecided
+    b,t2,,,3.5,200,,,undecided
+
+    """
+}
+
+test "a tray without targets has no file of them" { expect of(short_night()).targets_csv is none }
+
+test "the highest ceiling that's below a limit is printed below it" {
+  set_time_limit(120s)
+  for limit in 1..=1_000_000 {
+    expect tenths_text(F64.from_bits(F64(limit).bits() - 1)) == "{limit - 1}.9"
+  }
 }

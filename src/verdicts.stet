@@ -3,7 +3,7 @@ import ./needs
 import ./night { Night }
 import ./peaks { Peak }
 import ./progress { Progress }
-import ./targets { Finding }
+import ./targets { Answer, Finding }
 import ./tray { Sample }
 
 pub table Verdict | text: Str {
@@ -29,8 +29,12 @@ spec fn are_surveys_over(night: Night) -> Bool {
   every sample in night.samples { sample.surveyed_at is not none or sample.loaders.is_empty() }
 }
 
-// Without a finished survey there are no findings, and every target is undecided.
+// There are no findings without a finished survey.
 pub data Assessment { verdict: Verdict, found: List<Peak> = [], findings: List<Finding> = [] }
+
+pub fn Assessment.answer(self, target: Size) -> Answer {
+  @findings.get(target)?.answer else :undecided
+}
 
 spec fn Assessment.is_clear(self, requested: Int) -> Bool {
   every peak in @found { peak.clarity >= F64(requested) and peak.clarity >= 5.0 }
