@@ -4,15 +4,18 @@ import ./night { Night }
 import ./orders { Job, Order, Report }
 import ./pattern { Bin }
 import ./peaks { Peak }
+import ./targets { Finding }
 import ./tray { Tray }
 
-// One sample's totals by wavelength, and its peaks. The weak ones have the weakest first.
+// One sample's totals by wavelength, its peaks and its undecided targets. The weak peaks have the
+// weakest first, and the targets the least ceiling ÷ limit.
 data Totals {
   bins: Map<Text, List<Bin>> = Map(),
   surveyed_at: Text? = none,
   looked_steps: Int = 0,
   weak: List<Peak> = [],
   clear: List<Peak> = [],
+  undecided: List<Finding> = [],
 }
 
 data Replay {
@@ -73,8 +76,9 @@ fn Replay.begin(edit self, order: Order) {
     }
     :rescan => {
       expect not @is_anyone_waiting()
-      expect totals.surveyed_at == @wavelength(job.instrument) and totals.weak.size > 0
-      for offset in 0..sweep.steps { expect totals.weak[0].steps.has(sweep.first_step + offset) }
+      expect totals.surveyed_at == @wavelength(job.instrument)
+      steps = totals.next_steps() else panic("nothing needs a rescan")
+      for offset in 0..sweep.steps { expect steps.has(sweep.first_step + offset) }
       expect not totals.clear.any(peak => 0 <= peak.step - sweep.first_step < sweep.steps)
       expect sweep.steps * sweep.dwell_ms <= 10 * 60_000
     }
@@ -120,6 +124,16 @@ fn Replay.end(edit self, report: Report) {
     found = peaks.find(bins)
     totals.clear = found.filter(peak => peak.clarity >= goal)
     totals.weak = found.filter(peak => peak.clarity < goal).sorted_by(peak => peak.clarity)
+    machine = @tray.instruments[job.instrument]
+    totals.undecided = targets.judge(
+      bins,
+      machine.wavelength,
+      found,
+      @tray.angles,
+      @tray.samples[job.sample].targets,
+    )
+      .filter(finding => finding.answer is :undecided)
+      .sorted_by(finding => finding.site.reading.ceiling() / F64(finding.target.limit))
   }
 
   totals.bins[wavelength] = bins
@@ -141,7 +155,7 @@ fn Replay.expect_no_work_is_waiting(self) {
         if @awaits_second_look(sample) { continue }
 
         // The shortest rescan counts for a millisecond at each step.
-        if totals.weak.first() is some(peak) { expect ms_left < peak.steps.size }
+        if totals.next_steps() is some(steps) { expect ms_left < steps.size }
       }
     }
   }
@@ -158,6 +172,11 @@ fn Replay.expect_no_blank_is_neglected(self, sample: Int) {
   for instrument in @second_lookers(sample) {
     expect is_counted_twice or @ms_left(instrument, sample) < @steps() * @tray.survey_ms
   }
+}
+
+// The steps of the target or the peak that's to be rescanned next.
+fn Totals.next_steps(self) -> List<Int>? {
+  @undecided.first()?.site.steps else @weak.first()?.steps
 }
 
 fn Totals.is_blank(self) -> Bool { @weak.is_empty() and @clear.is_empty() }

@@ -61,6 +61,19 @@ fn line_shape(steps_away: F64) -> F64 {
   (-0.5 * (steps_away / F64(tray.steps_per_degree) / powder.peak_sigma_degrees).powi(2)).exp()
 }
 
+// The reading to expect once each stretch has reached this level, if its rate stays the same.
+pub fn Reading.raised_to(self, level: F64) -> Reading {
+  Reading {
+    ..self,
+    top: @top.raised_to(level),
+    flanks: @flanks.map(flank => flank.raised_to(level)),
+  }
+}
+
+pub fn Reading.lowest_level(self) -> F64 {
+  min(@top.level(), @flanks.map(flank => flank.level()).min() else @top.level())
+}
+
 fn Reading.distance_to(self, flank: Stretch) -> F64 { (flank.position - @top.position).abs() }
 
 // Estimates the background's rate under the top, and that estimate's variance. Where there's doubt

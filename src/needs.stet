@@ -1,11 +1,20 @@
-// Estimates the extra counting that weak peaks need, and turns it into narrow rescans.
+// Estimates the extra counting that undecided targets and weak peaks need, and turns it into narrow
+// rescans.
 import ./orders { Sweep }
 import ./pattern { Bin }
 import ./peaks { Evidence, Peak }
+import ./targets { Finding }
 import ./tray { Brightness, Dwell }
 
 // Aiming a little high saves a string of tiny rescans when the noise is unlucky.
 const margin = 1.05
+
+// An undecided target is counted until an empty spot's ceiling would be this share of its limit,
+// which leaves some room for noise.
+const ceiling_aim = 0.8
+
+// If that doesn't decide it, each round multiplies its exposure by this.
+const target_growth = 1.5
 
 // Between rescans the estimate is made again, and a more promising sample can take over.
 const max_rescan_ms = 600_000
@@ -14,9 +23,9 @@ const max_rescan_ms = 600_000
 // ahead.
 pub const longest_dwell_ms: Dwell = 16_000
 
-// A peak's steps should each reach an exposure of `level`, which takes `shortfall` more in all.
-// They may have gaps, and the run from `first_step` to `last_step` has the one that's furthest
-// behind.
+// A peak's or a target's steps should each reach an exposure of `level`, which takes `shortfall`
+// more in all. They may have gaps, and the run from `first_step` to `last_step` has the one that's
+// furthest behind.
 pub data Need { first_step: Size, last_step: Size, level: F64, shortfall: F64 }
 
 // Noise alone can look like a peak of clarity 3 or 4, so asking for less than 5 doesn't count.
@@ -28,34 +37,77 @@ spec fn is_weak(peak: Peak, requested: Int) -> Bool {
   not (peak.clarity >= F64(requested) and peak.clarity >= 5.0)
 }
 
-// There's a need if any peak is weak, and each need only has steps of a weak peak and its flanks.
-pub spec fn match_weak_peaks(wanted: [Need], found: [Peak], requested: Int) -> Bool {
+spec fn Need.is_within(self, steps: [Int]) -> Bool {
+  every step in @first_step..=@last_step { steps.has(step) }
+}
+
+spec fn Need.is_for_target(self, findings: [Finding]) -> Bool {
+  any finding in findings {
+    finding.answer is :undecided and @is_within(finding.site.steps)
+  }
+}
+
+// If a target is undecided, the first need is for such a target, and there's a need if any peak is
+// weak. Each need only has steps of an undecided target or a weak peak, and of its flanks.
+pub spec fn match_doubts(
+  wanted: [Need],
+  found: [Peak],
+  findings: [Finding],
+  requested: Int,
+) -> Bool {
   (wanted.size > 0 or every peak in found { not is_weak(peak, requested) })
+    and (wanted.size > 0 and wanted[0].is_for_target(findings)
+      or every finding in findings { finding.answer is not :undecided })
     and every need in wanted {
-      any peak in found {
-        is_weak(peak, requested)
-          and every step in need.first_step..=need.last_step { peak.steps.has(step) }
-      }
+      need.is_for_target(findings)
+        or any peak in found { is_weak(peak, requested) and need.is_within(peak.steps) }
     }
 }
 
-// Returns a need for each peak that isn't clear yet, with the weakest first.
-pub fn estimate(bins: [Bin], found: [Peak], requested: Int) -> List<Need> {
+// Returns a need for each undecided target, with the least ceiling ÷ limit first, and then for each
+// peak that isn't clear yet, with the weakest first.
+pub fn estimate(bins: [Bin], found: [Peak], findings: [Finding], requested: Int) -> List<Need> {
   proved require every peak in found { peak.fits(bins.size) }
   claim every need in result { need.first_step <= need.last_step < bins.size }
   claim every need in result { need.last_step - need.first_step < peaks.max_steps }
-  claim match_weak_peaks(result, found, requested)
+  claim match_doubts(result, found, findings, requested)
 
-  found.filter(peak => not is_clear(peak, requested)).sorted_by(peak => peak.clarity).map(peak => {
-    // Most hints are noise, so a hint only gets enough time to find out.
-    goal = if peak.is_certain() { requested } else { peaks.certain_clarity }
-    level = level_for(peak.evidence, F64(goal) * margin)
-    shortfall = peak.steps.sum(step => max(level - F64(bins[step].exposure), 0.0))
-    least_counted =
-      peak.steps.find_min_by(step => bins[step].exposure) else panic("a peak has steps")
-    (first_step, last_step) = run_around(peak.steps, least_counted)
-    Need { first_step, last_step, level, shortfall }
-  })
+  for_targets = findings
+    .filter(finding => finding.answer is :undecided)
+    .sorted_by(finding => finding.site.reading.ceiling() / F64(finding.target.limit))
+    .map(finding => need_to_reach(level_to_decide(finding, found), bins, finding.site.steps))
+  for_peaks = found
+    .filter(peak => not is_clear(peak, requested))
+    .sorted_by(peak => peak.clarity)
+    .map(peak => need_to_reach(level_to_clear(peak, requested), bins, peak.steps))
+  for_targets + for_peaks
+}
+
+fn need_to_reach(level: F64, bins: [Bin], steps: [Int]) -> Need {
+  shortfall = steps.sum(step => max(level - F64(bins[step].exposure), 0.0))
+  least_counted = steps.find_min_by(step => bins[step].exposure) else panic("a need has steps")
+  (first_step, last_step) = run_around(steps, least_counted)
+  Need { first_step, last_step, level, shortfall }
+}
+
+fn level_to_clear(peak: Peak, requested: Int) -> F64 {
+  // Most hints are noise, so a hint only gets enough time to find out.
+  goal = if peak.is_certain() { requested } else { peaks.certain_clarity }
+  level_for(peak.evidence, F64(goal) * margin)
+}
+
+// Short of a hint, the height that's been measured is mostly noise, so this supposes no line.
+fn level_to_decide(finding: Finding, found: [Peak]) -> F64 {
+  site = finding.site
+  least = site.reading.lowest_level() * target_growth
+  var level = least
+  while site.reading.raised_to(level).headroom() > ceiling_aim * F64(finding.target.limit) {
+    level *= 1.05
+  }
+
+  hint =
+    found.first_where(peak => (peak.step - site.step).abs() <= peaks.top_reach) else return level
+  level_to_clear(hint, peaks.certain_clarity).clamp(least, level)
 }
 
 // Returns the first and the last of the consecutive steps that include the one at this position.

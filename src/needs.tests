@@ -1,11 +1,12 @@
-import ./helpers { smooth_bins }
+import ./helpers { smooth_bins, spacing_for }
+import ./tray { Angles, Target }
 
 fn bins_with(lines: [(Int, F64)], exposure: fn(Int) -> Int) -> List<Bin> {
   smooth_bins(_ => 100.0, lines, exposure)
 }
 
 fn needs_of(bins: [Bin], requested: Int) -> List<Need> {
-  estimate(bins, peaks.find(bins), requested)
+  estimate(bins, peaks.find(bins), [], requested)
 }
 
 test "only weak peaks need more, and the weakest comes first" {
@@ -58,4 +59,27 @@ test "a rescan is cut down to the time that's left" {
   need = needs_of(bins, Int.max_value())[0]
   expect need.sweep(bins, 100, 400) == Sweep { first_step: 131, steps: 39, dwell_ms: 10 }
   expect need.sweep(bins, 100, each(38, 0, -5000)) is none
+}
+
+// The target is at step 150.
+fn need_of_target(bins: [Bin], limit: Int) -> Need {
+  found = peaks.find(bins)
+  target = Target { name: "t", spacing: spacing_for(23.0, 1.5406), limit }
+  findings = targets.judge(bins, 1.5406, found, Angles { from: 20, to: 26 }, [target])
+  estimate(bins, found, findings, 5)[0]
+}
+
+test "half the limit takes about four times the exposure" {
+  bins = bins_with([], _ => 1000)
+  expect 3.7 < need_of_target(bins, 100).level / need_of_target(bins, 200).level < 4.3
+}
+
+test "a target with a hint is only counted until that would be a peak" {
+  bins = bins_with([(150, 25.0)], _ => 1000)
+  expect need_of_target(bins, 1) == needs_of(bins, 5)[0]
+}
+
+test "a target that stays undecided gets half as much again" {
+  bins = bins_with([(150, 1.2)], _ => 500_000)
+  expect need_of_target(bins, 200).level == 750_000.0
 }

@@ -46,7 +46,7 @@ fn Stretch.at_level(self, level: F64) -> Stretch {
   Stretch { ..self, counts: @counts * factor, exposure: @exposure * factor }
 }
 
-fn Stretch.raised_to(self, level: F64) -> Stretch { @at_level(max(level, @level())) }
+pub fn Stretch.raised_to(self, level: F64) -> Stretch { @at_level(max(level, @level())) }
 
 fn Stretch.as_surveyed(self) -> Stretch { @at_level(@survey_exposure / F64(@steps)) }
 

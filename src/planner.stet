@@ -5,6 +5,7 @@ import ./night { Night }
 import ./orders { Job, Order, Purpose, Report, Sweep }
 import ./peaks
 import ./progress { Progress }
+import ./targets
 import ./tray { Dwell, Instrument, Tray }
 
 // `sample_needs` has each sample's needs as of its latest scan. `is_blank` says whether its
@@ -18,12 +19,20 @@ pub type Planner { pub readonly night: Night, sample_needs: List<List<Need>>, is
         and need.last_step - need.first_step < peaks.max_steps
     }
   }
-  // The needs are never stale: they're for the weak peaks of the pattern as it is now.
+  // The needs are never stale: they're for the weak peaks and undecided targets of the pattern as
+  // it is now.
   claim every at, sample in @night.samples {
     if sample.surveyed_at is some(position) {
-      needs.match_weak_peaks(
+      needs.match_doubts(
         @sample_needs[at],
         peaks.find(sample.patterns[position].bins),
+        targets.judge(
+          sample.patterns[position].bins,
+          sample.patterns[position].wavelength,
+          peaks.find(sample.patterns[position].bins),
+          @night.tray.angles,
+          @night.tray.samples[at].targets,
+        ),
         @night.tray.samples[at].clarity,
       )
     }
@@ -171,7 +180,10 @@ pub fn Planner.finish(edit self, take report: Report) {
 
   pattern = @night.samples[sample].surveyed() else return
   found = peaks.find(pattern.bins)
-  @sample_needs[sample] = needs.estimate(pattern.bins, found, @night.tray.samples[sample].clarity)
+  request = @night.tray.samples[sample]
+  findings =
+    targets.judge(pattern.bins, pattern.wavelength, found, @night.tray.angles, request.targets)
+  @sample_needs[sample] = needs.estimate(pattern.bins, found, findings, request.clarity)
   @is_blank[sample] = found.is_empty()
 }
 
@@ -340,8 +352,9 @@ fn Planner.wants_second_look(self, sample: Size) -> Bool {
   (@is_blank[sample] or progress.looked_steps > 0) and progress.looked_steps < progress.steps
 }
 
-// An aborted second look may have shown a peak. The sample isn't rescanned while the look could
-// still finish, or other instruments could keep it busy all night.
+// A blank sample may have targets, and an aborted second look may have shown a peak. The sample
+// isn't rescanned while the look could still finish, or other instruments could keep it busy all
+// night.
 fn Planner.is_kept_for_second_look(self, sample: Size) -> Bool {
   proved require sample < @night.samples.size
   claim never panics
@@ -393,7 +406,8 @@ fn Planner.available_ms(self, instrument: Size, sample: Size) -> Int {
     - orders.overhead_ms(@night.tray.instruments[instrument], needs_change)
 }
 
-// Estimates how long this instrument would take to make all of this sample's peaks clear.
+// Estimates how long this instrument would take to decide this sample's targets and clear its
+// peaks.
 fn Planner.ms_to_finish(self, position: Size, sample: Size) -> F64 {
   instrument = @night.tray.instruments[position]
   var total = 0.0

@@ -1,4 +1,4 @@
-import ./helpers { instrument, play, sample, spacing_for, tray_of }
+import ./helpers { instrument, looking_for, play, sample, spacing_for, tray_of }
 import ./orders { Outcome }
 
 // Its peak has a clarity of about 10 after the survey, and is at step 332 for 1.5406 Å.
@@ -193,5 +193,43 @@ test "the rest of a second look takes its turn, and no rescan gets in its way" {
   expect planner.end(2, :aborted(counts_with(300, 200, height: 200))) == [look(2, 0)]
   expect planner.end(2, :complete(counts_with(601, 200))) == [look(2, 1, 300)]
   expect planner.end(2, :complete(counts_with(301, 200))).map(job => (job.sample, job.purpose))
+    == [(1, :rescan)]
+}
+
+// Each target is a step and a limit.
+fn at_steps(wanted: [(Int, Int)]) -> Text {
+  looking_for(wanted.map(((step, limit)) => (spacing_for(20.0 + F64(step) / 50.0, 1.5406), limit)))
+}
+
+test "undecided targets go first, with the least ceiling for its limit first, and then peaks" {
+  wanted = at_steps([(200, 100), (300, 1000), (400, 200), (110, 1), (100, 1)])
+  var planner = Planner.new(tray_of(600, [instrument("cu")], [faint("s", 50, wanted)]))
+  _ = planner.start_jobs()
+  [first] = planner.end(0, :complete(counts_with(601, 100, height: 50))) else panic("one job")
+  [second] = planner.end(0, only_background(first)) else panic("one job")
+  [third] = planner.end(0, only_background(second)) else panic("one job")
+  expect [first, second, third].map(job => (job.purpose, job.sweep.first_step, job.sweep.steps))
+    == [(:rescan, 381, 39), (:rescan, 181, 39), (:rescan, 81, 39)]
+}
+
+test "a target that would take all night only gets the time that's left over" {
+  samples = [faint("hopeless", 5, at_steps([(100, 1)])), faint("a", 60), faint("b", 40)]
+  night = play(tray_of(30, [instrument("cu")], samples), each(1..=5))
+  expect night.clarities(1).all(clarity => clarity >= 60.0)
+  expect night.clarities(2).all(clarity => clarity >= 40.0)
+  expect night.jobs(:rescan).last()?.sample == 0
+  expect night.tray.morning() - night.now < 6000
+}
+
+test "a target waits for its sample's second look, even with an instrument idle" {
+  dim = instrument("dim", more: `, "change_seconds": 1`)
+  bright = instrument("bright", more: `, "brightness": 200`)
+  samples = [faint("first", 5), faint("second", 5, at_steps([(300, 100)]))]
+  var planner = Planner.new(tray_of(600, [dim, dim.replace("dim", "twin"), bright], samples))
+  _ = planner.start_jobs()
+  expect planner.end(1, :complete(counts_with(601, 100))).is_empty()
+  expect planner.end(0, :complete(counts_with(601, 100))) == [look(2, 0)]
+  expect planner.end(2, :complete(counts_with(601, 200))) == [look(2, 1)]
+  expect planner.end(2, :complete(counts_with(601, 200))).map(job => (job.sample, job.purpose))
     == [(1, :rescan)]
 }

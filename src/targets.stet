@@ -1,8 +1,8 @@
 // Rules a sample's targets in or out, from its surveyed pattern.
 import ./ceilings { Site }
-import ./pattern { Pattern }
+import ./pattern { Bin }
 import ./peaks { Peak }
-import ./tray { Angles, Target }
+import ./tray { Angles, Target, Wavelength }
 
 const present_degrees = 0.06
 const hidden_degrees = 0.3
@@ -12,16 +12,21 @@ pub type Answer = present | hidden | absent | undecided
 pub data Finding { target: Target, angle: F64, site: Site, answer: Answer }
 
 // Returns a finding for each of the targets, in order. `found` has the pattern's peaks and hints.
-pub fn judge(pattern: Pattern, found: [Peak], angles: Angles, wanted: [Target]) -> List<Finding> {
+pub fn judge(
+  bins: [Bin],
+  wavelength: Wavelength,
+  found: [Peak],
+  angles: Angles,
+  wanted: [Target],
+) -> List<Finding> {
   if wanted.is_empty() { return [] }  // This saves the search for bare steps.
 
-  bare = peaks.bare_steps(pattern.bins, found)
-  peak_angles = found
-    .filter(peak => peak.is_certain())
-    .map(peak => angles.degrees_at(peak.center(pattern.bins)))
+  bare = peaks.bare_steps(bins, found)
+  peak_angles =
+    found.filter(peak => peak.is_certain()).map(peak => angles.degrees_at(peak.center(bins)))
   wanted.map(target => {
-    angle = target.angle(pattern.wavelength) else panic("only a suitable instrument surveys")
-    site = ceilings.measure(pattern.bins, found, bare, angles.step_at(angle))
+    angle = target.angle(wavelength) else panic("only a suitable instrument surveys")
+    site = ceilings.measure(bins, found, bare, angles.step_at(angle))
     answer = answer_for(angle, peak_angles, site.reading.ceiling(), target.limit)
     Finding { target, angle, site, answer }
   })

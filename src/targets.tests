@@ -1,5 +1,4 @@
 import ./helpers { smooth_bins, spacing_for }
-import ./pattern { Scan }
 
 test "a target gets the first answer that applies" {
   expect answer_for(30.0, [29.8, each(29.941, 30.0, 30.059)], 1.0, 20) is :present
@@ -8,24 +7,13 @@ test "a target gets the first answer that applies" {
   expect answer_for(30.0, [29.699, 30.301], 20.0, 20) is :undecided
 }
 
-// A survey from 20° to 25° with no noise. Its background of 100 counts is 10,000 a second.
+// A survey from 20° to 26° with no noise. Its background of 100 counts is 10,000 a second.
 fn answers(lines: [(Int, F64)], wanted: [(F64, Int)]) -> List<Answer> {
   bins = smooth_bins(_ => 100.0, lines, _ => 1000)
-  var pattern = Pattern.new(1.5406, 251)
-  pattern.add(Scan {
-    id: 0,
-    purpose: :survey,
-    wavelength: 1.5406,
-    brightness: 100,
-    dwell_ms: 10,
-    first_step: 0,
-    counts: bins[..251].map(bin => Size(bin.counts)),
-  })
-
   targets =
     wanted.map(((angle, limit)) => Target { name: "t", spacing: spacing_for(angle, 1.5406), limit })
 
-  judge(pattern, peaks.find(pattern.bins), Angles { from: 20, to: 25 }, targets)
+  judge(bins, 1.5406, peaks.find(bins), Angles { from: 20, to: 26 }, targets)
     .map(finding => finding.answer)
 }
 

@@ -63,7 +63,8 @@ pub fn assess(night: Night, progress: Progress, sample: Sample) -> Assessment {
   }
 
   found = peaks.find(pattern.bins)
-  findings = targets.judge(pattern, found, night.tray.angles, sample.targets)
+  findings =
+    targets.judge(pattern.bins, pattern.wavelength, found, night.tray.angles, sample.targets)
   verdict: Verdict = if found.is_empty() and sample.targets.is_empty() {
     :no_peaks
   } else if found.all(peak => needs.is_clear(peak, sample.clarity))

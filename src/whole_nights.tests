@@ -1,6 +1,6 @@
 // Plays nights of many shapes, and audits each from its log.
 import ./audit { check_night }
-import ./helpers { Survey, instrument, play, sample, spacing_for, tray_of }
+import ./helpers { Survey, instrument, looking_for, play, sample, spacing_for, tray_of }
 import ./lab
 import ./night { Night }
 import ./results
@@ -28,7 +28,11 @@ table SampleKind | clarity: Int | height: F64 | places: [F64]        | more: Str
   in_tube        | 25           | 400.0       | [0.55]               | `, "holder": "tube"`
   iron           | 25           | 400.0       | [0.55]               | `, "wavelength": 1.789`
   crowded        | 40           | 600.0       | [0.0, 0.5, 0.6, 1.0] | ""
+  searched_blank | 1            | 0.0         | [0.55]               | ""
+  searched       | 25           | 200.0       | [0.0, 0.5]           | ""
 }
+
+fn SampleKind.has_targets(self) -> Bool { self is :searched | :searched_blank }
 
 fn tray_with(
   instruments: [InstrumentKind],
@@ -44,7 +48,12 @@ fn tray_with(
     ),
     List.filled_by(
       samples.size,
-      at => sample("s{at}", samples[at].clarity, lines_of(samples[at], survey), samples[at].more),
+      at => sample(
+        "s{at}",
+        samples[at].clarity,
+        lines_of(samples[at], survey),
+        samples[at].more + targets_of(samples[at], survey),
+      ),
     ),
     survey,
   )
@@ -56,6 +65,17 @@ fn lines_of(kind: SampleKind, survey: Survey) -> List<(F64, F64)> {
     angle = F64(survey.from) + 0.2 + place * (F64(survey.to - survey.from) - 0.4)
     [1.5406, 1.789].map(wavelength => (spacing_for(angle, wavelength), kind.height))
   })
+}
+
+// The targets are as near each end as they may be, and in the middle. Only copper is sure to have
+// them in range.
+fn targets_of(kind: SampleKind, survey: Survey) -> Text {
+  if not kind.has_targets() { return "" }
+
+  (from, to) = (F64(survey.from), F64(survey.to))
+  wanted = [(from + 0.401, 30), ((from + to) / 2.0, 60), (to - 0.401, 10)]
+  `, "wavelength": 1.5406`
+    + looking_for(wanted.map(((angle, limit)) => (spacing_for(angle, 1.5406), limit)))
 }
 
 // A sample's row gives the scans and the counting time that the log has at the row's wavelength.
@@ -142,14 +162,16 @@ test "a busy night keeps the rules, whatever its angles and its survey time" {
   set_time_limit(120s)
   (from, to) = each((1, 2), (20, 24), (177, 179))
   (ms, minutes) = each((1, 20), (100, 30), (7000, 240), (3_600_000, 10_080))
-  night = play(tray_with(InstrumentKind.all, SampleKind.all, minutes, Survey { from, to, ms }))
+  with_targets = each(false, true)
+  samples = SampleKind.all.filter(kind => with_targets or not kind.has_targets())
+  night = play(tray_with(InstrumentKind.all, samples, minutes, Survey { from, to, ms }))
   check_night(night)
   check_report(night)
   expect lab.run(night.tray, 1).ended == night.ended
 
-  // With an hour at each step, only the narrowest range can be surveyed in a week.
+  // With an hour at each step, only the narrowest range of the smaller tray is surveyed in a week.
   expect night.started.any(order => order.job.purpose is :rescan)
-    == (ms < 3_600_000 or to - from == 1)
+    == (ms < 3_600_000 or to - from == 1 and not with_targets)
 }
 
 // Few drawn nights have a survey that starts again at another wavelength.
@@ -184,6 +206,22 @@ test "a night keeps the rules when a dim instrument does most of the surveys" {
   }
 
   expect nights.any(night => night.started.any(order => order.job.purpose is :second_look))
+  expect lab.run(tray, 0).ended == nights[0].ended
+}
+
+test "a night keeps the rules when blank samples have targets and are owed second looks" {
+  set_time_limit(120s)
+  tray = tray_with(
+    [each(InstrumentKind.bright, :bright_flaky), :dim, :dim],
+    [:searched_blank, :searched, :searched_blank, :faint, :searched_blank],
+    each(4, 20),
+    Survey { from: 20, to: 22 },
+  )
+  nights = List.filled_by(8, seed => play(tray, seed))
+  for night in nights { check_night(night) }
+
+  purposes = nights.flat_map(night => night.started.map(order => order.job.purpose))
+  expect purposes.has(:second_look) and purposes.has(:rescan)
   expect lab.run(tray, 0).ended == nights[0].ended
 }
 
