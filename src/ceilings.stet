@@ -26,8 +26,15 @@ pub data Reading { top: Stretch, flanks: List<Stretch>, shape: F64 }
 // gaps. The reading uses no others.
 pub data Site { step: Size, steps: List<Int>, reading: Reading }
 
+pub spec fn Site.fits(self, pattern_steps: Int) -> Bool {
+  1 <= @steps.size <= peaks.max_steps and every step in @steps { 0 <= step < pattern_steps }
+}
+
 // `position` is in steps, and `bare` are the pattern's steps that show only background.
 pub fn measure(bins: [Bin], found: [Peak], bare: [Int], position: F64) -> Site {
+  proved require every step in bare { 0 <= step < bins.size }
+  claim result.fits(bins.size)
+
   step = position.round().to_int(peaks.foot_reach, bins.size - 1 - peaks.foot_reach)
     else panic("a target is well inside the range")
   (below, above) = peaks.sides(bare, step)

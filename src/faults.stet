@@ -15,7 +15,7 @@ pub spec fn can_load(tray: Tray, log: [Report], instrument: Int, sample: Int) ->
     and empty_scans_in_a_row(log, instrument) < 5
 }
 
-spec fn sees_targets(wavelength: Wavelength, sample: Sample, angles: Angles) -> Bool {
+pub spec fn sees_targets(wavelength: Wavelength, sample: Sample, angles: Angles) -> Bool {
   every target in sample.targets {
     target.angle(wavelength) is some(angle)
       and F64(angles.from) + 0.4 <= angle <= F64(angles.to) - 0.4

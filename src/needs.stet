@@ -68,6 +68,7 @@ pub spec fn match_doubts(
 // peak that isn't clear yet, with the weakest first.
 pub fn estimate(bins: [Bin], found: [Peak], findings: [Finding], requested: Int) -> List<Need> {
   proved require every peak in found { peak.fits(bins.size) }
+  proved require every finding in findings { finding.site.fits(bins.size) }
   claim every need in result { need.first_step <= need.last_step < bins.size }
   claim every need in result { need.last_step - need.first_step < peaks.max_steps }
   claim match_doubts(result, found, findings, requested)
@@ -84,6 +85,8 @@ pub fn estimate(bins: [Bin], found: [Peak], findings: [Finding], requested: Int)
 }
 
 fn need_to_reach(level: F64, bins: [Bin], steps: [Int]) -> Need {
+  claim 0 <= result.last_step - result.first_step < steps.size and result.is_within(steps)
+
   shortfall = steps.sum(step => max(level - F64(bins[step].exposure), 0.0))
   least_counted = steps.find_min_by(step => bins[step].exposure) else panic("a need has steps")
   (first_step, last_step) = run_around(steps, least_counted)

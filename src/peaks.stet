@@ -128,6 +128,8 @@ pub fn find(bins: [Bin]) -> List<Peak> {
 
 // Returns the steps that show only background, given the peaks that were found.
 pub fn bare_steps(bins: [Bin], found: [Peak]) -> List<Int> {
+  claim every step in result { 0 <= step < bins.size }
+
   var is_taken = raised_steps(bins)
   for peak in found.filter(peak => peak.is_certain()) {
     for step in peak.step - foot_reach..=peak.step + foot_reach { is_taken[step] = true }

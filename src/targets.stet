@@ -19,6 +19,22 @@ pub fn judge(
   angles: Angles,
   wanted: [Target],
 ) -> List<Finding> {
+  claim result.size == wanted.size
+  claim every finding in result { finding.site.fits(bins.size) }
+
+  // A target is only absent if these counts, at its own angle, put its ceiling below its own limit.
+  claim every at, target in wanted {
+    if result[at].answer is :absent {
+      target.angle(wavelength) is some(angle)
+        and ceilings.measure(
+          bins,
+          found,
+          peaks.bare_steps(bins, found),
+          angles.step_at(angle),
+        ).reading.ceiling() < F64(target.limit)
+    }
+  }
+
   if wanted.is_empty() { return [] }  // This saves the search for bare steps.
 
   bare = peaks.bare_steps(bins, found)
@@ -33,6 +49,13 @@ pub fn judge(
 }
 
 fn answer_for(angle: F64, peak_angles: [F64], ceiling: F64, limit: Int) -> Answer {
+  claim (result is :present) == any other in peak_angles { (other - angle).abs() <= 0.06 }
+  claim if result is not :present {
+    (result is :hidden) == any other in peak_angles { (other - angle).abs() <= 0.3 }
+  }
+
+  claim if result is :absent | :undecided { (result is :absent) == (ceiling < F64(limit)) }
+
   if peak_angles.any(other => (other - angle).abs() <= present_degrees) { return :present }
   if peak_angles.any(other => (other - angle).abs() <= hidden_degrees) { return :hidden }
   if ceiling < F64(limit) { :absent } else { :undecided }

@@ -1,5 +1,6 @@
 // The night's input: the instruments, the samples and what each customer needs.
 import json { Json }
+import ./faults
 import ./powder { Powder, Spacing }
 
 pub const steps_per_degree = 50
@@ -126,6 +127,8 @@ fn Angles.has_room_for(self, target: Target, wavelength: Wavelength) -> Bool {
 }
 
 pub fn Instrument.suits(self, sample: Sample, angles: Angles) -> Bool {
+  claim result == (@takes(sample) and faults.sees_targets(@wavelength, sample, angles))
+
   @takes(sample) and sample.targets.all(target => angles.has_room_for(target, @wavelength))
 }
 

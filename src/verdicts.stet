@@ -45,12 +45,23 @@ pub fn assess(night: Night, progress: Progress, sample: Sample) -> Assessment {
     == (result.found.size + result.findings.size > 0
       and result.is_clear(sample.clarity)
       and every finding in result.findings { finding.answer is :present | :absent })
+  claim (result.verdict is :target_hidden)
+    == (result.is_clear(sample.clarity)
+      and any finding in result.findings { finding.answer is :hidden }
+      and every finding in result.findings { finding.answer is not :undecided })
+  claim if result.verdict is :met { result.findings.size == sample.targets.size }
+  claim if result.verdict is :no_peaks { sample.targets.is_empty() }
   claim (result.verdict is :not_loadable)
     == (progress.surveyed_at is none and progress.loaders.is_empty())
   claim if progress.surveyed_at is some(at) {
-    identical(result.found, peaks.find(progress.patterns[at].bins))
+    own = progress.patterns[at]
+    identical(result.found, peaks.find(own.bins))
+      and identical(
+        result.findings,
+        targets.judge(own.bins, own.wavelength, result.found, night.tray.angles, sample.targets),
+      )
   } else {
-    result.found.is_empty()
+    result.found.is_empty() and result.findings.is_empty()
   }
 
   // Time is only blamed if nothing else kept the instruments from counting.
