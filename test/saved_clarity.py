@@ -1,8 +1,9 @@
 #!/usr/bin/env python3
 # Finds the peaks again from the saved patterns and scans, as a customer could, and compares their
-# clarity and each verdict with what the built program saved.
+# clarity, each target's result and each verdict with what the built program saved.
 import csv, json, math, os, random, subprocess
 from collections import Counter
+from itertools import islice
 
 
 def rows(path):
@@ -63,6 +64,64 @@ def find(counts, exposure, surveyed):
         background = rest
 
 
+# Returns the height and the ceiling of a line at `place`, which is in steps, as NOTES.md has them.
+def height_and_ceiling(counts, exposure, found, place):
+    center = round(place)
+
+    def part(steps):
+        total = sum(exposure[step] for step in steps)
+        return sum(counts[step] for step in steps) / total, total, sum(step * exposure[step] for step in steps) / total
+
+    def flank(nearest_first):
+        bare = (step for step in nearest_first if not is_raised(counts, exposure, step) and all(value < 5 or abs(step - peak) > 7 for peak, value in found))
+        steps = list(islice(bare, 12))
+        far = [step for step in steps if all(abs(step - peak) > 10 or abs(peak - center) <= 3 for peak, _ in found)]
+        return [part((far or steps)[:8])] if steps else []
+
+    top = range(center - 3, center + 4)
+    rate, total, middle = part(top)
+    per_height = sum(exposure[step] * math.exp(-((step - place) ** 2) / 5.78) for step in top) / total / 100_000
+    flanks = [(level, time, abs(at - middle) / 50) for level, time, at in flank(range(center - 8, -1, -1)) + flank(range(center + 8, len(counts)))]
+    background = variance = 0
+    if len(flanks) == 2:
+        (left, left_time, a), (right, right_time, b) = flanks
+        background = (left * b + right * a - 0.07 * abs(left - right) * a * b / 2) / (a + b)
+        variance = (left * b * b / left_time + right * a * a / right_time) / (a + b) ** 2
+    elif flanks:
+        [(level, time, degrees)] = flanks
+        background, variance = level * math.exp(-0.035 * degrees), level / time
+    lowest = min([background] + [level * math.exp(0.035 * degrees) for level, _, degrees in flanks])
+    extra = 1
+    for _ in range(200):
+        extra = 3.5 * math.sqrt((max(rate, background) + extra) / total + variance)
+    return max(rate - background, 0) / per_height, (max(rate - lowest, 0) + extra) / per_height
+
+
+def check_target(row, target, first_angle, counts, exposure, found, saved_peaks):
+    angle = 2 * math.degrees(math.asin(1.5406 / 2 / target["spacing"]))
+    height, ceiling = height_and_ceiling(counts, exposure, found, (angle - first_angle) * 50)
+    assert (row["target"], float(row["spacing"]), int(row["limit"])) == (target["name"], target["spacing"], target["limit"]), row
+    assert (row["wavelength"], row["angle"]) == ("1.5406", f"{angle:.2f}"), row
+    for column, value in (("height", height), ("ceiling", ceiling)):
+        assert -1e-6 <= value - float(row[column]) < 0.1 + 1e-6, (row, column, value)
+
+    # A saved peak's angle is rounded, so it may really be 0.005° to either side.
+    nearest = min((abs(float(peak["angle"]) - angle) for peak in saved_peaks if float(peak["clarity"]) >= 5), default=1)
+    otherwise = "absent" if ceiling < target["limit"] else "undecided"
+    assert row["result"] in {"present" if gap <= 0.06 else "hidden" if gap <= 0.3 else otherwise for gap in (nearest - 0.005, nearest + 0.005)}, row
+
+
+# Some of the targets are at the powder's own lines.
+def add_targets(tray):
+    first, last = tray["angles"]["from"] + 0.41, tray["angles"]["to"] - 0.41
+    low, high = [1.5406 / 2 / math.sin(math.radians(angle / 2)) for angle in (last, first)]
+    for sample in tray["samples"]:
+        spacings = [line["spacing"] for line in sample["powder"]["lines"][:1]] + [random.uniform(low, high) for _ in range(2)]
+        sample["targets"] = [
+            {"name": f"t{n}", "spacing": spacing, "limit": random.choice([2, 30, 100, 3000])} for n, spacing in enumerate(spacings) if low <= spacing <= high
+        ]
+
+
 def tray_for(first, last, survey_ms, minutes):
     def line():
         angle = random.uniform(first, last)
@@ -90,14 +149,20 @@ def tray_for(first, last, survey_ms, minutes):
 
 random.seed(1)
 seen = Counter()
-for night, shape in enumerate([(20, 32, 100, 60), (5, 7, 10, 15), (150, 156, 700, 90), (40, 44, 100, 12)]):
+shapes = [(20, 32, 100, 60), (5, 7, 10, 15), (150, 156, 700, 90), (40, 44, 100, 12)]
+for night, shape in enumerate(shapes * 2):
     tray, out = tray_for(*shape), f"night{night}"
+    has_targets = night >= len(shapes)
+    if has_targets:
+        add_targets(tray)
     with open("tray.json", "w") as file:
         json.dump(tray, file)
     subprocess.run([os.environ["PROGRAM"], "tray.json", "--out", out], check=True, stdout=subprocess.DEVNULL)
     with open(f"{out}/report.txt") as file:
         report = {line.split()[0]: line.split(maxsplit=8)[1:] for line in file.read().split("\n\n")[0].splitlines()}
     saved_peaks = rows(f"{out}/peaks.csv")
+    assert os.path.exists(f"{out}/targets.csv") == has_targets
+    saved_targets = rows(f"{out}/targets.csv") if has_targets else []
     brightness = {instrument["name"]: instrument["brightness"] for instrument in tray["instruments"]}
     surveys = [scan for scan in rows(f"{out}/scans.csv") if scan["purpose"] in ("survey", "second-look")]
     seen["second looks"] += sum(scan["purpose"] == "second-look" for scan in surveys)
@@ -111,7 +176,8 @@ for night, shape in enumerate([(20, 32, 100, 60), (5, 7, 10, 15), (150, 156, 700
             first = round((float(scan["first_angle"]) - tray["angles"]["from"]) * 50)
             for step, _ in enumerate(scan["counts"].split(), first):
                 surveyed[step] += int(scan["dwell_ms"]) * brightness[scan["instrument"]]
-        found = find([int(row["counts"]) for row in pattern], exposure, surveyed)
+        counts = [int(row["counts"]) for row in pattern]
+        found = find(counts, exposure, surveyed)
         saved = [peak for peak in saved_peaks if peak["sample"] == name]
         assert len(saved) == len(found), (out, name, saved, found)
         for peak, (step, value) in zip(saved, found):
@@ -121,13 +187,23 @@ for night, shape in enumerate([(20, 32, 100, 60), (5, 7, 10, 15), (150, 156, 700
             assert peak["is_clear"] == str(value >= goal).lower(), (out, peak, value)
             seen["uneven"] += len(set(exposure[max(step - 19, 0) : step + 20])) > 1
 
+        own = [row for row in saved_targets if row["sample"] == name]
+        assert len(own) == len(sample.get("targets", [])), (out, name)
+        for row, target in zip(own, sample.get("targets", [])):
+            check_target(row, target, tray["angles"]["from"], counts, exposure, found, saved)
+        results = {row["result"] for row in own}
+        seen.update(results)
+
         _, peaks, hints, _, weakest, _, _, verdict = report[name]
         values = [value for _, value in found]
         assert (int(peaks), int(hints)) == (sum(value >= 5 for value in values), sum(value < 5 for value in values)), (out, name)
         assert weakest == min((peak["clarity"] for peak in saved), key=float, default="-"), (out, name)
-        assert (verdict == "met") == (min(values, default=0) >= goal), (out, name, values)
+        is_finished = bool(values or own) and all(value >= goal for value in values) and "undecided" not in results
+        assert (verdict == "met") == (is_finished and "hidden" not in results), (out, name, values)
+        assert (verdict == "not met: target hidden") == (is_finished and "hidden" in results), (out, name)
         seen[verdict] += 1
         seen["hints"] += int(hints)
 
 # These nights have to reach each kind of ending, or the comparison would show little.
 assert all(seen[kind] >= 5 for kind in ("met", "not met: out of time", "not met: no peaks found", "hints", "uneven", "second looks")), seen
+assert all(seen[kind] >= 5 for kind in ("present", "hidden", "absent", "undecided", "not met: target hidden")), seen
