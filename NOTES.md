@@ -24,7 +24,7 @@ Peaks
 - Peaks within 0.2° of each other are taken for one, and none is looked for within 0.2° of either end of the range. A peak can be missed if lines leave no background between it and an end. Simulated peaks are all 0.08° wide.
 
 Targets
-- A target's height is measured over the 7 steps nearest its angle, as that of a line 0.08° wide, against a background drawn between 8 steps on each side. Those leave out what a peak's flanks would, and if they can, anything within 0.2° of another peak or hint.
+- A target's height is measured over the 7 steps nearest its angle, as that of a line 0.08° wide, against a background drawn between the 8 steps on each side that end at 0.3°. Those leave out what a peak's flanks would, and if they can, anything within 0.2° of another peak or hint, or within 3 steps of a step that's left out or of an end of the range. If that leaves a side under 4, the nearest 8 that remain are used.
 - Its ceiling is 3.5 standard errors above that height, with the error that so high a line would have. A dip below the background doesn't lower it, and nor does one side standing higher than the background's slope could explain. The background is taken to change by at most 3.5% a degree, and its slope by 7%.
 - If lines leave background on only one side, that side is used alone. If they leave none, all that was counted at the target may be its line.
 - An undecided target is counted until an empty spot would have a ceiling of 0.8 of the limit, or until a hint there would be a peak if that's sooner. If it's still undecided, it gets half as much again each time. One that can't be decided is counted until morning.

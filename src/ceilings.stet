@@ -41,10 +41,10 @@ pub fn measure(bins: [Bin], found: [Peak], bare: [Int], position: F64) -> Site {
   left = below.last_items(peaks.flank_steps)
   right = above.first_items(peaks.flank_steps)
 
-  neighbors = found.map(peak => Int(peak.step)).filter(at => (at - step).abs() > peaks.top_reach)
-  flanks = [left.reversed(), copy right]
-    .filter(side => not side.is_empty())
-    .map(side => peaks.pool(bins, away_from(neighbors, side).first_items(background_steps)))
+  flanks = [left.reversed(), copy right].filter(side => not side.is_empty()).map(side => {
+    secluded = side.filter(at => is_secluded(at, step, found, bare))
+    peaks.pool(bins, nearest_to(step, if secluded.is_empty() { side } else { secluded }))
+  })
 
   top_steps = steps_around(step, peaks.top_reach)
   top = peaks.pool(bins, top_steps)
@@ -57,11 +57,23 @@ fn steps_around(center: Int, reach: Size) -> List<Int> {
   List.filled_by(2 * reach + 1, offset => center - reach + offset)
 }
 
-// A hint, or the far tail of a tall peak, could pass for background. So the steps near either are
-// left out, unless there are no others.
-fn away_from(neighbors: [Int], steps: [Int]) -> List<Int> {
-  far = steps.filter(step => neighbors.all(other => (other - step).abs() > peaks.body_reach))
-  if far.is_empty() { copy steps } else { far }
+// A hint, or the far tail of a tall line, could pass for background, even if that line isn't found.
+// So a flank keeps clear of other peaks and hints, and of steps that aren't bare.
+fn is_secluded(step: Int, center: Int, found: [Peak], bare: [Int]) -> Bool {
+  found.all(
+    peak => (peak.step - step).abs() > peaks.body_reach
+      or (peak.step - center).abs() <= peaks.top_reach
+  )
+    and steps_around(step, peaks.top_reach).all(
+      other => (other - center).abs() <= peaks.foot_reach
+        or bare.get(bare.partition_point(at => at < other)) == other
+    )
+}
+
+// `side` has the nearest first. It's only followed past a neighbor if too few steps come before.
+fn nearest_to(center: Int, side: [Int]) -> List<Int> {
+  near = side.filter(step => (step - center).abs() <= peaks.foot_reach + background_steps)
+  if near.size >= background_steps / 2 { near } else { copy side.first_items(background_steps) }
 }
 
 fn line_shape(steps_away: F64) -> F64 {

@@ -82,3 +82,12 @@ test "nearby peaks don't make a real line absent, or keep an empty spot undecide
   expect times(with_line.nights(200), :absent) < 2
   expect times(Search { background, lines: neighbors }.nights(30), :absent) == 30
 }
+
+// Only one of the pair is found as a peak, and the other's tail is too low to stand out.
+test "the far side of a pair of tall lines doesn't pass for a high background" {
+  set_time_limit(120s)
+  distance = each(0.36, 0.5)
+  lines = [(0.0, 1000.0), (distance, 1e6), (distance + 0.15, 1e6)]
+  search = Search { background: 1e5, limit: 1000, lines }
+  expect times(search.nights(600), :absent) < 6
+}

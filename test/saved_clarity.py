@@ -72,11 +72,15 @@ def height_and_ceiling(counts, exposure, found, place):
         total = sum(exposure[step] for step in steps)
         return sum(counts[step] for step in steps) / total, total, sum(step * exposure[step] for step in steps) / total
 
+    def is_bare(step):
+        return 0 <= step < len(counts) and not is_raised(counts, exposure, step) and all(value < 5 or abs(step - peak) > 7 for peak, value in found)
+
     def flank(nearest_first):
-        bare = (step for step in nearest_first if not is_raised(counts, exposure, step) and all(value < 5 or abs(step - peak) > 7 for peak, value in found))
-        steps = list(islice(bare, 12))
+        steps = list(islice(filter(is_bare, nearest_first), 12))
         far = [step for step in steps if all(abs(step - peak) > 10 or abs(peak - center) <= 3 for peak, _ in found)]
-        return [part((far or steps)[:8])] if steps else []
+        far = [step for step in far if all(is_bare(other) or abs(other - center) <= 7 for other in range(step - 3, step + 4))]
+        near = [step for step in far or steps if abs(step - center) <= 15]
+        return [part(near if len(near) >= 4 else (far or steps)[:8])] if steps else []
 
     top = range(center - 3, center + 4)
     rate, total, middle = part(top)
