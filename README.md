@@ -1,6 +1,6 @@
 # Count Until the Peaks Show
 
-Shares a night on several simulated X-ray instruments among a tray of powder samples. It surveys every sample, looks again at blank ones if a brighter instrument can, and rescans only the angles around the peaks that are too weak. Then it saves the combined patterns, and says which requests were met.
+Shares a night on several simulated X-ray instruments among a tray of powder samples. It surveys every sample, looks again at blank ones if a brighter instrument can, and rescans only the angles around the peaks that are too weak, or the lines that a customer asked about. Then it saves the combined patterns, and says which requests were met.
 
     stet build
     tmp/main examples/tray.json --out tmp/night
@@ -25,7 +25,7 @@ That takes a moment, and prints this report:
 
 `weakest` is the clarity of the least clear peak, which is its height above the background divided by its standard error. `hints` are possible peaks that were neither confirmed nor dismissed.
 
-**A request that's met can still lack a line.** "Met" is about the peaks that were found. A line can be missed if it's too faint to leave a hint, if it's crowded by others, or if it's near an end of the range.
+**A request that's met can still lack a line.** "Met" is about the peaks that were found. A line can be missed if it's too faint to leave a hint, if it's crowded by others, or if it's near an end of the range. To ask about a particular line, make it a target.
 
 - `--out` names a new or empty folder.
 - `--seed 2` gives a different night. The same tray and seed always give the same results.
@@ -34,6 +34,35 @@ That takes a moment, and prints this report:
 Nothing is saved until the night ends or is stopped, so a kill, a crash or a power cut loses it.
 
 It exits with 0 if the night ran, whether or not the requests were met, with 2 for a bad tray, option or folder, and with 3 if results couldn't be written.
+
+## Targets
+A sample's `targets` are lines to rule in or out, each with the least height that matters as its `limit`. For [examples/targets.json](examples/targets.json), the report has this table after the samples':
+
+    sample  target     angle  limit  result
+    talc    tremolite  33.09     20  present
+    talc    quartz     26.64     20  absent
+    talc    amphibole  28.49     20  hidden
+
+A target is judged from the surveyed pattern, at its spacing's angle. Its **ceiling** is the greatest height that the counts leave plausible for a line there. It gets the first result that applies.
+
+| Result | What it means |
+|-|-|
+| present | A peak, and not just a hint, is centered within 0.06°. It may be lower than the limit. It has to reach the clarity asked, like any other. |
+| hidden | A peak is centered within 0.3°, so there's no telling. |
+| absent | The ceiling is below the limit. A fainter line may still be there. |
+| undecided | None of those yet, or the survey wasn't finished. |
+
+An undecided target is rescanned until it's decided, even in a blank sample. That waits for the surveys and any second look, and comes before the sample's weak peaks. Half the limit takes four times as long to rule out. On a background of 150 and a standard instrument, a limit of 20 takes about 4 minutes.
+
+A real line as high as the limit, 0.5° or more from any other, is called absent on under 1 night in 100. In trials it was about 1 in 1,000 or fewer.
+
+**What can still fool it:**
+- **Faint neighbors.** Peaks and hints are kept out of a target's background. But a line within 0.5° that's too faint or too close to be found can pass for background, and make a real line absent. Beside one that was about as high as the limit, that happened on 1 or 2 nights in 100, and between two it's more likely.
+- **A crowd.** If tall lines leave no clean background, their tails can pass for it too. If they leave no background at all, the target may stay undecided all night.
+- **A spacing that's a little off.** The ceiling is for a line exactly at that angle. A faint one 0.1° away can be missed, and the target called absent.
+- **Another substance's line** at the same angle makes a target present, and one line isn't proof of a mineral.
+- **Other shapes.** It takes lines to be 0.08° wide, and the background to be smooth, as they are in the simulator. A broader line or a sharp hump would mislead it.
+- **A line that the peak finder can't see,** because it's under about 1/5,000 of a background that curves, isn't called absent. It stays undecided, and takes whatever time is left.
 
 ## Second looks
 A survey goes to whichever instrument is quickest, however dim. So a sample whose pattern shows no peak and no hint is owed a second look, if an instrument that can load it at that wavelength is brighter than one that counted any of its survey.
@@ -47,14 +76,15 @@ A request gets the first of these that applies. All but "met" begin with "not me
 
 | Verdict | What it means | What an operator can do |
 |-|-|-|
-| can't be loaded | The survey wasn't finished, and no instrument can load the sample. None takes its holder and has its wavelength, or those that do have given up after jams or are out of service. | Check its `holder` and `wavelength`. Look for jams in scans.csv and remount it, or repair the instrument. |
+| can't be loaded | The survey wasn't finished, and no instrument can load the sample. None takes its holder, has its wavelength and has its targets in range, or those that do have given up after jams or are out of service. | Check its `holder` and `wavelength`. Look for jams in scans.csv and remount it, or repair the instrument. |
 | survey unfinished | It could be loaded, but its survey didn't fit before morning, or the night was stopped first. | Allow a longer night, or have fewer samples, fewer `angles` or a lower `survey_ms`. |
-| no peaks found | Its pattern shows no peak and no hint, whether or not it had a second look. | If scans.csv lacks a second look that it was owed, make time for one, as for the last three verdicts. Otherwise raise `survey_ms`, or use a brighter instrument. The powder may have no lines within `angles`. |
-| met | It has a peak, and every peak that was found is as clear as was asked. | Nothing, but remember that a line can be missing. |
-| no instrument left | A peak or hint is still too weak, and every instrument at its wavelength that could load it has given up after jams or is out of service. | Remount it or repair the instrument, and run it again. |
-| stopped early | A peak or hint is still too weak, and the night was stopped by Ctrl-C or another signal. | Run it again, and let the night end. |
-| held for other surveys | A peak or hint is still too weak, and nobody got extra time, because another sample's survey didn't fit. Instruments may have stood idle. | Take the samples that say "survey unfinished" off the tray, or make room for their surveys. |
-| out of time | A peak or hint is still too weak, though the surveys were over and the night ran to its end. | Allow a longer night, have fewer samples, use a brighter instrument, or ask for less clarity. |
+| no peaks found | It has no targets, and its pattern shows no peak and no hint, whether or not it had a second look. | If scans.csv lacks a second look that it was owed, make time for one, as for the last three verdicts. Otherwise raise `survey_ms`, or use a brighter instrument. The powder may have no lines within `angles`. |
+| met | It has a peak or a target. Every peak and hint that was found is as clear as was asked, and every target is present or absent. | Nothing, but remember that a line can be missing unless it's a target. |
+| target hidden | It would be met, but a peak hides one of its targets. | Choose another line of that substance. A longer wavelength also spreads lines further apart. |
+| no instrument left | A peak or hint is still too weak, or a target undecided, and every instrument at its wavelength that could load it has given up after jams or is out of service. | Remount it or repair the instrument, and run it again. |
+| stopped early | A peak or hint is still too weak, or a target undecided, and the night was stopped by Ctrl-C or another signal. | Run it again, and let the night end. |
+| held for other surveys | A peak or hint is still too weak, or a target undecided, and nobody got extra time, because another sample's survey didn't fit. Instruments may have stood idle. | Take the samples that say "survey unfinished" off the tray, or make room for their surveys. |
+| out of time | A peak or hint is still too weak, or a target undecided, though the surveys were over and the night ran to its end. | Allow a longer night, have fewer samples, use a brighter instrument, or ask for less clarity or a higher limit. |
 
 ## The tray
 A tray is a JSON file like [examples/tray.json](examples/tray.json). A field with no default is required.
@@ -91,6 +121,7 @@ An instrument can only load a sample if its wavelength puts every target at leas
 |-|-|
 | patterns/SAMPLE-WAVELENGTH.csv | The total `counts`, `ms` and `exposure` (ms × brightness) at each angle. Plot counts ÷ exposure, since rescanned angles were counted for longer. |
 | peaks.csv | Each peak and hint, with its angle, spacing and clarity. |
+| targets.csv | Only if the tray has targets. Each one's `wavelength`, `angle`, `spacing`, `limit`, `height`, `ceiling` and `result`. `height` is the best estimate, in the limit's units, and never below 0. Without a finished survey, `wavelength`, `angle`, `height` and `ceiling` are empty. |
 | scans.csv | Every scan and jam, with its times and its own counts. Its `purpose` is `survey`, `second-look` or `rescan`. |
 | report.txt | The report. It's written last, so a folder that has it is complete. |
 
@@ -98,20 +129,22 @@ An instrument can only load a sample if its wavelength puts every target at leas
 Proved of the night in memory, for any tray and whatever the instruments report:
 - **Sums.** At every angle, the combined counts and counting times are the exact sums of the pattern's scans. Those are the scans that instruments reported for that sample, with none left out and none included twice.
 - **Wavelengths.** A pattern only has scans from instruments of one wavelength.
-- **Surveys first.** No second look or rescan starts until each sample has been counted at every angle, or no instrument can load it. Until then, no angle of any pattern is counted for longer than `survey_ms`.
-- **Nobody is written off.** An instrument that takes a sample's holder and has its wavelength is only ruled out if the log shows three jams in a row with that sample, or five scans in a row that counted nothing, of which the last four had steps no longer than a survey's.
+- **Surveys first.** No second look or rescan, of a peak or a target, starts until each sample has been counted at every angle, or no instrument can load it. Until then, no angle of any pattern is counted for longer than `survey_ms`.
+- **Nobody is written off.** An instrument that takes a sample's holder, has its wavelength and puts its targets 0.4° inside the range is only ruled out if the log shows three jams in a row with that sample, or five scans in a row that counted nothing, of which the last four had steps no longer than a survey's.
 - **No double booking.** In the whole log, a scan had ended before the next one that needed its instrument or its sample began. Each is reported at most once, and ends by morning.
 - **No refused job.** Choosing and starting jobs always ends, and never crashes, so the planner never proposes a job that breaks these rules.
-- **No idle instrument.** Each time the planner has given out jobs, no idle instrument could finish a free sample's survey by morning. Once the surveys are over, none could finish a second look that it owes to a free sample. Nor could any fit in the next rescan of a free sample that has a weak peak at its wavelength, unless that sample is waiting to finish its second look.
+- **No idle instrument.** Each time the planner has given out jobs, no idle instrument could finish a free sample's survey by morning. Once the surveys are over, none could finish a second look that it owes to a free sample. Nor could any fit in the next rescan of a free sample that has a weak peak or an undecided target at its wavelength, unless that sample is waiting to finish its second look.
 - **Second looks.** One is only given to a sample that's owed it, on the brightest instrument that qualifies. It runs from where the sample's last one stopped to the end of the range, at `survey_ms` a step, so a sample gets one at most. A job that's chosen is never a rescan while an idle instrument could start a second look, and never a second look while one could start on an earlier sample in the tray.
-- **Narrow rescans.** A rescan is at most 45 steps wide, and only covers steps that the peak finder lists for a peak or hint that isn't clear yet.
-- **Met.** A request is called met exactly when its surveyed pattern has a peak, and every peak or hint found there has the clarity that was asked for, and at least 5.
+- **Narrow rescans.** A rescan is at most 45 steps wide, and only covers steps that the peak finder lists for a peak or hint that isn't clear yet, or that are listed for an undecided target. While a sample has an undecided target, its rescans only cover the steps of one.
+- **Met.** A request is called met exactly when it's surveyed and has a peak or a target, every peak or hint found there has the clarity that was asked for, and at least 5, and every target is present or absent. It's "target hidden" exactly when only hidden targets prevent that. One with targets is never "no peaks found".
+- **Absent.** A target is only judged absent if the ceiling that's worked out from the surveyed pattern's counts, at that target's angle, is below its limit.
 - **Why not.** A request is only called "out of time" if every loadable sample was surveyed and every scan that was ordered had ended. It's only "stopped early" if a scan was still under way, and only "held for other surveys" if none was, and a loadable sample's survey was unfinished.
 
 Where the proofs stop, these are only tested:
 - **Finding peaks and measuring their clarity,** which the proofs about blank samples and weak or clear peaks take as given. That includes counting a second look's exposure as part of the survey's. src/clarity.tests compares them with a plain model on drawn patterns with uneven exposures, and with the scatter of repeated measurements. test/saved_clarity.py works out the peaks and verdicts again from the saved files. src/peaks.tests checks that a clear line which stands apart is found, and src/audit.tests that no rescan covers a clear peak.
+- **Working out a target's angle, height and ceiling, and how often its result is right,** which the proofs about targets take as given, as they do the peaks' centers. src/target_odds.tests and test/many_targets.py compare thousands of results with what's really in the powders, on backgrounds from 0 to the highest and beside other lines. test/saved_clarity.py works out each height, ceiling and result again from the saved files.
 - **That the planner is asked again after every report,** until nothing is running, and whether a job needs a sample change. src/whole_nights.tests plays nights with many ranges of angles and survey times, and src/audit.tests replays each log to check that no instrument was idle while there was work that fitted, and that no blank sample went without a second look that it was owed.
-- **Which survey or rescan goes first,** which weak peak is next, and how long its rescan should be. The planner is greedy, so it may not meet as many requests as it could.
+- **Which survey or rescan goes first,** which undecided target or weak peak is next, and how long its rescan should be. The planner is greedy, so it may not meet as many requests as it could.
 - **The simulator's** counts, jams and aborts. That a report is never late, or longer than its order, is proved.
 - **The instruments' tasks:** that they hand in each report once and in order of time, whichever task runs first. That's also checked on every report. A failure of that check, or a crash in simulating a scan or in finding peaks, would end the program without saving the night.
-- **The report and the saved files,** including that each sample is judged by its own request, that its row doesn't add wavelengths together, and the writing under signals, crashes and disk faults. test/large_night.py adds up the saved scans of 220 samples on 10 instruments again, checks them for overlaps and for the second looks that were owed, and compares the peaks with what's really in the powders.
+- **The report and the saved files,** including that each sample is judged by its own request and its own pattern, that a printed ceiling is below the limit of an absent target, that its row doesn't add wavelengths together, and the writing under signals, crashes and disk faults. test/large_night.py adds up the saved scans of 220 samples on 10 instruments again, checks them for overlaps and for the second looks that were owed, and compares the peaks with what's really in the powders.
