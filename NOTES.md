@@ -1,19 +1,21 @@
 # Notes
 
 ## Open questions
-None.
+- Should an urgent sample's second look or rescan go ahead of an ordinary sample's *survey*? The ticket for urgent samples says "any scan", but SPEC.md and rule 4 put every survey before any extra time. Rule 4 is kept. So an urgent request waits for the whole tray's surveys, and gets no extra time at all if one of them never fits.
 
 ## Rules that must always hold
 1. My combined counts and counting times are the exact sums of my scans.
 2. No scan is included twice.
 3. Scans at different wavelengths are never added together.
-4. If my sample can be loaded, it gets its survey before anyone gets extra time, whether a second look or a rescan of a peak or a target.
+4. If my sample can be loaded, it gets its survey before anyone gets extra time, whether a second look or a rescan of a peak or a target, and even if they're urgent.
 5. I'm only told that my request was met if every peak found in my pattern is as clear as I asked, and every target is present or absent.
 6. An instrument runs one scan at a time, a sample is in one scan at a time, and everything ends by morning.
 7. I'm only told "out of time" if the surveys were over and the night ran to its end.
 8. If my sample stays blank, it had the second look that it was owed, unless surveys held it up, the night was stopped, or there wasn't time.
 9. I'm only told "absent" if my own pattern's counts put the ceiling below my limit.
 10. A real line as high as my limit, 0.5° or more from any other, is called absent on under 1 night in 100, on any background.
+11. No instrument starts on an ordinary sample when it could start on my urgent one, without breaking rule 4.
+12. A tray with no urgent sample gives exactly the output and files that it gave before samples could be urgent.
 
 ## Other rules
 Peaks
@@ -35,6 +37,8 @@ Sharing the night
 - A sample is loadable while some instrument that's in service takes its holder, has the wavelength that it asks for, puts all of its targets at least 0.4° inside the range, and hasn't given up on it.
 - Extra time waits until every loadable sample's survey has *finished*, even if that leaves instruments idle, and even if one survey can never fit.
 - A sample change is the time that an instrument takes to swap one sample for another. Powders don't decay during the night.
+- Urgent samples have first pick of the idle instruments, even at the cost of a sample change, and ordinary ones share those that are left. Every order of samples that's given below holds among the urgent ones, and among the ordinary ones.
+- An urgent rescan goes ahead of an ordinary sample's second look, which may then have no time.
 - Samples that the fewest instruments can load are surveyed first. A survey that couldn't finish by morning isn't begun.
 - Rescans go to the request that can be finished soonest, counting the sample change. Within a sample, undecided targets go first, by least ceiling ÷ limit and then in the tray's order, and then the weakest peak.
 - A rescan covers one peak or target and the background beside it, and counts for at most 10 minutes, and 16 s at each step. If other lines lie between them, the peak and its background are rescanned separately, the least counted first. A sample may move between instruments of the wavelength that it was surveyed at.
