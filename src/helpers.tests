@@ -6,6 +6,8 @@ import ./planner { Planner }
 import ./simulator
 import ./tray { Tray }
 
+pub const urgent = `, "urgent": true`
+
 pub fn instrument(name: Str, wavelength: Str = "1.5406", more: Str = "") -> Text {
   "\{\"name\": \"{name}\", \"wavelength\": {wavelength}{more}}"
 }

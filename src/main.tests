@@ -5,7 +5,7 @@ import server/scenarios {
 import file_details
 import system { FakeDisk }
 import unix
-import ./helpers { instrument, looking_for, play, sample, tray_json }
+import ./helpers { instrument, looking_for, play, sample, tray_json, urgent }
 
 fn small_tray() -> Text {
   tray_json(
@@ -127,6 +127,18 @@ test "a request that Ctrl-C cut short isn't told that time ran out" with scenari
     expect process.wait_for_exit(1s) == 130
     rows = (read_file("out/report.txt") else panic("the night is saved")).lines()
     expect rows[1].ends_with("  met") and rows[2].ends_with("  not met: stopped early")
+  })
+}
+
+test "the report counts the urgent requests after Ctrl-C too" with scenarios {
+  with_tool(() => {
+    write_file("tray", small_tray().replace(`"clarity": 9000`, `"clarity": 9000` + urgent))
+    process = start_command("tray --out out --speed 1")
+    wait(10m)
+    process.signal(:int)
+    expect process.wait_for_exit(1s) == 130
+    report = read_file("out/report.txt") else panic("the night is saved")
+    expect report.ends_with(" It was stopped early.\nUrgent requests met: 0 of 1.\n")
   })
 }
 

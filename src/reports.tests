@@ -1,6 +1,6 @@
 // Runs the real main on small trays, and compares the whole report.
 import server/scenarios { CommandResult, run_command }
-import ./helpers { Survey, instrument, sample, tray_json }
+import ./helpers { Survey, instrument, sample, tray_json, urgent }
 import ./main
 
 fn expect_result(minutes: Int, instruments: [Text], samples: [Text], expected: CommandResult) {
@@ -322,5 +322,54 @@ test "a tray is refused if a sample has two targets of one name" with scenarios 
   expect_result(480, [instrument("cu")], [glass], CommandResult {
     exit_code: 2,
     stderr: "peaks: the name quartz is used twice\n",
+  })
+}
+
+fn quartz(limit: Int) -> Text { wanting([("quartz", 3.343, limit)]) }
+
+test "an urgent sample that can't be loaded still counts as one" with scenarios {
+  samples = [blank("glass", quartz(10)), blank("talc", urgent + in_tube + quartz(100))]
+  expect_report(480, [instrument("cu")], samples, """
+    sample  wavelength  peaks  hints  asked  weakest  scans  counting  request
+    glass   1.5406          0      0     10        -      2   0:05:11  met
+    talc    -               0      0     10        -      0   0:00:00  not met: can't be loaded
+
+    sample  target  angle  limit  result
+    glass   quartz  26.64     10  absent
+    talc    quartz      -    100  undecided
+
+    instrument  wavelength  scans  aborted  changes  jammed     busy  state
+    cu          1.5406          2        0        1       0  0:07:21  in service
+
+    Requests met: 1 of 2. Night used: 0:07:21 of 8:00:00.
+    Urgent requests met: 0 of 1.
+
+    """)
+}
+
+test "a sample whose urgent is false is an ordinary one" with scenarios {
+  samples = [blank("glass", quartz(100)), blank("talc", `, "urgent": false` + quartz(100))]
+  expect_report(8, [instrument("cu")], samples, """
+    sample  wavelength  peaks  hints  asked  weakest  scans  counting  request
+    glass   1.5406          0      0     10        -      1   0:05:00  met
+    talc    -               0      0     10        -      0   0:00:00  not met: survey unfinished
+
+    sample  target  angle  limit  result
+    glass   quartz  26.64    100  absent
+    talc    quartz      -    100  undecided
+
+    instrument  wavelength  scans  aborted  changes  jammed     busy  state
+    cu          1.5406          1        0        1       0  0:07:05  in service
+
+    Requests met: 1 of 2. Night used: 0:07:05 of 0:08:00.
+
+    """)
+}
+
+test "a tray is refused if urgent is neither true nor false" with scenarios {
+  talc = blank("talc", `, "urgent": "yes"` + quartz(100))
+  expect_result(480, [instrument("cu")], [talc], CommandResult {
+    exit_code: 2,
+    stderr: "peaks: \"samples[0].urgent\": must be true or false\n",
   })
 }

@@ -37,12 +37,24 @@ pub fn of(night: Night) -> Results {
   var report = "{sample_table(night, assessments)}\n"
   if has_targets { report += "{target_table(night, assessments)}\n" }
   Results {
-    report: "{report}{instrument_table(night)}\n{summary}\n",
+    report: "{report}{instrument_table(night)}\n{summary}\n{urgent_line(night, assessments)}",
     peaks_csv: peaks_csv(night, assessments),
     targets_csv: if has_targets { targets_csv(night, assessments) } else { none },
     scans_csv: scans_csv(night),
     patterns,
   }
+}
+
+// It's empty if the tray has no urgent sample.
+fn urgent_line(night: Night, assessments: [Assessment]) -> Text {
+  var urgent = 0, met = 0
+  for at, sample in night.tray.samples {
+    if not sample.urgent { continue }
+    urgent += 1
+    if assessments[at].verdict is :met { met += 1 }
+  }
+
+  if urgent == 0 { "" } else { "Urgent requests met: {met} of {urgent}.\n" }
 }
 
 fn sample_table(night: Night, assessments: [Assessment]) -> Text {

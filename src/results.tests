@@ -1,4 +1,4 @@
-import ./helpers { instrument, looking_for, sample, tray_of }
+import ./helpers { instrument, looking_for, sample, tray_of, urgent }
 import ./orders { Job, Outcome, Purpose, Report, Sweep }
 
 fn Night.run(
@@ -49,6 +49,13 @@ test "the report says which requests were met" {
     Requests met: 1 of 2. Night used: 0:12:20 of 1:00:00.
 
     """
+}
+
+test "urgent samples add a last line to the report, and change nothing else" {
+  (asked_of_a, met) = each((6, 1), (7, 0))
+  plain = of(short_night(asked_of_a))
+  expect of(short_night(asked_of_a, urgent))
+    == Results { ..plain, report: "{plain.report}Urgent requests met: {met} of 2.\n" }
 }
 
 test "a peak that just misses its request isn't called clear, or the request met" {

@@ -47,6 +47,7 @@ type Targets = List<Target> where it.size <= 50, "must be at most 50"
 pub data Sample {
   name: Name,
   clarity: Clarity,
+  urgent: Bool = false,
   holder: Text = "flat",
   wavelength: Wavelength? = none,  // Any will do if this is none.
   jam_percent: Percent = 0,

@@ -54,6 +54,16 @@ fn problem_with(more: Str) -> Text {
   problem(tray_json(60, [instrument("cu")], [sample("talc", 5, [], more)]))
 }
 
+test "a sample is only urgent if it says true" {
+  samples = ["", `, "urgent": false`, `, "urgent": true`].map(more => sample("s", 5, [], more))
+  expect samples.map(one => tray_of(60, [], [one]).samples[0].urgent) == [false, false, true]
+}
+
+test "any other value of urgent is refused" {
+  value = each("null", "0", "1", `"true"`, `"yes"`, `""`, "[]", "[true]", "\{}")
+  expect problem_with(", \"urgent\": {value}").contains("samples[0].urgent")
+}
+
 test "bad targets are refused" {
   expect problem_with(looking_for([(3.343, 1), (3.343, 1_000_000)])) == "none"
   expect problem_with(looking_for(List.filled(each(0, 50), (3.343, 9)))) == "none"
