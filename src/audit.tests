@@ -42,10 +42,12 @@ pub fn check_night(night: Night) {
     for order in night.started.filter(order => order.starts_at == now) {
       // If several scans end at once, the log doesn't say which of them an order came after.
       if reports.size == 1 { replay.expect_no_second_look_is_passed_over(order.job) }
+      if reports.size <= 1 { replay.expect_no_urgent_sample_is_passed_over(order.job) }
       replay.begin(order)
     }
 
-    replay.expect_no_work_is_waiting()
+    // Nothing runs at the last moment, so a night only ends when no work is left that would fit.
+    for sample in 0..night.samples.size { replay.expect_no_work_is_waiting_for(sample) }
   }
 
   for at, progress in night.samples {
@@ -93,7 +95,16 @@ fn Replay.expect_no_second_look_is_passed_over(self, job: Job) {
   if job.purpose is :survey { return }
   if job.purpose is :rescan { expect not @awaits_second_look(job.sample) }
   for sample in 0..if job.purpose is :rescan { @samples.size } else { job.sample } {
+    if @is_urgent(job.sample) and not @is_urgent(sample) { continue }
     expect not (@is_free(job.instrument, sample) and @is_due_a_second_look(job.instrument, sample))
+  }
+}
+
+// An ordinary sample only starts once no idle instrument could start on an urgent one.
+fn Replay.expect_no_urgent_sample_is_passed_over(self, job: Job) {
+  if @is_urgent(job.sample) { return }
+  for sample in 0..@samples.size {
+    if @is_urgent(sample) { @expect_no_work_is_waiting_for(sample) }
   }
 }
 
@@ -139,24 +150,21 @@ fn Replay.end(edit self, report: Report) {
   totals.bins[wavelength] = bins
 }
 
-// No instrument is idle while it could do a survey, a second look or a useful rescan. At the last
-// moment they're all idle, so a night only ends when nothing is left that would fit.
-fn Replay.expect_no_work_is_waiting(self) {
-  is_anyone_waiting = @is_anyone_waiting()
-  for sample, totals in @samples {
-    for instrument in 0..@tray.instruments.size {
-      if not @is_free(instrument, sample) or not @can_load(instrument, sample) { continue }
+// No instrument is idle while it could give this sample a survey, a second look or a useful rescan.
+fn Replay.expect_no_work_is_waiting_for(self, sample: Int) {
+  totals = @samples[sample]
+  for instrument in 0..@tray.instruments.size {
+    if not @is_free(instrument, sample) or not @can_load(instrument, sample) { continue }
 
-      ms_left = @ms_left(instrument, sample)
-      if totals.surveyed_at is none {
-        expect ms_left < @uncounted_steps(instrument, sample) * @tray.survey_ms
-      } else if not is_anyone_waiting and totals.surveyed_at == @wavelength(instrument) {
-        expect not @is_due_a_second_look(instrument, sample)
-        if @awaits_second_look(sample) { continue }
+    ms_left = @ms_left(instrument, sample)
+    if totals.surveyed_at is none {
+      expect ms_left < @uncounted_steps(instrument, sample) * @tray.survey_ms
+    } else if not @is_anyone_waiting() and totals.surveyed_at == @wavelength(instrument) {
+      expect not @is_due_a_second_look(instrument, sample)
+      if @awaits_second_look(sample) { continue }
 
-        // The shortest rescan counts for a millisecond at each step.
-        if totals.next_steps() is some(steps) { expect ms_left < steps.size }
-      }
+      // The shortest rescan counts for a millisecond at each step.
+      if totals.next_steps() is some(steps) { expect ms_left < steps.size }
     }
   }
 }
@@ -247,6 +255,8 @@ fn Replay.uncounted_steps(self, instrument: Int, sample: Int) -> Int {
   bins = @samples[sample].bins.get(@wavelength(instrument)) else return @steps()
   bins.count(bin => bin.ms == 0)
 }
+
+fn Replay.is_urgent(self, sample: Int) -> Bool { @tray.samples[sample].urgent }
 
 fn Replay.steps(self) -> Size { (@tray.angles.to - @tray.angles.from) * 50 + 1 }
 

@@ -8,6 +8,8 @@ import ./progress { Progress }
 import ./targets
 import ./tray { Dwell, Instrument, Tray }
 
+type Priority = urgent | ordinary
+
 // `sample_needs` has each sample's needs as of its latest scan. `is_blank` says whether its
 // surveyed pattern then showed no peak and no hint.
 pub type Planner { pub readonly night: Night, sample_needs: List<List<Need>>, is_blank: List<Bool> }
@@ -187,36 +189,45 @@ pub fn Planner.finish(edit self, take report: Report) {
   @is_blank[sample] = found.is_empty()
 }
 
-fn Planner.next_job(self) -> Job? {
-  // A second look goes only to a sample that's owed one, and to the first such in the tray.
+// Urgent samples have first pick of the idle instruments.
+fn Planner.next_job(self) -> Job? { @next_job_among(:urgent) else @next_job_among(:ordinary) }
+
+// Extra time waits for every sample's survey, whatever its priority.
+fn Planner.next_job_among(self, priority: Priority) -> Job? {
+  // A second look goes only to a sample that's owed one, and to the first such of its priority.
   claim if result is some(job) and job.purpose is :second_look {
     @could_look(job.instrument, job.sample) and every instrument: Size, sample: Size {
-      sample >= job.sample or not @could_look(instrument, sample)
+      sample >= job.sample
+        or not (@has_priority(sample, priority) and @could_look(instrument, sample))
     }
   }
 
-  // A rescan neither goes ahead of a second look, nor takes a sample that's waiting for one.
+  // A rescan neither goes ahead of a second look of its priority, nor takes a sample that's waiting
+  // for one.
   claim if result is some(job) and job.purpose is :rescan {
-    not @awaits_second_look(job.sample)
-      and every instrument: Size, sample: Size { not @could_look(instrument, sample) }
+    not @awaits_second_look(job.sample) and every instrument: Size, sample: Size {
+      not (@has_priority(sample, priority) and @could_look(instrument, sample))
+    }
   }
 
-  if @night.is_surveying() { return @best_survey() }
-  @next_second_look() else @best_rescan()
+  if @night.is_surveying() { return @best_survey(priority) }
+  @next_second_look(priority) else @best_rescan(priority)
 }
 
 // Samples that are already in place come first, then those that the fewest instruments can load,
 // and then whichever is quickest. A survey that can't finish by morning isn't begun.
-fn Planner.best_survey(self) -> Job? {
+fn Planner.best_survey(self, priority: Priority) -> Job? {
   claim never panics
   claim if result is some(job) { @night.allows(job) and job.purpose is :survey }
   claim if result is none {
-    every instrument: Size, sample: Size { not @could_survey(instrument, sample) }
+    every instrument: Size, sample: Size {
+      not (@has_priority(sample, priority) and @could_survey(instrument, sample))
+    }
   }
 
   tray = @night.tray
   var best: (Job, (Bool, Int, Int))? = none
-  pairs = @free_pairs(:survey)
+  pairs = @free_pairs(:survey, priority)
   for at, (instrument, sample) in pairs {
     invariant if best is none {
       every pair in pairs[..at] { not @could_survey(pair.0, pair.1) }
@@ -237,7 +248,7 @@ fn Planner.best_survey(self) -> Job? {
 }
 
 // Samples go in the tray's order. Of equally bright instruments, the quickest is taken.
-fn Planner.next_second_look(self) -> Job? {
+fn Planner.next_second_look(self, priority: Priority) -> Job? {
   proved require not @night.is_surveying()
   claim never panics
   claim if result is some(job) {
@@ -245,11 +256,13 @@ fn Planner.next_second_look(self) -> Job? {
   }
 
   claim every instrument: Size, sample: Size {
-    if @could_look(instrument, sample) { result is some(job) and job.sample <= sample }
+    if @has_priority(sample, priority) and @could_look(instrument, sample) {
+      result is some(job) and job.sample <= sample
+    }
   }
 
   var best: (Job, (Int, Int))? = none
-  pairs = @free_pairs(:second_look)
+  pairs = @free_pairs(:second_look, priority)
   for at, (instrument, sample) in pairs {
     invariant if best is some((job, rank)) {
       rank.0 == job.sample
@@ -295,7 +308,7 @@ fn Planner.suits_second_look(self, instrument: Size, sample: Size) -> Bool {
 
 // The request that can be finished soonest comes first. That tends to meet the most requests, and
 // leaves a hopeless one with only the time that nobody else can use.
-fn Planner.best_rescan(self) -> Job? {
+fn Planner.best_rescan(self, priority: Priority) -> Job? {
   proved require not @night.is_surveying()
   claim never panics
   claim if result is some(job) { @night.allows(job) and is_needed(job, @sample_needs) }
@@ -305,11 +318,13 @@ fn Planner.best_rescan(self) -> Job? {
   }
 
   claim if result is none {
-    every instrument: Size, sample: Size { not @could_rescan(instrument, sample) }
+    every instrument: Size, sample: Size {
+      not (@has_priority(sample, priority) and @could_rescan(instrument, sample))
+    }
   }
 
   var best: Job? = none, best_ms = 0.0
-  for (instrument, sample) in @free_pairs(:rescan) {
+  for (instrument, sample) in @free_pairs(:rescan, priority) {
     machine = @night.tray.instruments[instrument]
     pattern = @night.samples[sample].surveyed() else panic("only a surveyed sample has needs")
     ms = @ms_to_finish(instrument, sample)
@@ -364,11 +379,21 @@ fn Planner.is_kept_for_second_look(self, sample: Size) -> Bool {
     and @night.samples[sample].loaders.any(instrument => @suits_second_look(instrument, sample))
 }
 
-// Pairs each idle instrument with each sample that wants such a scan, and that it could load now.
-fn Planner.free_pairs(self, purpose: Purpose) -> List<(Size, Size)> {
-  claim every pair in result { @night.is_free(pair.0, pair.1) and @wants(pair.1, purpose) }
+fn Planner.has_priority(self, sample: Size, priority: Priority) -> Bool {
+  @night.tray.samples.get(sample)?.urgent == (priority is :urgent)
+}
+
+// Pairs each idle instrument with each sample of this priority that wants such a scan, and that it
+// could load now.
+fn Planner.free_pairs(self, purpose: Purpose, priority: Priority) -> List<(Size, Size)> {
+  claim every pair in result {
+    @night.is_free(pair.0, pair.1) and @has_priority(pair.1, priority) and @wants(pair.1, purpose)
+  }
+
   claim every instrument: Size, sample: Size {
-    if @night.is_free(instrument, sample) and @wants(sample, purpose) {
+    if @night.is_free(instrument, sample)
+        and @has_priority(sample, priority)
+        and @wants(sample, purpose) {
       result.has((instrument, sample))
     }
   }
@@ -376,11 +401,15 @@ fn Planner.free_pairs(self, purpose: Purpose) -> List<(Size, Size)> {
   var pairs = List<(Size, Size)>()
   for sample, progress in @night.samples {
     invariant every instrument: Size, done: Size {
-      if done < sample and @night.is_free(instrument, done) and @wants(done, purpose) {
+      if done < sample
+          and @night.is_free(instrument, done)
+          and @has_priority(done, priority)
+          and @wants(done, purpose) {
         pairs.has((instrument, done))
       }
     }
 
+    if not @has_priority(sample, priority) { continue }
     if not @wants(sample, purpose) or @night.is_being_scanned(sample) { continue }
     spec earlier = pairs
     for at, instrument in progress.loaders {

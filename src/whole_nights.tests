@@ -118,6 +118,13 @@ fn check_reasons(night: Night, was_stopped: Bool) -> Bool {
   not given.is_empty()
 }
 
+// A sample is urgent if the bit at its position is set.
+fn with_urgent(take tray: Tray, bits: u16) -> Tray {
+  var marked = tray
+  for at in 0..marked.samples.size { marked.samples[at].urgent = (bits >> at) & 1 == 1 }
+  marked
+}
+
 type Instruments = List<InstrumentKind> where it.size <= 4
 type Samples = List<SampleKind> where it.size <= 6
 type Minutes = Int where 1 <= it <= 40
@@ -172,6 +179,45 @@ test "a busy night keeps the rules, whatever its angles and its survey time" {
   // With an hour at each step, only the narrowest range of the smaller tray is surveyed in a week.
   expect night.started.any(order => order.job.purpose is :rescan)
     == (ms < 3_600_000 or to - from == 1 and not with_targets)
+}
+
+test "any night with urgent samples keeps the rules" (
+  instruments: Instruments,
+  samples: Samples,
+  urgent_bits: u16,
+  minutes: Minutes,
+  seed: u8,
+) {
+  set_time_limit(120s)
+  tray =
+    with_urgent(tray_with(instruments, samples, minutes, Survey { from: 20, to: 22 }), urgent_bits)
+  night = play(tray, seed)
+  check_night(night)
+  check_report(night)
+  expect lab.run(tray, seed).ended == night.ended
+}
+
+// Urgent and ordinary samples compete for surveys, second looks and rescans here.
+test "a busy night keeps the rules, whichever of its samples are urgent" {
+  set_time_limit(120s)
+  instruments: List<InstrumentKind> =
+    each(InstrumentKind.all.map(kind => kind), [:bright_flaky, :dim, :dim])
+  plain = tray_with(instruments, SampleKind.all, each(8, 20), Survey { from: 20, to: 22 })
+  tray = with_urgent(plain, each(0b00000_00100, 0b01010_10101, 0b10101_01010, 0b11111_10011))
+  night = play(tray)
+  check_night(night)
+  expect lab.run(tray, 1).ended == night.ended
+}
+
+test "if every sample is urgent, the night is the same as if none were" (
+  instruments: Instruments,
+  samples: Samples,
+  minutes: Minutes,
+  seed: u8,
+) {
+  set_time_limit(120s)
+  plain = tray_with(instruments, samples, minutes, Survey { from: 20, to: 22 })
+  expect lab.run(with_urgent(plain, 0xffff), seed).ended == lab.run(plain, seed).ended
 }
 
 // Few drawn nights have a survey that starts again at another wavelength.
