@@ -38,6 +38,7 @@ Sharing the night
 - Extra time waits until every loadable sample's survey has *finished*, even if that leaves instruments idle, and even if one survey can never fit.
 - A sample change is the time that an instrument takes to swap one sample for another. Powders don't decay during the night.
 - Urgent samples have first pick of the idle instruments, even at the cost of a sample change, and ordinary ones share those that are left. Every order of samples that's given below holds among the urgent ones, and among the ordinary ones.
+- Scans that end in the same millisecond are taken in one at a time, in the instruments' order. But no ordinary sample starts until the urgent ones among them are in.
 - An urgent rescan goes ahead of an ordinary sample's second look, which may then have no time.
 - Samples that the fewest instruments can load are surveyed first. A survey that couldn't finish by morning isn't begun.
 - Rescans go to the request that can be finished soonest, counting the sample change. Within a sample, undecided targets go first, by least ceiling ÷ limit and then in the tray's order, and then the weakest peak.

@@ -42,12 +42,11 @@ pub fn check_night(night: Night) {
     for order in night.started.filter(order => order.starts_at == now) {
       // If several scans end at once, the log doesn't say which of them an order came after.
       if reports.size == 1 { replay.expect_no_second_look_is_passed_over(order.job) }
-      if reports.size <= 1 { replay.expect_no_urgent_sample_is_passed_over(order.job) }
+      replay.expect_no_urgent_sample_is_passed_over(order.job, is_tie: reports.size > 1)
       replay.begin(order)
     }
 
-    // Nothing runs at the last moment, so a night only ends when no work is left that would fit.
-    for sample in 0..night.samples.size { replay.expect_no_work_is_waiting_for(sample) }
+    replay.expect_no_work_is_waiting()
   }
 
   for at, progress in night.samples {
@@ -100,11 +99,15 @@ fn Replay.expect_no_second_look_is_passed_over(self, job: Job) {
   }
 }
 
-// An ordinary sample only starts once no idle instrument could start on an urgent one.
-fn Replay.expect_no_urgent_sample_is_passed_over(self, job: Job) {
+// An instrument only starts on an ordinary sample if it can't start on an urgent one. Nor can any
+// other that's idle, though the log doesn't say which those were if several scans end at once.
+fn Replay.expect_no_urgent_sample_is_passed_over(self, job: Job, is_tie: Bool) {
   if @is_urgent(job.sample) { return }
   for sample in 0..@samples.size {
-    if @is_urgent(sample) { @expect_no_work_is_waiting_for(sample) }
+    if not @is_urgent(sample) { continue }
+    for instrument in 0..@tray.instruments.size {
+      if instrument == job.instrument or not is_tie { @expect_cannot_start(instrument, sample) }
+    }
   }
 }
 
@@ -150,22 +153,27 @@ fn Replay.end(edit self, report: Report) {
   totals.bins[wavelength] = bins
 }
 
-// No instrument is idle while it could give this sample a survey, a second look or a useful rescan.
-fn Replay.expect_no_work_is_waiting_for(self, sample: Int) {
+// No instrument is idle while it could do a survey, a second look or a useful rescan. At the last
+// moment they're all idle, so a night only ends when nothing is left that would fit.
+fn Replay.expect_no_work_is_waiting(self) {
+  for sample in 0..@samples.size {
+    for instrument in 0..@tray.instruments.size { @expect_cannot_start(instrument, sample) }
+  }
+}
+
+fn Replay.expect_cannot_start(self, instrument: Int, sample: Int) {
+  if not @is_free(instrument, sample) or not @can_load(instrument, sample) { return }
+
   totals = @samples[sample]
-  for instrument in 0..@tray.instruments.size {
-    if not @is_free(instrument, sample) or not @can_load(instrument, sample) { continue }
+  ms_left = @ms_left(instrument, sample)
+  if totals.surveyed_at is none {
+    expect ms_left < @uncounted_steps(instrument, sample) * @tray.survey_ms
+  } else if not @is_anyone_waiting() and totals.surveyed_at == @wavelength(instrument) {
+    expect not @is_due_a_second_look(instrument, sample)
+    if @awaits_second_look(sample) { return }
 
-    ms_left = @ms_left(instrument, sample)
-    if totals.surveyed_at is none {
-      expect ms_left < @uncounted_steps(instrument, sample) * @tray.survey_ms
-    } else if not @is_anyone_waiting() and totals.surveyed_at == @wavelength(instrument) {
-      expect not @is_due_a_second_look(instrument, sample)
-      if @awaits_second_look(sample) { continue }
-
-      // The shortest rescan counts for a millisecond at each step.
-      if totals.next_steps() is some(steps) { expect ms_left < steps.size }
-    }
+    // The shortest rescan counts for a millisecond at each step.
+    if totals.next_steps() is some(steps) { expect ms_left < steps.size }
   }
 }
 

@@ -80,7 +80,14 @@ pub fn smooth_bins(
 pub fn play(tray: Tray, seed: Int = 1, max_reports: Int? = none) -> Night {
   var planner = Planner.new(tray), pending = List<Report>()
   loop {
-    for order in planner.start_jobs() { pending.push(simulator.carry_out(tray, seed, order)) }
+    urgent_only = pending.any(
+      report => report.ended_at == planner.night.now
+        and tray.samples[report.order.job.sample].urgent
+    )
+    for order in planner.start_jobs(urgent_only) {
+      pending.push(simulator.carry_out(tray, seed, order))
+    }
+
     if planner.night.ended.size == max_reports { return planner.night }
 
     next = pending.find_min_by(report => (report.ended_at, report.order.job.instrument))

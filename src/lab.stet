@@ -31,8 +31,22 @@ fn DeskState.new(tray: Tray) -> DeskState {
   desk
 }
 
+// An urgent sample that's just coming free may need an instrument whose report came before its own.
+// So ordinary samples wait for that report, which takes none of the night's time.
 fn DeskState.give_orders(edit self) {
-  for order in @planner.start_jobs() { @slots[order.job.instrument] = :ordered(order) }
+  for order in @planner.start_jobs(urgent_only: @is_urgent_scan_ending()) {
+    @slots[order.job.instrument] = :ordered(order)
+  }
+}
+
+// An urgent sample's scan ends at this very moment, and its report is still to be handed in.
+fn DeskState.is_urgent_scan_ending(self) -> Bool {
+  tonight = @planner.night
+  tonight.stations.any(
+    station => station.running is some(order)
+      and tonight.tray.samples[order.job.sample].urgent
+      and @slots[order.job.instrument] == :ending_at(tonight.now)
+  )
 }
 
 fn DeskState.order_for(self, instrument: Int) -> Order? {

@@ -105,6 +105,13 @@ spec fn Planner.could_rescan(self, instrument: Size, sample: Size) -> Bool {
     and need.last_step - need.first_step + 1 <= @night.ms_left(instrument, sample)
 }
 
+// This instrument could start on the sample's survey now, or on extra time once surveys are over.
+spec fn Planner.could_start(self, instrument: Size, sample: Size) -> Bool {
+  @could_survey(instrument, sample)
+    or not @night.is_surveying()
+      and (@could_look(instrument, sample) or @could_rescan(instrument, sample))
+}
+
 // A rescan stays within its sample's first need.
 spec fn is_needed(job: Job, sample_needs: [List<Need>]) -> Bool {
   job.purpose is not :rescan
@@ -125,18 +132,16 @@ pub fn Planner.new(take tray: Tray) -> Planner {
   Planner { night: Night.new(tray), sample_needs, is_blank }
 }
 
-// Gives work to every idle instrument that can do something useful.
-pub fn Planner.start_jobs(edit self) -> List<Order> {
+// Gives work to every idle instrument that can do something useful. `urgent_only` holds back the
+// ordinary samples, and the caller then has to ask again.
+pub fn Planner.start_jobs(edit self, urgent_only: Bool = false) -> List<Order> {
   // A refusal would end the program, and lose the night's counts.
   claim never panics
   claim terminates
 
   // No instrument is left idle that could do a survey, or give extra time once they're over.
-  claim every instrument: Size, sample: Size { not @could_survey(instrument, sample) }
-  claim if not @night.is_surveying() {
-    every instrument: Size, sample: Size {
-      not @could_look(instrument, sample) and not @could_rescan(instrument, sample)
-    }
+  claim every instrument: Size, sample: Size {
+    if @could_start(instrument, sample) { urgent_only and not @night.tray.samples[sample].urgent }
   }
 
   claim @night.started == old @night.started + result
@@ -165,7 +170,7 @@ pub fn Planner.start_jobs(edit self) -> List<Order> {
   loop {
     decreases @night.stations.count(station => station.running is none)
 
-    job = @next_job() else return started
+    job = @next_job(urgent_only) else return started
     started.push(@night.start(job) catch refusal {
       panic("a planned job was refused: {refusal.reason}")
     })
@@ -190,7 +195,10 @@ pub fn Planner.finish(edit self, take report: Report) {
 }
 
 // Urgent samples have first pick of the idle instruments.
-fn Planner.next_job(self) -> Job? { @next_job_among(:urgent) else @next_job_among(:ordinary) }
+fn Planner.next_job(self, urgent_only: Bool) -> Job? {
+  if @next_job_among(:urgent) is some(job) { return job }
+  if urgent_only { none } else { @next_job_among(:ordinary) }
+}
 
 // Extra time waits for every sample's survey, whatever its priority.
 fn Planner.next_job_among(self, priority: Priority) -> Job? {

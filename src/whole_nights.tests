@@ -209,6 +209,26 @@ test "a busy night keeps the rules, whichever of its samples are urgent" {
   expect lab.run(tray, 1).ended == night.ended
 }
 
+test "an urgent sample isn't passed over when its scan ends at the same moment as another" {
+  // A survey on a takes 252 s, and so do the three jams after which b gives up.
+  a = instrument("a", more: `, "change_seconds": 200, "setup_seconds": 1`)
+  b = instrument("b", more: `, "change_seconds": 84`)
+  samples = [
+    sample("first", 5, []),
+    sample("second", 5, []),
+    sample("stuck", 5, [], `, "urgent": true, "jam_percent": 100`),
+  ]
+  tray = tray_of(20, each([a, b], [b, a]), samples, Survey { from: 20, to: 21, ms: 1000 })
+  night = lab.run(tray, 1)
+  check_night(night)
+  expect night.started
+      .filter(order => order.starts_at == 252_000)
+      .map(order => (tray.instruments[order.job.instrument].name, order.job.sample))
+      .sorted()
+    == [("a", 2), ("b", 1)]
+  expect play(tray).ended == night.ended
+}
+
 test "if every sample is urgent, the night is the same as if none were" (
   instruments: Instruments,
   samples: Samples,
