@@ -309,6 +309,16 @@ pub fn Night.start(edit self, job: Job) -> Order {
     }
   }
 
+  // Another sample only loses time on this instrument, by being taken out of it, and never gains
+  // any.
+  claim every instrument: Int, other: Int {
+    if other != job.sample {
+      @ms_left(instrument, other) <= (old self).ms_left(instrument, other)
+        and (instrument == job.instrument
+          or @ms_left(instrument, other) == (old self).ms_left(instrument, other))
+    }
+  }
+
   needs_change = @needs_change(job.instrument, job.sample)
   order = Order { id: @started.size, job, starts_at: @now, needs_change }
   if @refusal(order) is some(refusal) { fail refusal }

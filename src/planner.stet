@@ -112,6 +112,20 @@ spec fn Planner.could_start(self, instrument: Size, sample: Size) -> Bool {
       and (@could_look(instrument, sample) or @could_rescan(instrument, sample))
 }
 
+spec fn Planner.is_urgent(self, sample: Size) -> Bool {
+  @night.tray.samples.get(sample)?.urgent == true
+}
+
+// The job is for an ordinary sample, though its instrument could earlier have started on an urgent
+// one that still isn't being scanned.
+spec fn Planner.passes_over_urgent(self, earlier: Planner, job: Job) -> Bool {
+  not @is_urgent(job.sample) and any sample: Size {
+    @is_urgent(sample)
+      and earlier.could_start(job.instrument, sample)
+      and not @night.is_being_scanned(sample)
+  }
+}
+
 // A rescan stays within its sample's first need.
 spec fn is_needed(job: Job, sample_needs: [List<Need>]) -> Bool {
   job.purpose is not :rescan
@@ -141,8 +155,12 @@ pub fn Planner.start_jobs(edit self, urgent_only: Bool = false) -> List<Order> {
 
   // No instrument is left idle that could do a survey, or give extra time once they're over.
   claim every instrument: Size, sample: Size {
-    if @could_start(instrument, sample) { urgent_only and not @night.tray.samples[sample].urgent }
+    if @could_start(instrument, sample) { urgent_only and not @is_urgent(sample) }
   }
+
+  // No instrument starts on an ordinary sample while an urgent one that it could have started on is
+  // left waiting.
+  claim every order in result { not @passes_over_urgent(old self, order.job) }
 
   claim @night.started == old @night.started + result
   claim @night.ended == old @night.ended and @night.now == old @night.now
@@ -169,6 +187,14 @@ pub fn Planner.start_jobs(edit self, urgent_only: Bool = false) -> List<Order> {
   var started = List<Order>()
   loop {
     decreases @night.stations.count(station => station.running is none)
+    invariant every order in started { not @passes_over_urgent(old self, order.job) }
+
+    // Starting one job doesn't rule out another, unless it takes its instrument or its sample.
+    invariant every instrument: Size, sample: Size {
+      if (old self).could_start(instrument, sample) and @night.is_free(instrument, sample) {
+        @could_start(instrument, sample)
+      }
+    }
 
     job = @next_job(urgent_only) else return started
     started.push(@night.start(job) catch refusal {
@@ -196,12 +222,27 @@ pub fn Planner.finish(edit self, take report: Report) {
 
 // Urgent samples have first pick of the idle instruments.
 fn Planner.next_job(self, urgent_only: Bool) -> Job? {
+  // An ordinary sample is only chosen once no idle instrument could start on an urgent one.
+  claim if result is some(job) and not @is_urgent(job.sample) {
+    not urgent_only and every instrument: Size, sample: Size {
+      not (@is_urgent(sample) and @could_start(instrument, sample))
+    }
+  }
+
   if @next_job_among(:urgent) is some(job) { return job }
   if urgent_only { none } else { @next_job_among(:ordinary) }
 }
 
 // Extra time waits for every sample's survey, whatever its priority.
 fn Planner.next_job_among(self, priority: Priority) -> Job? {
+  claim if result is some(job) {
+    @has_priority(job.sample, priority)
+  } else {
+    every instrument: Size, sample: Size {
+      not (@has_priority(sample, priority) and @could_start(instrument, sample))
+    }
+  }
+
   // A second look goes only to a sample that's owed one, and to the first such of its priority.
   claim if result is some(job) and job.purpose is :second_look {
     @could_look(job.instrument, job.sample) and every instrument: Size, sample: Size {
@@ -227,6 +268,7 @@ fn Planner.next_job_among(self, priority: Priority) -> Job? {
 fn Planner.best_survey(self, priority: Priority) -> Job? {
   claim never panics
   claim if result is some(job) { @night.allows(job) and job.purpose is :survey }
+  claim if result is some(job) { @has_priority(job.sample, priority) }
   claim if result is none {
     every instrument: Size, sample: Size {
       not (@has_priority(sample, priority) and @could_survey(instrument, sample))
@@ -263,6 +305,7 @@ fn Planner.next_second_look(self, priority: Priority) -> Job? {
     @night.allows(job) and job.purpose is :second_look and @could_look(job.instrument, job.sample)
   }
 
+  claim if result is some(job) { @has_priority(job.sample, priority) }
   claim every instrument: Size, sample: Size {
     if @has_priority(sample, priority) and @could_look(instrument, sample) {
       result is some(job) and job.sample <= sample
@@ -321,6 +364,7 @@ fn Planner.best_rescan(self, priority: Priority) -> Job? {
   claim never panics
   claim if result is some(job) { @night.allows(job) and is_needed(job, @sample_needs) }
   claim if result is some(job) { is_fair_trial(job, @night.ended, @night.tray) }
+  claim if result is some(job) { @has_priority(job.sample, priority) }
   claim if result is some(job) {
     job.purpose is :rescan and not @awaits_second_look(job.sample)
   }
