@@ -35,6 +35,17 @@ Nothing is saved until the night ends or is stopped, so a kill, a crash or a pow
 
 It exits with 0 if the night ran, whether or not the requests were met, with 2 for a bad tray, option or folder, and with 3 if results couldn't be written.
 
+## Urgent samples
+A sample with `"urgent": true` goes first. Urgent samples have first pick of the free instruments, even if that costs a sample change, or other requests could be finished sooner. Ordinary samples share the instruments that are left, and a scan that's under way is never cut short. An urgent sample gets no more counting than it needs, and is judged as any other.
+
+If the tray has one, the report ends with one more line, which counts even those that can't be loaded:
+
+    Urgent requests met: 1 of 2.
+
+**An urgent request that's hopeless can keep an instrument until morning.** The ordinary samples then get no second look or rescan on that instrument. So check an urgent sample's `clarity`, and its targets' limits.
+
+**Surveys still come first.** An urgent sample is surveyed ahead of the others, but gets no second look or rescan until every loadable sample is surveyed. If one survey never fits, even an urgent request can be "held for other surveys".
+
 ## Targets
 A sample's `targets` are lines to rule in or out, each with the least height that matters as its `limit`. For [examples/targets.json](examples/targets.json), the report has this table after the samples':
 
@@ -66,7 +77,7 @@ A real line as high as the limit, 0.5° or more from any other, is called absent
 
 ## Second looks
 A survey goes to whichever instrument is quickest, however dim. So a sample whose pattern shows no peak and no hint is owed a second look, if an instrument that can load it at that wavelength is brighter than one that counted any of its survey.
-- It covers the whole range at `survey_ms` a step, on the brightest such instrument. That instrument does it before any rescan, taking samples in the tray's order.
+- It covers the whole range at `survey_ms` a step, on the brightest such instrument. That instrument does it before any rescan, taking samples in the tray's order, except that an urgent sample's second look or rescan goes ahead of an ordinary sample's.
 - It waits until every loadable sample is surveyed, and isn't begun unless it can finish by morning.
 - A sample gets one at most. An aborted one carries on where it stopped, whatever it has shown, while there's time and such an instrument.
 - It's added to the same pattern, and counts in the report's `scans` and `counting`. What it shows is rescanned and judged as usual.
@@ -84,7 +95,7 @@ A request gets the first of these that applies. All but "met" begin with "not me
 | no instrument left | A peak or hint is still too weak, or a target undecided, and every instrument at its wavelength that could load it has given up after jams or is out of service. | Remount it or repair the instrument, and run it again. |
 | stopped early | A peak or hint is still too weak, or a target undecided, and the night was stopped by Ctrl-C or another signal. | Run it again, and let the night end. |
 | held for other surveys | A peak or hint is still too weak, or a target undecided, and nobody got extra time, because another sample's survey didn't fit. Instruments may have stood idle. | Take the samples that say "survey unfinished" off the tray, or make room for their surveys. |
-| out of time | A peak or hint is still too weak, or a target undecided, though the surveys were over and the night ran to its end. | Allow a longer night, have fewer samples, use a brighter instrument, or ask for less clarity or a higher limit. |
+| out of time | A peak or hint is still too weak, or a target undecided, though the surveys were over and the night ran to its end. | Allow a longer night, have fewer samples, use a brighter instrument, ask for less clarity or a higher limit, or mark it urgent. |
 
 ## The tray
 A tray is a JSON file like [examples/tray.json](examples/tray.json). A field with no default is required.
@@ -103,6 +114,7 @@ A tray is a JSON file like [examples/tray.json](examples/tray.json). A field wit
 | | `aborts_per_hour` | how often its scans are aborted, on average | 0 |
 | `samples` | `name` | as for an instrument | |
 | | `clarity` | a whole number that every peak should reach | |
+| | `urgent` | `true` if it's to go ahead of ordinary samples | `false` |
 | | `holder` | its kind of holder | `"flat"` |
 | | `wavelength` | the only wavelength that it may be scanned at | any |
 | | `jam_percent` | the chance that loading it jams | 0 |
@@ -129,12 +141,13 @@ An instrument can only load a sample if its wavelength puts every target at leas
 Proved of the night in memory, for any tray and whatever the instruments report:
 - **Sums.** At every angle, the combined counts and counting times are the exact sums of the pattern's scans. Those are the scans that instruments reported for that sample, with none left out and none included twice.
 - **Wavelengths.** A pattern only has scans from instruments of one wavelength.
-- **Surveys first.** No second look or rescan, of a peak or a target, starts until each sample has been counted at every angle, or no instrument can load it. Until then, no angle of any pattern is counted for longer than `survey_ms`.
+- **Surveys first.** No second look or rescan, of a peak or a target, urgent or not, starts until each sample has been counted at every angle, or no instrument can load it. Until then, no angle of any pattern is counted for longer than `survey_ms`.
 - **Nobody is written off.** An instrument that takes a sample's holder, has its wavelength and puts its targets 0.4° inside the range is only ruled out if the log shows three jams in a row with that sample, or five scans in a row that counted nothing, of which the last four had steps no longer than a survey's.
 - **No double booking.** In the whole log, a scan had ended before the next one that needed its instrument or its sample began. Each is reported at most once, and ends by morning.
 - **No refused job.** Choosing and starting jobs always ends, and never crashes, so the planner never proposes a job that breaks these rules.
-- **No idle instrument.** Each time the planner has given out jobs, no idle instrument could finish a free sample's survey by morning. Once the surveys are over, none could finish a second look that it owes to a free sample. Nor could any fit in the next rescan of a free sample that has a weak peak or an undecided target at its wavelength, unless that sample is waiting to finish its second look.
-- **Second looks.** One is only given to a sample that's owed it, on the brightest instrument that qualifies. It runs from where the sample's last one stopped to the end of the range, at `survey_ms` a step, so a sample gets one at most. A job that's chosen is never a rescan while an idle instrument could start a second look, and never a second look while one could start on an earlier sample in the tray.
+- **No idle instrument.** Each time the planner has given out jobs, no idle instrument could finish a free sample's survey by morning. Once the surveys are over, none could finish a second look that it owes to a free sample. Nor could any fit in the next rescan of a free sample that has a weak peak or an undecided target at its wavelength, unless that sample is waiting to finish its second look. When the planner is asked for urgent jobs only, this holds of the urgent samples.
+- **Urgent samples first.** A job for an ordinary sample is only chosen once no idle instrument could start, as above, on an urgent one. So no instrument starts on an ordinary sample while an urgent one that it could have started on is left waiting.
+- **Second looks.** One is only given to a sample that's owed it, on the brightest instrument that qualifies. It runs from where the sample's last one stopped to the end of the range, at `survey_ms` a step, so a sample gets one at most. A job that's chosen is never a rescan while an idle instrument could start a second look, and never a second look while one could start on an earlier sample in the tray, except that an urgent sample's job doesn't wait for an ordinary sample's.
 - **Narrow rescans.** A rescan is at most 45 steps wide, and only covers steps that the peak finder lists for a peak or hint that isn't clear yet, or that are listed for an undecided target. While a sample has an undecided target, its rescans only cover the steps of one.
 - **Met.** A request is called met exactly when it's surveyed and has a peak or a target, every peak or hint found there has the clarity that was asked for, and at least 5, and every target is present or absent. It's "target hidden" exactly when only hidden targets prevent that. One with targets is never "no peaks found".
 - **Absent.** A target is only judged absent if the ceiling that's worked out from the surveyed pattern's counts, at that target's angle, is below its limit.
@@ -143,8 +156,8 @@ Proved of the night in memory, for any tray and whatever the instruments report:
 Where the proofs stop, these are only tested:
 - **Finding peaks and measuring their clarity,** which the proofs about blank samples and weak or clear peaks take as given. That includes counting a second look's exposure as part of the survey's. src/clarity.tests compares them with a plain model on drawn patterns with uneven exposures, and with the scatter of repeated measurements. test/saved_clarity.py works out the peaks and verdicts again from the saved files. src/peaks.tests checks that a clear line which stands apart is found, and src/audit.tests that no rescan covers a clear peak.
 - **Working out a target's angle, height and ceiling, and how often its result is right,** which the proofs about targets take as given, as they do the peaks' centers. src/target_odds.tests and test/many_targets.py compare thousands of results with what's really in the powders, on backgrounds from 0 to the highest and beside other lines. test/saved_clarity.py works out each height, ceiling and result again from the saved files.
-- **That the planner is asked again after every report,** until nothing is running, and whether a job needs a sample change. src/whole_nights.tests plays nights with many ranges of angles and survey times, and src/audit.tests replays each log to check that no instrument was idle while there was work that fitted, and that no blank sample went without a second look that it was owed.
-- **Which survey or rescan goes first,** which undecided target or weak peak is next, and how long its rescan should be. The planner is greedy, so it may not meet as many requests as it could.
+- **That the planner is asked again after every report,** until nothing is running, and whether a job needs a sample change. It's asked for urgent jobs only if an urgent sample's scan ends in that same millisecond and is still to be reported. src/whole_nights.tests plays nights with many ranges of angles and survey times, and src/audit.tests replays each log to check that no instrument was idle while there was work that fitted, that no urgent sample was passed over, and that no blank sample went without a second look that it was owed.
+- **Which survey or rescan goes first** among the urgent samples, or among the ordinary ones, which undecided target or weak peak is next, and how long its rescan should be. The planner is greedy, so it may not meet as many requests as it could. A tray whose samples are all urgent is checked to have the same night as if none were, and test/urgent_night.py marks some that ran out of time on a tray of 100.
 - **The simulator's** counts, jams and aborts. That a report is never late, or longer than its order, is proved.
 - **The instruments' tasks:** that they hand in each report once and in order of time, whichever task runs first. That's also checked on every report. A failure of that check, or a crash in simulating a scan or in finding peaks, would end the program without saving the night.
-- **The report and the saved files,** including that each sample is judged by its own request and its own pattern, that a printed ceiling is below the limit of an absent target, that its row doesn't add wavelengths together, and the writing under signals, crashes and disk faults. test/large_night.py adds up the saved scans of 220 samples on 10 instruments again, checks them for overlaps and for the second looks that were owed, and compares the peaks with what's really in the powders.
+- **The report and the saved files,** including the count of urgent requests, that each sample is judged by its own request and its own pattern, that a printed ceiling is below the limit of an absent target, that its row doesn't add wavelengths together, and the writing under signals, crashes and disk faults. test/large_night.py adds up the saved scans of 220 samples on 10 instruments again, checks them for overlaps and for the second looks that were owed, and compares the peaks with what's really in the powders.
