@@ -116,6 +116,10 @@ spec fn Planner.is_urgent(self, sample: Size) -> Bool {
   @night.tray.samples.get(sample)?.urgent == true
 }
 
+spec fn Planner.outranks(self, sample: Size, other: Size) -> Bool {
+  @is_urgent(sample) and not @is_urgent(other)
+}
+
 // The job is for an ordinary sample, though its instrument could earlier have started on an urgent
 // one that still isn't being scanned.
 spec fn Planner.passes_over_urgent(self, earlier: Planner, job: Job) -> Bool {
@@ -229,6 +233,22 @@ fn Planner.next_job(self, urgent_only: Bool) -> Job? {
     }
   }
 
+  // A second look goes only to a sample that's owed one, and to the first such in the tray, not
+  // counting those that it outranks.
+  claim if result is some(job) and job.purpose is :second_look {
+    @could_look(job.instrument, job.sample) and every instrument: Size, sample: Size {
+      if @could_look(instrument, sample) { sample >= job.sample or @outranks(job.sample, sample) }
+    }
+  }
+
+  // A rescan only goes ahead of a second look that it outranks, and never takes a sample that's
+  // waiting for one.
+  claim if result is some(job) and job.purpose is :rescan {
+    not @awaits_second_look(job.sample) and every instrument: Size, sample: Size {
+      if @could_look(instrument, sample) { @outranks(job.sample, sample) }
+    }
+  }
+
   if @next_job_among(:urgent) is some(job) { return job }
   if urgent_only { none } else { @next_job_among(:ordinary) }
 }
@@ -240,22 +260,6 @@ fn Planner.next_job_among(self, priority: Priority) -> Job? {
   } else {
     every instrument: Size, sample: Size {
       not (@has_priority(sample, priority) and @could_start(instrument, sample))
-    }
-  }
-
-  // A second look goes only to a sample that's owed one, and to the first such of its priority.
-  claim if result is some(job) and job.purpose is :second_look {
-    @could_look(job.instrument, job.sample) and every instrument: Size, sample: Size {
-      sample >= job.sample
-        or not (@has_priority(sample, priority) and @could_look(instrument, sample))
-    }
-  }
-
-  // A rescan neither goes ahead of a second look of its priority, nor takes a sample that's waiting
-  // for one.
-  claim if result is some(job) and job.purpose is :rescan {
-    not @awaits_second_look(job.sample) and every instrument: Size, sample: Size {
-      not (@has_priority(sample, priority) and @could_look(instrument, sample))
     }
   }
 
