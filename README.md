@@ -68,7 +68,7 @@ An undecided target is rescanned until it's decided, even in a blank sample. Tha
 A real line as high as the limit, 0.5° or more from any other, is called absent on under 1 night in 100. In trials it was about 1 in 1,000 or fewer.
 
 **What can still fool it:**
-- **Faint neighbors.** Peaks and hints are kept out of a target's background. But a line within 0.5° that's too faint or too close to be found can pass for background, and make a real line absent. Beside one that was about as high as the limit, that happened on 1 or 2 nights in 100, and between two it's more likely.
+- **Faint neighbors.** Peaks and hints are kept out of a target's background. But a line within 0.5° that's too faint or too close to be found can pass for background, and make a real line absent. Beside one that was about as high as the limit, that happened on 1 or 2 nights in 100, but between two such lines, each 0.2° to 0.3° away, it happened on about 9 nights in 10.
 - **A crowd.** If tall lines leave no clean background, their tails can pass for it too. If they leave no background at all, the target may stay undecided all night.
 - **A spacing that's a little off.** The ceiling is for a line exactly at that angle. A faint one 0.1° away can be missed, and the target called absent.
 - **Another substance's line** at the same angle makes a target present, and one line isn't proof of a mineral.
@@ -142,22 +142,24 @@ Proved of the night in memory, for any tray and whatever the instruments report:
 - **Sums.** At every angle, the combined counts and counting times are the exact sums of the pattern's scans. Those are the scans that instruments reported for that sample, with none left out and none included twice.
 - **Wavelengths.** A pattern only has scans from instruments of one wavelength.
 - **Surveys first.** No second look or rescan, of a peak or a target, urgent or not, starts until each sample has been counted at every angle, or no instrument can load it. Until then, no angle of any pattern is counted for longer than `survey_ms`.
-- **Nobody is written off.** An instrument that takes a sample's holder, has its wavelength and puts its targets 0.4° inside the range is only ruled out if the log shows three jams in a row with that sample, or five scans in a row that counted nothing, of which the last four had steps no longer than a survey's.
+- **Nobody is written off.** An instrument that suits a sample's holder, wavelength and targets is only ruled out after three jams in a row with that sample, or five scans in a row that finished no step. The last four of those five had steps no longer than a survey's.
 - **No double booking.** In the whole log, a scan had ended before the next one that needed its instrument or its sample began. Each is reported at most once, and ends by morning.
-- **No refused job.** Choosing and starting jobs always ends, and never crashes, so the planner never proposes a job that breaks these rules.
-- **No idle instrument.** Each time the planner has given out jobs, no idle instrument could finish a free sample's survey by morning. Once the surveys are over, none could finish a second look that it owes to a free sample. Nor could any fit in the next rescan of a free sample that has a weak peak or an undecided target at its wavelength, unless that sample is waiting to finish its second look. When the planner is asked for urgent jobs only, this holds of the urgent samples.
-- **Urgent samples first.** A job for an ordinary sample is only chosen once no idle instrument could start, as above, on an urgent one. So no instrument starts on an ordinary sample while an urgent one that it could have started on is left waiting.
-- **Second looks.** One is only given to a sample that's owed it, on the brightest instrument that qualifies. It runs from where the sample's last one stopped to the end of the range, at `survey_ms` a step, so a sample gets one at most. A job that's chosen is never a rescan while an idle instrument could start a second look, and never a second look while one could start on an earlier sample in the tray, except that an urgent sample's job doesn't wait for an ordinary sample's.
-- **Narrow rescans.** A rescan is at most 45 steps wide, and only covers steps that the peak finder lists for a peak or hint that isn't clear yet, or that are listed for an undecided target. While a sample has an undecided target, its rescans only cover the steps of one.
+- **No refused job.** Choosing and starting scans always ends and never crashes, and no scan that's chosen breaks these rules.
+- **No idle instrument.** Once scans have been given out, no idle instrument could start on a waiting sample. It could start if it has time before morning for that sample's survey or, once the surveys are over, for its second look or next rescan. There are two exceptions:
+  - A sample that's owed a second look gets no rescan while the night has room for that look, however busy the brightest instrument is. So other instruments can stand idle for hours, even if the look never happens.
+  - Ordinary samples can be held back for an urgent scan that ends in the same millisecond.
+- **Urgent samples first.** No instrument starts on an ordinary sample while it, or another idle one, could start on an urgent sample, as above. That doesn't put an urgent sample's extra time ahead of anyone's survey. Nor does it keep the brightest instrument for an urgent sample that's being scanned on a dimmer one.
+- **Second looks.** One is only given to a sample that's owed it, on the brightest instrument that qualifies. It counts each step for `survey_ms`, and carries on from where it was aborted, so a sample gets one at most. Second looks that could start go before rescans, in the tray's order, but an urgent sample's scan doesn't wait for an ordinary sample's.
+- **Narrow rescans.** A rescan is at most 45 steps (0.9°) wide. It only covers an undecided target, or a peak or hint that isn't clear yet, and the background beside it. A sample's undecided targets go before its peaks.
 - **Met.** A request is called met exactly when it's surveyed and has a peak or a target, every peak or hint found there has the clarity that was asked for, and at least 5, and every target is present or absent. It's "target hidden" exactly when only hidden targets prevent that. One with targets is never "no peaks found".
 - **Absent.** A target is only judged absent if the ceiling that's worked out from the surveyed pattern's counts, at that target's angle, is below its limit.
-- **Why not.** A request is only called "out of time" if every loadable sample was surveyed and every scan that was ordered had ended. It's only "stopped early" if a scan was still under way, and only "held for other surveys" if none was, and a loadable sample's survey was unfinished.
+- **Why not.** A request is only called "out of time" if every loadable sample was surveyed and every scan that was ordered had ended. That doesn't mean that the instruments were kept busy. It's only "stopped early" if a scan was still under way, and only "held for other surveys" if none was, and a loadable sample's survey was unfinished. It's "can't be loaded" exactly when its survey is unfinished and no instrument can load it.
 
 Where the proofs stop, these are only tested:
-- **Finding peaks and measuring their clarity,** which the proofs about blank samples and weak or clear peaks take as given. That includes counting a second look's exposure as part of the survey's. src/clarity.tests compares them with a plain model on drawn patterns with uneven exposures, and with the scatter of repeated measurements. test/saved_clarity.py works out the peaks and verdicts again from the saved files. src/peaks.tests checks that a clear line which stands apart is found, and src/audit.tests that no rescan covers a clear peak.
-- **Working out a target's angle, height and ceiling, and how often its result is right,** which the proofs about targets take as given, as they do the peaks' centers. src/target_odds.tests and test/many_targets.py compare thousands of results with what's really in the powders, on backgrounds from 0 to the highest and beside other lines. test/saved_clarity.py works out each height, ceiling and result again from the saved files.
-- **That the planner is asked again after every report,** until nothing is running, and whether a job needs a sample change. It's asked for urgent jobs only if an urgent sample's scan ends in that same millisecond and is still to be reported. src/whole_nights.tests plays nights with many ranges of angles and survey times, and src/audit.tests replays each log to check that no instrument was idle while there was work that fitted, that no urgent sample was passed over, and that no blank sample went without a second look that it was owed.
-- **Which survey or rescan goes first** among the urgent samples, or among the ordinary ones, which undecided target or weak peak is next, and how long its rescan should be. The planner is greedy, so it may not meet as many requests as it could. A tray whose samples are all urgent is checked to have the same night as if none were, and test/urgent_night.py marks some that ran out of time on a tray of 100.
+- **Finding peaks and measuring their clarity,** which the proofs about blank samples and weak or clear peaks take as given. That includes choosing the steps that belong to a peak or a target and its background, and counting a second look's exposure as part of the survey's. src/clarity.tests compares them with a plain model on drawn patterns with uneven exposures, and with the scatter of repeated measurements. test/saved_clarity.py works out the peaks and verdicts again from the saved files. src/peaks.tests checks that a clear line which stands apart is found, and src/audit.tests that no rescan covers a clear peak.
+- **Working out a target's angle, height and ceiling, and whether a peak makes it present or hidden,** which the proofs about targets and met requests take as given. So it isn't proved that a line called absent is really absent, or that one called present is really there. src/target_odds.tests and test/many_targets.py compare thousands of results with what's really in the powders, on backgrounds from 0 to the highest and beside other lines. test/saved_clarity.py works out each height, ceiling and result again from the saved files.
+- **That scans are given out again whenever one ends,** and whether a scan needs a sample change. That includes holding ordinary samples back when an urgent scan ends in the same millisecond, and only then. src/whole_nights.tests plays nights with many ranges of angles and survey times, and src/audit.tests replays each log to check that no instrument was idle, with the exceptions above, that no urgent sample was passed over, and that no blank sample went without a second look that it was owed.
+- **Which survey or rescan goes first** among the urgent samples, or among the ordinary ones, which undecided target or weak peak is next, and how long its rescan should be. Each scan is chosen without looking ahead, so a night may not meet as many requests as it could. A tray whose samples are all urgent is checked to have the same night as if none were, and test/urgent_night.py marks some that ran out of time on a tray of 100.
 - **The simulator's** counts, jams and aborts. That a report is never late, or longer than its order, is proved.
-- **The instruments' tasks:** that they hand in each report once and in order of time, whichever task runs first. That's also checked on every report. A failure of that check, or a crash in simulating a scan or in finding peaks, would end the program without saving the night.
-- **The report and the saved files,** including the count of urgent requests, that each sample is judged by its own request and its own pattern, that a printed ceiling is below the limit of an absent target, that its row doesn't add wavelengths together, and the writing under signals, crashes and disk faults. test/large_night.py adds up the saved scans of 220 samples on 10 instruments again, checks them for overlaps and for the second looks that were owed, and compares the peaks with what's really in the powders.
+- **The instruments' tasks:** that they hand in each report once and in order of time, whichever task runs first. That's also checked on every report. A failure of that check, or a crash in simulating a scan or in judging a pattern, would end the program without saving the night.
+- **The report and the saved files,** including the verdicts "survey unfinished", "no instrument left" and, for a sample without targets, "no peaks found". That also covers the count of urgent requests, that each sample is judged by its own request and its own pattern, that a printed ceiling is below the limit of an absent target, that a sample's row doesn't add wavelengths together, and the writing under signals, crashes and disk faults. test/large_night.py adds up the saved scans of 220 samples on 10 instruments again, checks them for overlaps and for the second looks that were owed, and compares the peaks with what's really in the powders.
