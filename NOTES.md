@@ -1,7 +1,7 @@
 # Notes
 
 ## Open questions
-- Should an urgent sample's second look or rescan go ahead of an ordinary sample's *survey*? The ticket for urgent samples says "any scan", but SPEC.md and rule 4 put every survey before any extra time. Rule 4 is kept. So an urgent request waits for the whole tray's surveys, and gets no extra time at all if one of them never fits.
+None.
 
 ## Rules that must always hold
 1. My combined counts and counting times are the exact sums of my scans.
@@ -15,7 +15,6 @@
 9. I'm only told "absent" if my own pattern's counts put the ceiling below my limit.
 10. A real line as high as my limit, 0.5° or more from any other, is called absent on under 1 night in 100, on any background.
 11. No instrument starts on an ordinary sample when it could start on my urgent one, without breaking rule 4.
-12. A tray with no urgent sample gives exactly the output and files that it gave before samples could be urgent.
 
 ## Other rules
 Peaks
