@@ -1,7 +1,8 @@
 // Plays many nights, and compares the peaks that are listed with the lines that are really there.
+import random { Rng }
 import ./helpers { Survey, instrument, looking_for, play, spacing_for, tray_of }
 import ./night { Night }
-import ./pattern { Bin }
+import ./pattern { Bin, Pattern }
 import ./peaks
 import ./tray { Tray }
 import ./verdicts { Assessment }
@@ -29,6 +30,18 @@ fn listed(night: Night, bins: [Bin]) -> List<F64> {
 
 fn listed_by_morning(night: Night) -> List<F64> { listed(night, night.samples[0].patterns[0].bins) }
 
+// What would be listed if the night ended after its survey, or after any later scan.
+fn listed_after_each_scan(night: Night) -> List<List<F64>> {
+  whole = night.samples[0].patterns[0]
+  var so_far = Pattern.new(whole.wavelength, whole.bins.size), lists = List<List<F64>>()
+  for scan in whole.scans {
+    so_far.add(scan)
+    if so_far.bins.all(bin => bin.ms > 0) { lists.push(listed(night, so_far.bins)) }
+  }
+
+  lists
+}
+
 fn is_near(angles: [F64], angle: F64, within: F64) -> Bool {
   angles.any(other => (other - angle).abs() <= within)
 }
@@ -45,5 +58,67 @@ test "lines of 3000 and 1500 that are 0.23° apart are both listed and made clea
     night = play(tray, seed)
     expect lines.all(line => is_near(listed_by_morning(night), line.0, 0.02))
     expect assess(night).verdict is :met and assess(night).answer(0) is :present
+  }
+}
+
+// Aborts, and moves to the brighter instrument, leave the exposures very uneven.
+fn uneven_instruments(edit rng: Rng) -> List<Text> {
+  aborts = ", \"change_seconds\": 1, \"aborts_per_hour\": {[0, 200][rng.below(2)]}"
+  [instrument("cu", more: aborts), instrument("bright", more: aborts + `, "brightness": 900`)]
+}
+
+// From 1000 to 1000000, though most are under 3000.
+fn tall_height(edit rng: Rng) -> F64 {
+  decades = [0.5, 0.5, 3.0][rng.below(3)]
+  1000.0 * F64(10).pow(decades * rng.float())
+}
+
+fn request_for(edit rng: Rng, take lines: List<(F64, F64)>) -> Request {
+  Request {
+    lines,
+    background: [0.0, 5.0, 100.0][rng.below(3)],
+    clarity: [5, 30, 100, 300][rng.below(4)],
+  }
+}
+
+// Tall lines from `first` to `last`, which are 0.22° to 0.26° apart, and often just 0.22°.
+fn crowd(edit rng: Rng, first: F64, last: F64) -> List<(F64, F64)> {
+  var lines = List<(F64, F64)>(), angle = first
+  while angle <= last {
+    lines.push((angle, tall_height(edit rng)))
+    angle += 0.22 + [0.0, 0.04][rng.below(2)] * rng.float()
+  }
+
+  lines
+}
+
+test "tall lines that are 0.22° apart are listed after every scan, and made clear" {
+  set_time_limit(120s)
+  var rng = random.new(1)
+  for seed in 0..400 {
+    lines = crowd(edit rng, 20.6 + 0.02 * rng.float(), 20.9 + 0.6 * rng.float())
+    request = request_for(edit rng, lines)
+    night = play(request.tray(Survey { from: 20, to: 22 }, uneven_instruments(edit rng)), seed)
+    for angles in listed_after_each_scan(night) {
+      expect lines.all(line => is_near(angles, line.0, 0.02))
+    }
+
+    expect assess(night).verdict is :met and assess(night).found.size == lines.size
+  }
+}
+
+test "a line that's twice as tall as a close neighbor is listed after every scan" {
+  set_time_limit(120s)
+  var rng = random.new(2)
+  for seed in 0..400 {
+    angle = 21.0 + 0.02 * rng.float()
+    height = tall_height(edit rng)
+    neighbor = angle + 0.44 * (rng.float() - 0.5)
+    request = request_for(edit rng, [(angle, height), (neighbor, height / 2.0)])
+    night = play(request.tray(Survey { from: 20, to: 22 }, uneven_instruments(edit rng)), seed)
+
+    // If the two overlap, their center of mass is a third of the way to the neighbor.
+    for angles in listed_after_each_scan(night) { expect is_near(angles, angle, 0.04) }
+    expect assess(night).verdict is :met
   }
 }
