@@ -122,3 +122,8 @@ test "a line that's twice as tall as a close neighbor is listed after every scan
     expect assess(night).verdict is :met
   }
 }
+
+test "a line 0.1° from an end isn't listed at another angle" {
+  request = Request { lines: [(each(10.1, 69.9), 3000.0)], background: 100.0, clarity: 30 }
+  expect listed_by_morning(play(request.tray(Survey { from: 10, to: 70 }))).is_empty()
+}
