@@ -127,3 +127,26 @@ test "a line 0.1° from an end isn't listed at another angle" {
   request = Request { lines: [(each(10.1, 69.9), 3000.0)], background: 100.0, clarity: 30 }
   expect listed_by_morning(play(request.tray(Survey { from: 10, to: 70 }))).is_empty()
 }
+
+// A line's distance from the end is negative if it's outside the range.
+test "a line near an end is listed at its own angle, or not at all" {
+  set_time_limit(120s)
+  var rng = random.new(3)
+  for seed in 0..2000 {
+    distance = -0.1 + 0.4 * rng.float()
+    angle = [20.0 + distance, 21.0 - distance][rng.below(2)]
+    request = request_for(edit rng, [(angle, 300.0 * F64(10).pow(3.5 * rng.float()))])
+    night = play(request.tray(Survey { from: 20, to: 21 }, uneven_instruments(edit rng)), seed)
+
+    // Noise can leave a hint anywhere for a while, so only one that's near the line is blamed on
+    // it.
+    for angles in listed_after_each_scan(night) {
+      if distance < 0.15 { expect not is_near(angles, angle, 0.1) }
+      if distance >= 0.25 { expect is_near(angles, angle, 0.04) }
+    }
+
+    angles = listed_by_morning(night)
+    if distance < 0.15 { expect angles.is_empty() }
+    if request.lines[0].1 >= 1000.0 { expect angles.all(other => (other - angle).abs() <= 0.015) }
+  }
+}
