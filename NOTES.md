@@ -15,6 +15,7 @@ None.
 9. I'm only told "absent" if my own pattern's counts put the ceiling below my limit.
 10. A real line as high as my limit, 0.5° or more from any other, is called absent on under 1 night in 100, on any background.
 11. No instrument starts on an ordinary sample when it could start on my urgent one, without breaking rule 4.
+12. More counting never loses a tall line that's 0.22° or more from any other.
 
 ## Other rules
 Peaks
@@ -22,7 +23,8 @@ Peaks
 - A peak's height is measured over 7 steps, against the nearest 12 on each side that are over 7 steps from it and from every other peak. A step that stands clearly, and over 5%, above others within 19 steps is left out too, unless that side has no other. The error is worked out as if no part's rate were below that of all three together, so that a flank that's empty by chance can't make a peak. So clarity errs low, most of all for a tall peak.
 - A hint is counted until it's a peak, or falls below 2.5, or is so low that the exposure of the survey and any second look at its angles would have given it less than 1.25. A request with an open hint isn't met.
 - A sample that shows no peak and no hint gets no more time, except for a second look and for undecided targets. If it stays blank and has no targets, its request isn't met.
-- Peaks within 0.2° of each other are taken for one, and none is looked for within 0.2° of either end of the range. A peak can be missed if lines leave no background between it and an end. Simulated peaks are all 0.08° wide.
+- A line is placed by each step's own rate, however long that step was counted: where its 7 steps are highest above the background, or at its crest. Of two that are placed under 0.2° apart, a peak is kept before a hint, and then the taller.
+- No peak is looked for within 0.2° of either end of the range. A peak can be missed if lines leave no background between it and an end. Simulated peaks are all 0.08° wide.
 
 Targets
 - A target's height is measured over the 7 steps nearest its angle, as that of a line 0.08° wide, against a background drawn between the 8 steps on each side that end at 0.3°. Those leave out what a peak's flanks would, and if they can, anything within 0.2° of another peak or hint, or within 3 steps of a step that's left out or of an end of the range. If that leaves a side under 4, the nearest 8 that remain are used.

@@ -26,7 +26,10 @@ That takes a moment, and prints this report:
 `weakest` is the clarity of the least clear peak, which is its height above the background divided by its standard error. `hints` are possible peaks that were neither confirmed nor dismissed.
 
 **A request that's met can still lack a line.** "Met" is about the peaks that were found. A line can be missed if it's too faint to leave a hint, if it's crowded by others, or if it's near an end of the range. To ask about a particular line, make it a target.
+- **Close lines.** Tall lines that are 0.22° or more apart are each listed, and counted until they're clear. Closer ones may be taken for one. If one of them is twice as tall, that's the one listed, though an overlapping neighbor can pull its angle by up to 0.04°.
+- **The ends.** A line under 0.15° from an end of the range gives no peak or hint, and one that's 0.25° or more inside is found like any other. In between it may be left out, but a tall one that's listed is within 0.02° of its real angle.
 
+The options are:
 - `--out` names a new or empty folder.
 - `--seed 2` gives a different night. The same tray and seed always give the same results.
 - `--speed 3600` passes an hour each second, with the instruments working side by side. Ctrl-C ends the night early, and saves the scans that had ended. A second Ctrl-C stops it without waiting for that.

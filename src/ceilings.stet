@@ -61,7 +61,7 @@ fn steps_around(center: Int, reach: Size) -> List<Int> {
 // So a flank keeps clear of other peaks and hints, and of steps that aren't bare.
 fn is_secluded(step: Int, center: Int, found: [Peak], bare: [Int]) -> Bool {
   found.all(
-    peak => (peak.step - step).abs() > peaks.body_reach
+    peak => (peak.step - step).abs() > peaks.foot_reach + peaks.top_reach
       or (peak.step - center).abs() <= peaks.top_reach
   )
     and steps_around(step, peaks.top_reach).all(

@@ -9,7 +9,19 @@ import ./simulator
 import ./tray { Sample }
 import ./verdicts
 
-data Bump { step: Int, height: F64, clarity: F64, clarity_in_survey: F64 }
+// `tops` are the heights of tops a step below, at `step` and a step above, each step counting
+// alike.
+data Bump { step: Int, height: F64, tops: List<F64>, clarity: F64, clarity_in_survey: F64 }
+
+fn rate_at(bins: [Bin], step: Int) -> F64 { F64(bins[step].counts) / F64(bins[step].exposure) }
+
+fn crest_at(bins: [Bin], step: Int) -> F64 {
+  [-2, -1, 0, 1, 2].sum(offset => F64(4 - offset.abs()) * rate_at(bins, step + offset)) / 14.0
+}
+
+fn has_crest(bins: [Bin], step: Int) -> Bool {
+  crest_at(bins, step) >= max(crest_at(bins, step - 1), crest_at(bins, step + 1))
+}
 
 // Measures the seven steps around `center` against the nearest twelve of background on each side.
 // `surveyed` has the exposure that the survey and any second look gave each step.
@@ -45,10 +57,17 @@ fn bump_at(
   weights = [(places[1] - places[2]) / width, 1.0, (places[0] - places[1]) / width]
   height = [0, 1, 2].sum(at => weights[at] * rates[at])
 
+  tops = List.filled_by(3, at => {
+    middle = center - 1 + at
+    under = rates[0] + (F64(middle) - places[0]) / width * (rates[2] - rates[0])
+    [-3, -2, -1, 0, 1, 2, 3].sum(offset => rate_at(bins, middle + offset)) / 7.0 - under
+  })
+
   in_survey = parts.map(part => F64(part.sum(step => surveyed[step])))
   Bump {
     step: center,
     height,
+    tops,
     clarity: height / standard_error(weights, rates, exposures),
     clarity_in_survey: height / standard_error(weights, rates, in_survey),
   }
@@ -83,16 +102,19 @@ fn plain_find(bins: [Bin], surveyed: [Int]) -> List<Bump> {
       bins.size - 20,
       at => bump_at(bins, surveyed, at + 10, is_background, is_raised),
     )
-    summits = bumps.filter(
-      bump => bump.clarity >= 2.5
-        and not bumps.any(
-          other => (other.step - bump.step).abs() == 1 and other.clarity > bump.clarity
-        )
-    )
+    hints = bumps.filter(bump => bump.clarity >= 2.5)
+    summits = hints.filter(bump => {
+      is_climbing = match hints.first_where(other => other.step == bump.step - 1) {
+        some(before) => before.tops[1] <= before.tops[2]
+        none => bump.tops[0] <= bump.tops[1]
+      }
+
+      has_crest(bins, bump.step) or is_climbing and bump.tops[2] <= bump.tops[1]
+    })
 
     var kept = List<Bump>()
-    for bump in summits.sorted_by(summit => -summit.clarity) {
-      if kept.all(other => (other.step - bump.step).abs() > 10) { kept.push(bump) }
+    for bump in summits.sorted_by(summit => (summit.clarity < 5.0, -summit.tops[1])) {
+      if kept.all(other => (other.step - bump.step).abs() >= 10) { kept.push(bump) }
     }
 
     next = List.filled_by(

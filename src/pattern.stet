@@ -18,6 +18,8 @@ pub data Scan {
 // `survey_exposure` is the part that came from the first scan at this step, and any second look.
 pub data Bin { counts: Int = 0, ms: Int = 0, exposure: Int = 0, survey_exposure: Int = 0 }
 
+pub fn Bin.rate(self) -> F64 { F64(@counts) / F64(@exposure) }
+
 spec fn counts_at(scan: Scan, step: Int) -> Int {
   if 0 <= step - scan.first_step < scan.counts.size {
     scan.counts[step - scan.first_step]

@@ -6,8 +6,15 @@ pub const foot_reach = 7    // Its tails can be ignored beyond this many.
 pub const flank_steps = 12  // The background on each side is measured over this many steps,
 const min_flank_steps = 3   // and a peak needs room for this many at each end of the pattern.
 
-pub const body_reach = foot_reach + top_reach  // No other peak is found within this many steps.
+// No other peak is found within this many steps. Lines that are 11 apart have to be told apart,
+// even if both fall between steps and are placed toward each other.
+const body_reach = 9
 pub const max_steps = 2 * (body_reach + flank_steps) + 1  // in a peak and both of its flanks
+
+// A crest is weighted roughly as a line is shaped. It's narrower than a top, so that a taller
+// line's tail doesn't reach it.
+const crest_weights = [2.0, 3.0, 4.0, 3.0, 2.0]
+const top_weights = [1.0; 2 * top_reach + 1]
 
 const hint_clarity = 2.5       // Noise often reaches this, but it's worth a rescan.
 pub const certain_clarity = 5  // Noise almost never reaches this.
@@ -64,6 +71,12 @@ pub fn Evidence.raised_to(self, level: F64) -> Evidence {
   }
 }
 
+// The rate at this step on a straight line between the two flanks.
+fn Evidence.background_at(self, step: Int) -> F64 {
+  right_share = (F64(step) - @left.position) / (@right.position - @left.position)
+  @left.rate() + right_share * (@right.rate() - @left.rate())
+}
+
 // The height above a straight line between the two flanks, divided by its standard error.
 pub fn Evidence.clarity(self) -> F64 {
   right_share = (@top.position - @left.position) / (@right.position - @left.position)
@@ -85,13 +98,13 @@ fn Evidence.variance_of(self, stretch: Stretch) -> F64 {
   max(stretch.rate(), overall_rate) / stretch.exposure
 }
 
-// Returns the peak's center of mass, in steps. `step` is only where the evidence is clearest, which
-// can be a step or two away if the flanks are uneven.
+// Returns the peak's center of mass, in steps. `step` is only the middle of its top, which noise
+// can put a step or two away.
 pub fn Peak.center(self, bins: [Bin]) -> F64 {
   background = min(@evidence.left.rate(), @evidence.right.rate())
   var mass = 0.0, moment = 0.0
   for step in @step - top_reach..=@step + top_reach {
-    height = max(F64(bins[step].counts) / F64(bins[step].exposure) - background, 0.0)
+    height = max(bins[step].rate() - background, 0.0)
     mass += height
     moment += height * F64(step)
   }
@@ -110,7 +123,7 @@ pub fn find(bins: [Bin]) -> List<Peak> {
   // certain of out of the background, until there are no more.
   var background = List.filled_by(bins.size, step => step)
   loop {
-    found = separate_summits(measure_each_step(bins, background, is_raised))
+    found = separate_summits(bins, measure_each_step(bins, background, is_raised))
     var is_under_peak = List.filled(bins.size, false)
     for peak in found.filter(peak => peak.is_certain()) {
       for step in peak.step - foot_reach..=peak.step + foot_reach { is_under_peak[step] = true }
@@ -219,25 +232,55 @@ pub fn pool(bins: [Bin], steps: [Int]) -> Stretch {
   Stretch { steps: steps.size, counts, exposure, survey_exposure, position: moment / exposure }
 }
 
-// A peak gives hints at the steps around it too. This keeps each that's as clear as its neighbors,
-// unless its top is within reach of a clearer one's tails.
-fn separate_summits(hints: [Peak]) -> List<Peak> {
+// Averages the steps' own rates, so that a rescan of some of them doesn't pull it their way.
+fn smoothed_rate(bins: [Bin], center: Int, weights: [F64]) -> F64 {
+  var total = 0.0
+  for at, weight in weights {
+    total += weight * bins[center - weights.size / 2 + at].rate()
+  }
+
+  total / weights.sum()
+}
+
+// The rates fall away on both sides of this step, as they do at the middle of a line.
+fn is_crest(bins: [Bin], step: Int) -> Bool {
+  own = smoothed_rate(bins, step, crest_weights)
+  [step - 1, step + 1].all(other => smoothed_rate(bins, other, crest_weights) <= own)
+}
+
+// How far a top at this step is above the peak's background.
+fn Peak.height_at(self, bins: [Bin], step: Int) -> F64 {
+  smoothed_rate(bins, step, top_weights) - @evidence.background_at(step)
+}
+
+// A line gives hints at the steps around it too. The highest top places a faint line best. Beside a
+// much taller one the tops only keep rising, but it still has a crest.
+fn is_summit(bins: [Bin], hints: [Peak], at: Size) -> Bool {
+  hint = hints[at]
+  step = hint.step
+  if is_crest(bins, step) { return true }
+
+  // Two tops are compared against the same background, or each could seem the lower.
+  before = if at > 0 and hints[at - 1].step == step - 1 { hints[at - 1] } else { hint }
+  before.height_at(bins, step - 1) <= before.height_at(bins, step)
+    and hint.height_at(bins, step + 1) <= hint.height_at(bins, step)
+}
+
+// Keeps one hint for each line, and the tallest of lines that are too close together. Clarity can't
+// settle either, since it's greatest wherever the counting was longest.
+fn separate_summits(bins: [Bin], hints: [Peak]) -> List<Peak> {
   claim every peak in result {
     any hint in hints { identical(hint, peak) }
   }
 
   var summits = List<Peak>()
   for at, hint in hints {
-    neighbors = hints[max(at - 1, 0)..].first_items(3)
-    if not neighbors.any(
-      other => (other.step - hint.step).abs() == 1 and other.clarity > hint.clarity
-    ) {
-      summits.push(hint)
-    }
+    if is_summit(bins, hints, at) { summits.push(hint) }
   }
 
   var kept = List<Peak>()
-  for summit in summits.sorted_by(peak => -peak.clarity) {
+  ranked = summits.sorted_by(peak => (not peak.is_certain(), -peak.height_at(bins, peak.step)))
+  for summit in ranked {
     if kept.all(other => (other.step - summit.step).abs() > body_reach) { kept.push(summit) }
   }
 

@@ -70,9 +70,24 @@ test "a clear line is found if it stands apart, whatever else is in the pattern"
 
 test "a very strong peak's tails aren't peaks" { expect steps_found([(100, 1e12)]) == [100] }
 
-test "peaks within ten steps are taken for one" {
-  expect steps_found([(100, 900.0), (110, 500.0)]) == [100]
+test "peaks within nine steps are taken for the taller one" {
+  expect steps_found([(100, 900.0), (109, 500.0)]) == [100]
+  expect steps_found([(100, 500.0), (109, 900.0)]) == [109]
+  expect steps_found([(100, 900.0), (110, 500.0)]) == [100, 110]
   expect steps_found([(100, 900.0), (111, 500.0)]) == [100, 111]
+}
+
+// Such a line has no crest, since the background falls faster than the line rises.
+test "a faint line on a steep background is found, wherever it falls between steps" {
+  center = 50.0 + F64(each(0..200)) / 200.0
+  bins = List.filled_by(101, step => {
+    rate = 1e6 * (-F64(step) / 750.0).exp() + 1000.0 * (-(F64(step) - center).powi(2) / 5.78).exp()
+    counts = (rate * 1000.0).to_int() else panic("too many counts")
+    Bin { counts, ms: 1000, exposure: 1000, survey_exposure: 1000 }
+  })
+
+  [peak] = find(bins) else panic("there's one peak")
+  expect (F64(peak.step) - center).abs() < 1.0
 }
 
 test "peaks are found up to ten steps from each end" {
@@ -106,7 +121,7 @@ test "any counts give peaks that are apart and in order" (readings: List<(u16, u
   })
 
   found = find(bins)
-  for at in 1..found.size { expect found[at].step - found[at - 1].step > 10 }
+  for at in 1..found.size { expect found[at].step - found[at - 1].step > 9 }
   expect found.all(peak => (peak.center(bins) - F64(peak.step)).abs() < 3.01)
   expect found.all(peak => 2.5 <= peak.clarity < F64.infinity())
 }

@@ -11,7 +11,24 @@ def rows(path):
         return list(csv.DictReader(file))
 
 
-def clarity(counts, exposure, background, raised, center, surveyed=None):
+# Adds in order, as the program does, so that ties fall the same way.
+def average(counts, exposure, center, weights):
+    total = 0
+    for step, weight in enumerate(weights, center - len(weights) // 2):
+        total += weight * (counts[step] / exposure[step])
+    return total / sum(weights)
+
+
+def crest(counts, exposure, step):
+    return average(counts, exposure, step, [2, 3, 4, 3, 2])
+
+
+def has_crest(counts, exposure, step):
+    return crest(counts, exposure, step) >= max(crest(counts, exposure, step - 1), crest(counts, exposure, step + 1))
+
+
+# Returns the clarity at `center`, and the heights of tops there and a step to either side.
+def measure(counts, exposure, background, raised, center, surveyed=None):
     def flank(nearest_first):
         low = [step for step in nearest_first if step not in raised]
         return (low or nearest_first)[:12]
@@ -27,11 +44,15 @@ def clarity(counts, exposure, background, raised, center, surveyed=None):
     weights = [(top - right) / (right - left), 1, (left - top) / (right - left)]
     height = sum(weight * rate for weight, rate in zip(weights, rates))
     if height <= 0:
-        return 0
+        return 0, None
+    tops = {
+        step: average(counts, exposure, step, [1] * 7) - (rates[0] + (step - left) / (right - left) * (rates[2] - rates[0]))
+        for step in (center - 1, center, center + 1)
+    }
     if surveyed:
         exposures = [sum(surveyed[step] for step in part) for part in parts]
     overall = sum(rate * total for rate, total in zip(rates, exposures)) / sum(exposures)
-    return height / math.sqrt(sum(weight**2 * max(rate, overall) / total for weight, rate, total in zip(weights, rates, exposures)))
+    return height / math.sqrt(sum(weight**2 * max(rate, overall) / total for weight, rate, total in zip(weights, rates, exposures))), tops
 
 
 def is_raised(counts, exposure, step):
@@ -48,18 +69,21 @@ def find(counts, exposure, surveyed):
     background = list(range(len(counts)))
     raised = {step for step in background if is_raised(counts, exposure, step)}
     while True:
-        at = {step: clarity(counts, exposure, background, raised, step) for step in range(10, len(counts) - 10)}
+        measured = {step: measure(counts, exposure, background, raised, step) for step in range(10, len(counts) - 10)}
+        at = {step: value for step, (value, _) in measured.items() if value >= 2.5}
+        tops = {step: measured[step][1] for step in at}
         kept = []
-        for step in sorted(at, key=lambda step: -at[step]):
-            is_summit = at[step] >= max(2.5, at.get(step - 1, 0), at.get(step + 1, 0))
-            if is_summit and all(abs(step - other) > 10 for other in kept):
+        for step in sorted(at, key=lambda step: (at[step] < 5, -tops[step][step])):
+            before, own = tops.get(step - 1, tops[step]), tops[step]
+            is_summit = has_crest(counts, exposure, step) or before[step - 1] <= before[step] and own[step + 1] <= own[step]
+            if is_summit and all(abs(step - other) >= 10 for other in kept):
                 kept.append(step)
         rest = [step for step in background if not any(at[peak] >= 5 and abs(step - peak) <= 7 for peak in kept)]
         if rest == background:
             return [
                 (step, at[step])
                 for step in sorted(kept)
-                if at[step] >= 5 or clarity(counts, exposure, background, raised, step, surveyed) >= 1.25
+                if at[step] >= 5 or measure(counts, exposure, background, raised, step, surveyed)[0] >= 1.25
             ]
         background = rest
 
