@@ -150,3 +150,27 @@ test "a line near an end is listed at its own angle, or not at all" {
     if request.lines[0].1 >= 1000.0 { expect angles.all(other => (other - angle).abs() <= 0.015) }
   }
 }
+
+test "a line is listed though another covers the background between it and the end" {
+  request = Request { lines: [(20.04, 3000.0), (20.26, 1500.0)], background: 100.0, clarity: 100 }
+  night = play(request.tray(Survey { from: 20, to: 22 }), each(1..=20))
+  expect listed_after_each_scan(night).all(angles => is_near(angles, 20.26, 0.02))
+  expect assess(night).verdict is :met
+}
+
+test "tall lines are listed after every scan, even in a crowd that runs past the ends" {
+  set_time_limit(120s)
+  var rng = random.new(4)
+  for seed in 0..600 {
+    lines = crowd(edit rng, 19.9 + 0.6 * rng.float(), 20.7 + 0.6 * rng.float())
+    request = request_for(edit rng, lines)
+    night = play(request.tray(Survey { from: 20, to: 21 }, uneven_instruments(edit rng)), seed)
+    inside = lines.filter(line => 20.25 <= line.0 <= 20.75)
+    for angles in listed_after_each_scan(night) {
+      expect inside.all(line => is_near(angles, line.0, 0.02))
+    }
+
+    expect assess(night).verdict is :met
+    expect listed_by_morning(night).all(angle => is_near(lines.map(line => line.0), angle, 0.02))
+  }
+}
