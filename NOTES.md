@@ -20,11 +20,12 @@ None.
 ## Other rules
 Peaks
 - A bump with a clarity of 2.5 is a hint, and one of 5 is a peak. A request for less than 5 is treated as 5, since noise reaches less.
-- A peak's height is measured over 7 steps, against the nearest 12 on each side that are over 7 steps from it and from every other peak. A step that stands clearly, and over 5%, above others within 19 steps is left out too, unless that side has no other. The error is worked out as if no part's rate were below that of all three together, so that a flank that's empty by chance can't make a peak. So clarity errs low, most of all for a tall peak.
+- A peak's height is measured over 7 steps, against the nearest 12 on each side that are over 7 steps from it and from every other peak. A step that stands clearly, and over 5%, above others within 19 steps is left out too. The error is worked out as if no part's rate were below that of all three together, so that a flank that's empty by chance can't make a peak. So clarity errs low, most of all for a tall peak.
+- If a side has no background left, or it stands clearly above the lowest step that's 4 to 7 from the peak, that step is used instead. If one side is clearly higher than the background could rise from the other, the other is used for both, with that rise.
 - A hint is counted until it's a peak, or falls below 2.5, or is so low that the exposure of the survey and any second look at its angles would have given it less than 1.25. A request with an open hint isn't met.
 - A sample that shows no peak and no hint gets no more time, except for a second look and for undecided targets. If it stays blank and has no targets, its request isn't met.
 - A line is placed by each step's own rate, however long that step was counted: where its 7 steps are highest above the background, or at its crest. Of two that are placed under 0.2° apart, a peak is kept before a hint, and then the taller.
-- No peak is looked for within 0.2° of either end of the range. A peak can be missed if lines leave no background between it and an end. Simulated peaks are all 0.08° wide.
+- No peak is looked for within 0.2° of either end of the range. Simulated peaks are all 0.08° wide.
 
 Targets
 - A target's height is measured over the 7 steps nearest its angle, as that of a line 0.08° wide, against a background drawn between the 8 steps on each side that end at 0.3°. Those leave out what a peak's flanks would, and if they can, anything within 0.2° of another peak or hint, or within 3 steps of a step that's left out or of an end of the range. If that leaves a side under 4, the nearest 8 that remain are used.

@@ -1,6 +1,6 @@
 // Measures how high a line could be at a place that's known beforehand, peak or no peak.
 import ./pattern { Bin }
-import ./peaks { Peak, Stretch }
+import ./peaks { Peak, Stretch, max_slope }
 import ./powder
 import ./tray
 
@@ -12,8 +12,7 @@ const standard_errors = 3.5
 // where the tails of a line that's 0.5° away can't be seen, however tall it is.
 const background_steps = 8
 
-// In a step, the background changes by at most this share of itself, and so does its slope.
-const max_slope = 0.035 / F64(tray.steps_per_degree)
+// In a step, the background's slope changes by at most this share of itself.
 const max_bend = 0.07 / F64(tray.steps_per_degree)
 
 const standard_second = 100_000.0  // the exposure of a second on a standard instrument

@@ -33,24 +33,32 @@ fn bump_at(
   is_raised: [Bool],
 ) -> Bump {
   steps = List.filled_by(bins.size, step => step)
-  background = steps.filter(step => is_background[step])
-  sides = [
-    background.filter(step => step < center - 7),
-    background.filter(step => step > center + 7),
-  ].map(side => {
-    low = side.filter(step => not is_raised[step])
-    if low.size > 0 { low } else { side }
-  })
-
-  parts: List<List<Int>> = [
-    copy sides[0].last_items(12),
+  low = steps.filter(step => is_background[step] and not is_raised[step])
+  var parts: List<List<Int>> = [
+    copy low.filter(step => step < center - 7).last_items(12),
     steps.filter(step => (step - center).abs() <= 3),
-    copy sides[1].first_items(12),
+    copy low.filter(step => step > center + 7).first_items(12),
   ]
-  exposures = parts.map(part => F64(part.sum(step => bins[step].exposure)))
-  rates = List.filled_by(3, at => F64(parts[at].sum(step => bins[step].counts)) / exposures[at])
+  for (at, foot) in [(0, [-7, -6, -5, -4]), (2, [4, 5, 6, 7])] {
+    dip = foot.map(offset => center + offset).sorted_by(step => rate_at(bins, step))[0]
+    if parts[at].is_empty() or is_above(bins, parts[at], [dip]) { parts[at] = [dip] }
+  }
+
   places =
-    List.filled_by(3, at => F64(parts[at].sum(step => step * bins[step].exposure)) / exposures[at])
+    parts.map(part => F64(part.sum(step => step * bins[step].exposure)) / exposure_of(bins, part))
+
+  // A flank that's too high for the background's slope gives way to the other.
+  var factors = [1.0, 1.0, 1.0]
+  rise = (0.035 / 50.0 * (places[2] - places[0])).exp()
+  too_high = [0, 2].filter(at => is_above(bins, parts[at], parts[2 - at], rise))
+  for at in too_high {
+    parts[at] = parts[2 - at]
+    factors[at] = rise
+  }
+
+  exposures = parts.map(part => exposure_of(bins, part))
+  rates = List.filled_by(3, at => counts_of(bins, parts[at]) * factors[at] / exposures[at])
+  is_one_sided = not too_high.is_empty()
 
   // The height is a weighted sum of the three rates, in which a straight background cancels out.
   width = places[2] - places[0]
@@ -68,30 +76,41 @@ fn bump_at(
     step: center,
     height,
     tops,
-    clarity: height / standard_error(weights, rates, exposures),
-    clarity_in_survey: height / standard_error(weights, rates, in_survey),
+    clarity: height / standard_error(weights, rates, exposures, is_one_sided),
+    clarity_in_survey: height / standard_error(weights, rates, in_survey, is_one_sided),
   }
 }
 
 // A count's variance is its mean. No part's rate is taken to be below that of all three together.
-fn standard_error(weights: [F64], rates: [F64], exposures: [F64]) -> F64 {
+fn standard_error(weights: [F64], rates: [F64], exposures: [F64], is_one_sided: Bool) -> F64 {
   overall = [0, 1, 2].sum(at => rates[at] * exposures[at]) / exposures.sum()
-  [0, 1, 2].sum(at => weights[at] * weights[at] * max(rates[at], overall) / exposures[at]).sqrt()
-}
+  errors = [0, 1, 2].map(at => weights[at] * (max(rates[at], overall) / exposures[at]).sqrt())
 
-// Its rate is five standard errors more than 5% above that of any three steps in a row within 19.
-fn stands_out(bins: [Bin], step: Int) -> Bool {
-  exposure = F64(bins[step].exposure)
-  rate = F64(bins[step].counts) / exposure
-  for middle in max(step - 18, 1)..=min(step + 18, bins.size - 2) {
-    three = bins[middle - 1..middle + 2]
-    other_exposure = F64(three.sum(bin => bin.exposure))
-    other_rate = F64(three.sum(bin => bin.counts)) / other_exposure
-    error = (rate * (1.0 / exposure + 1.0 / other_exposure)).sqrt()
-    if rate > 1.05 * other_rate + 5.0 * error { return true }
+  // Flanks that come from the same counts err together.
+  if is_one_sided {
+    return (errors[1].powi(2) + (errors[0] + errors[2]).powi(2)).sqrt()
   }
 
-  false
+  errors.sum(error => error * error).sqrt()
+}
+
+fn counts_of(bins: [Bin], steps: [Int]) -> F64 { F64(steps.sum(step => bins[step].counts)) }
+
+fn exposure_of(bins: [Bin], steps: [Int]) -> F64 { F64(steps.sum(step => bins[step].exposure)) }
+
+// Their rate is five standard errors more than 5% above the others', once that's times `rise`.
+fn is_above(bins: [Bin], steps: [Int], others: [Int], rise: F64 = 1.0) -> Bool {
+  (exposure, other_exposure) = (exposure_of(bins, steps), exposure_of(bins, others))
+  rate = counts_of(bins, steps) / exposure
+  error = (rate * (1.0 / exposure + 1.0 / other_exposure)).sqrt()
+  rate > 1.05 * rise * counts_of(bins, others) / other_exposure + 5.0 * error
+}
+
+// It's above any three steps in a row within 19.
+fn stands_out(bins: [Bin], step: Int) -> Bool {
+  any middle in max(step - 18, 1)..=min(step + 18, bins.size - 2) {
+    is_above(bins, [step], [middle - 1, middle, middle + 1])
+  }
 }
 
 fn plain_find(bins: [Bin], surveyed: [Int]) -> List<Bump> {

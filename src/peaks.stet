@@ -1,10 +1,12 @@
 // Finds peaks in a combined pattern, whose steps may have had very different exposures.
 import ./pattern { Bin }
+import ./tray
 
-pub const top_reach = 3     // A peak is measured over this many steps on each side of its center.
-pub const foot_reach = 7    // Its tails can be ignored beyond this many.
+pub const top_reach = 3  // A peak is measured over this many steps on each side of its center.
+pub const foot_reach = 7  // Its tails can be ignored beyond this many.
 pub const flank_steps = 12  // The background on each side is measured over this many steps,
-const min_flank_steps = 3   // and a peak needs room for this many at each end of the pattern.
+const min_flank_steps = 3  // and a peak needs room for this many at each end of the pattern.
+const end_reach = foot_reach + min_flank_steps  // So none is found in this many steps at an end.
 
 // No other peak is found within this many steps. Lines that are 11 apart have to be told apart,
 // even if both fall between steps and are placed toward each other.
@@ -27,11 +29,15 @@ const min_survey_clarity = 1.25
 // Between a peak and the far side of its flank, the background changes by less than this factor.
 const max_background_rise = 1.05
 
+// In a step, it changes by at most this share of itself.
+pub const max_slope = 0.035 / F64(tray.steps_per_degree)
+
 // Some steps taken together. `position` is their average, weighted by exposure.
 pub data Stretch { steps: Size, counts: F64, exposure: F64, survey_exposure: F64, position: F64 }
 
-// A stretch that may hold a peak, and the background on each side of it.
-pub data Evidence { left: Stretch, top: Stretch, right: Stretch }
+// A stretch that may hold a peak, and the background on each side of it. If it's one-sided, both
+// flanks come from the same counts.
+pub data Evidence { left: Stretch, top: Stretch, right: Stretch, is_one_sided: Bool = false }
 
 // `steps` are those of the peak at `step` and of its flanks, in order. They have gaps where other
 // lines are in between.
@@ -59,12 +65,18 @@ fn Stretch.as_surveyed(self) -> Stretch { @at_level(@survey_exposure / F64(@step
 
 // The evidence that there would be without the rescans, at the rates that are known now.
 fn Evidence.as_surveyed(self) -> Evidence {
-  Evidence { left: @left.as_surveyed(), top: @top.as_surveyed(), right: @right.as_surveyed() }
+  Evidence {
+    ..self,
+    left: @left.as_surveyed(),
+    top: @top.as_surveyed(),
+    right: @right.as_surveyed(),
+  }
 }
 
 // The evidence to expect once each stretch has reached this level, if its rate stays the same.
 pub fn Evidence.raised_to(self, level: F64) -> Evidence {
   Evidence {
+    ..self,
     left: @left.raised_to(level),
     top: @top.raised_to(level),
     right: @right.raised_to(level),
@@ -84,10 +96,10 @@ pub fn Evidence.clarity(self) -> F64 {
   height = @top.rate() - left_share * @left.rate() - right_share * @right.rate()
   if height <= 0.0 { return 0.0 }
 
-  variance = @variance_of(@top)
-    + left_share.powi(2) * @variance_of(@left)
-    + right_share.powi(2) * @variance_of(@right)
-  height / variance.sqrt()
+  from_left = left_share.powi(2) * @variance_of(@left)
+  from_right = right_share.powi(2) * @variance_of(@right)
+  from_both = if @is_one_sided { 2.0 * (from_left * from_right).sqrt() } else { 0.0 }
+  height / (@variance_of(@top) + from_left + from_right + from_both).sqrt()
 }
 
 // A briefly counted flank can come out empty by chance. Its own rate would then give it no error at
@@ -181,24 +193,26 @@ fn Stretch.stands_above(self, other: Stretch) -> Bool {
   height > F64(certain_clarity) * (@rate() / @exposure + @rate() / other.exposure).sqrt()
 }
 
-// Tries each step that has background on both sides as a peak's center, and keeps the hints.
+// Tries each step that has room for its flanks as a peak's center, and keeps the hints.
 fn measure_each_step(bins: [Bin], background: [Int], is_raised: [Bool]) -> List<Peak> {
   proved require background.is_sorted() and every step in background { 0 <= step < bins.size }
   proved require is_raised.size == bins.size
   claim every peak in result { peak.fits(bins.size) }
 
   low = background.filter(step => not is_raised[step])
+  steps = List.filled_by(bins.size, step => step)
   var hints = List<Peak>()
-  for step in 0..bins.size {
-    (below, above) = sides(background, step)
-    if below.size < min_flank_steps or above.size < min_flank_steps { continue }
-
-    // Raised steps stand in where a side has no others, which errs toward a lower clarity.
-    (low_below, low_above) = sides(low, step)
-    left = (if low_below.is_empty() { below } else { low_below }).last_items(flank_steps)
-    right = (if low_above.is_empty() { above } else { low_above }).first_items(flank_steps)
-    top = List.filled_by(2 * top_reach + 1, offset => step - top_reach + offset)
-    evidence = Evidence { left: pool(bins, left), top: pool(bins, top), right: pool(bins, right) }
+  for step in end_reach..bins.size - end_reach {
+    (below, above) = sides(low, step)
+    (left, left_pool) =
+      flank_or_dip(bins, below.last_items(flank_steps), steps[step - foot_reach..step - top_reach])
+    (right, right_pool) = flank_or_dip(
+      bins,
+      above.first_items(flank_steps),
+      steps[step + top_reach + 1..=step + foot_reach],
+    )
+    top = pool(bins, steps[step - top_reach..=step + top_reach])
+    evidence = evidence_of(left_pool, top, right_pool)
     clarity = evidence.clarity()
     if clarity >= hint_clarity {
       // A summit can shift between passes, and leave its flanks a little further off than its foot.
@@ -210,6 +224,30 @@ fn measure_each_step(bins: [Bin], background: [Int], is_raised: [Bool]) -> List<
   }
 
   hints
+}
+
+// Lines can cover all the background between a peak and an end. The flank is then empty, or stands
+// above the dip at the peak's own foot, whose lowest step takes its place.
+fn flank_or_dip(bins: [Bin], flank: [Int], foot: [Int]) -> ([Int], Stretch) {
+  lowest = foot.find_min_by(step => bins[step].rate()) else panic("a foot has steps")
+  dip = foot[lowest..=lowest]
+  (of_flank, of_dip) = (pool(bins, flank), pool(bins, dip))
+  if flank.is_empty() or of_flank.stands_above(of_dip) { (dip, of_dip) } else { (flank, of_flank) }
+}
+
+// Even a dip may be well up a taller line's side. So if one flank is higher than the background
+// could rise from the other, it's taken to be just as high as that.
+fn evidence_of(left: Stretch, top: Stretch, right: Stretch) -> Evidence {
+  rise = (max_slope * (right.position - left.position)).exp()
+  highest_left = Stretch { ..right, counts: right.counts * rise, position: left.position }
+  highest_right = Stretch { ..left, counts: left.counts * rise, position: right.position }
+  if left.stands_above(highest_left) {
+    Evidence { left: highest_left, top, right, is_one_sided: true }
+  } else if right.stands_above(highest_right) {
+    Evidence { left, top, right: highest_right, is_one_sided: true }
+  } else {
+    Evidence { left, top, right }
+  }
 }
 
 // Returns those of the steps that are beyond a peak's tails, below it and above it.

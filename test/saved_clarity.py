@@ -29,18 +29,25 @@ def has_crest(counts, exposure, step):
 
 # Returns the clarity at `center`, and the heights of tops there and a step to either side.
 def measure(counts, exposure, background, raised, center, surveyed=None):
-    def flank(nearest_first):
-        low = [step for step in nearest_first if step not in raised]
-        return (low or nearest_first)[:12]
+    def flank(nearest_first, foot):
+        low = list(islice((step for step in nearest_first if step not in raised), 12))
+        dip = [min(foot, key=lambda step: counts[step] / exposure[step])]
+        return low if low and not is_above(counts, exposure, low, dip) else dip
 
     parts = [
-        flank([step for step in reversed(background) if step < center - 7]),
+        flank((step for step in reversed(background) if step < center - 7), range(center - 7, center - 3)),
         range(center - 3, center + 4),
-        flank([step for step in background if step > center + 7]),
+        flank((step for step in background if step > center + 7), range(center + 4, center + 8)),
     ]
+    left, top, right = [sum(step * exposure[step] for step in part) / sum(exposure[step] for step in part) for part in parts]
+
+    # A flank that's too high for the background's slope gives way to the other.
+    factors, rise = [1, 1, 1], math.exp(0.035 / 50 * (right - left))
+    too_high = [at for at in (0, 2) if is_above(counts, exposure, parts[at], parts[2 - at], rise)]
+    for at in too_high:
+        parts[at], factors[at] = parts[2 - at], rise
     exposures = [sum(exposure[step] for step in part) for part in parts]
-    rates = [sum(counts[step] for step in part) / total for part, total in zip(parts, exposures)]
-    left, top, right = [sum(step * exposure[step] for step in part) / total for part, total in zip(parts, exposures)]
+    rates = [sum(counts[step] for step in part) * factor / total for part, factor, total in zip(parts, factors, exposures)]
     weights = [(top - right) / (right - left), 1, (left - top) / (right - left)]
     height = sum(weight * rate for weight, rate in zip(weights, rates))
     if height <= 0:
@@ -52,16 +59,18 @@ def measure(counts, exposure, background, raised, center, surveyed=None):
     if surveyed:
         exposures = [sum(surveyed[step] for step in part) for part in parts]
     overall = sum(rate * total for rate, total in zip(rates, exposures)) / sum(exposures)
-    return height / math.sqrt(sum(weight**2 * max(rate, overall) / total for weight, rate, total in zip(weights, rates, exposures))), tops
+    errors = [weight * math.sqrt(max(rate, overall) / total) for weight, rate, total in zip(weights, rates, exposures)]
+    return height / (math.hypot(errors[1], errors[0] + errors[2]) if too_high else math.hypot(*errors)), tops
+
+
+def is_above(counts, exposure, steps, others, rise=1):
+    own, other = sum(exposure[step] for step in steps), sum(exposure[step] for step in others)
+    rate = sum(counts[step] for step in steps) / own
+    return rate > 1.05 * rise * sum(counts[step] for step in others) / other + 5 * math.sqrt(rate / own + rate / other)
 
 
 def is_raised(counts, exposure, step):
-    rate = counts[step] / exposure[step]
-    for first in range(max(step - 19, 0), min(step + 18, len(counts) - 2)):
-        other = sum(exposure[first : first + 3])
-        if rate > 1.05 * sum(counts[first : first + 3]) / other + 5 * math.sqrt(rate / exposure[step] + rate / other):
-            return True
-    return False
+    return any(is_above(counts, exposure, [step], range(first, first + 3)) for first in range(max(step - 19, 0), min(step + 18, len(counts) - 2)))
 
 
 # Returns the step and the clarity of each peak and hint.
