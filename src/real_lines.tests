@@ -174,3 +174,17 @@ test "tall lines are listed after every scan, even in a crowd that runs past the
     expect listed_by_morning(night).all(angle => is_near(lines.map(line => line.0), angle, 0.02))
   }
 }
+
+// On how many of 1000 nights the survey leaves a peak or a hint within 0.33° of the end.
+fn surveys_with_end_hint(angle: F64, height: F64) -> Int {
+  request = Request { lines: [(angle, height)], background: 100.0, clarity: 5 }
+  tray = request.tray(Survey { from: 20, to: 21 })
+  nights = List.filled_by(1000, seed => play(tray, seed, max_reports: 1))
+  nights.count(night => is_near(listed_by_morning(night), angle.round(), 0.33))
+}
+
+// Noise alone leaves a hint there on 1 or 2 nights in 100.
+test "a faint line under 0.15° from an end leaves no more hints than noise does" {
+  set_time_limit(120s)
+  expect surveys_with_end_hint(each(20.149, 20.851), each(0.0, 100.0, 150.0, 200.0, 400.0)) <= 25
+}
