@@ -25,7 +25,7 @@ Peaks
 - A hint is counted until it's a peak, or falls below 2.5, or is so low that the exposure of the survey and any second look at its angles would have given it less than 1.25. A request with an open hint isn't met.
 - A sample that shows no peak and no hint gets no more time, except for a second look and for undecided targets. If it stays blank and has no targets, its request isn't met.
 - A line is placed by each step's own rate, however long that step was counted: where its 7 steps are highest above the background, or at its crest. Of two that are placed under 0.2° apart, a peak is kept before a hint, and then the taller.
-- No peak is looked for within 0.2° of either end of the range. Simulated peaks are all 0.08° wide.
+- No peak is looked for within 0.2° of either end of the range, and a higher crest there rules out any that's under 0.2° from it. Simulated peaks are all 0.08° wide.
 
 Targets
 - A target's height is measured over the 7 steps nearest its angle, as that of a line 0.08° wide, against a background drawn between the 8 steps on each side that end at 0.3°. Those leave out what a peak's flanks would, and if they can, anything within 0.2° of another peak or hint, or within 3 steps of a step that's left out or of an end of the range. If that leaves a side under 4, the nearest 8 that remain are used.

@@ -131,8 +131,17 @@ fn plain_find(bins: [Bin], surveyed: [Int]) -> List<Bump> {
       has_crest(bins, bump.step) or is_climbing and bump.tops[2] <= bump.tops[1]
     })
 
+    end_crests = [3, 4, 5, 6, 7, 8, 9]
+      .flat_map(distance => [distance, bins.size - 1 - distance])
+      .filter(step => has_crest(bins, step))
     var kept = List<Bump>()
     for bump in summits.sorted_by(summit => (summit.clarity < 5.0, -summit.tops[1])) {
+      if end_crests.any(
+        step => (step - bump.step).abs() < 10 and crest_at(bins, step) > crest_at(bins, bump.step)
+      ) {
+        continue
+      }
+
       if kept.all(other => (other.step - bump.step).abs() >= 10) { kept.push(bump) }
     }
 

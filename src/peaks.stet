@@ -304,6 +304,16 @@ fn is_summit(bins: [Bin], hints: [Peak], at: Size) -> Bool {
     and hint.height_at(bins, step + 1) <= hint.height_at(bins, step)
 }
 
+// A line that's too near an end isn't measured, but noise can make a summit on its side. So a hint
+// gives way to a higher crest there, as it would to a taller peak.
+fn Peak.is_beside_end_line(self, bins: [Bin]) -> Bool {
+  any step in @step - body_reach..=@step + body_reach {
+    top_reach <= min(step, bins.size - 1 - step) < end_reach
+      and is_crest(bins, step)
+      and smoothed_rate(bins, step, crest_weights) > smoothed_rate(bins, @step, crest_weights)
+  }
+}
+
 // Keeps one hint for each line, and the tallest of lines that are too close together. Clarity can't
 // settle either, since it's greatest wherever the counting was longest.
 fn separate_summits(bins: [Bin], hints: [Peak]) -> List<Peak> {
@@ -313,7 +323,7 @@ fn separate_summits(bins: [Bin], hints: [Peak]) -> List<Peak> {
 
   var summits = List<Peak>()
   for at, hint in hints {
-    if is_summit(bins, hints, at) { summits.push(hint) }
+    if is_summit(bins, hints, at) and not hint.is_beside_end_line(bins) { summits.push(hint) }
   }
 
   var kept = List<Peak>()

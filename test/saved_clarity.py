@@ -77,6 +77,7 @@ def is_raised(counts, exposure, step):
 def find(counts, exposure, surveyed):
     background = list(range(len(counts)))
     raised = {step for step in background if is_raised(counts, exposure, step)}
+    end_crests = [step for distance in range(3, 10) for step in (distance, len(counts) - 1 - distance) if has_crest(counts, exposure, step)]
     while True:
         measured = {step: measure(counts, exposure, background, raised, step) for step in range(10, len(counts) - 10)}
         at = {step: value for step, (value, _) in measured.items() if value >= 2.5}
@@ -85,7 +86,8 @@ def find(counts, exposure, surveyed):
         for step in sorted(at, key=lambda step: (at[step] < 5, -tops[step][step])):
             before, own = tops.get(step - 1, tops[step]), tops[step]
             is_summit = has_crest(counts, exposure, step) or before[step - 1] <= before[step] and own[step + 1] <= own[step]
-            if is_summit and all(abs(step - other) >= 10 for other in kept):
+            is_outdone = any(abs(step - end) < 10 and crest(counts, exposure, end) > crest(counts, exposure, step) for end in end_crests)
+            if is_summit and not is_outdone and all(abs(step - other) >= 10 for other in kept):
                 kept.append(step)
         rest = [step for step in background if not any(at[peak] >= 5 and abs(step - peak) <= 7 for peak in kept)]
         if rest == background:
