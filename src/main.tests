@@ -27,13 +27,13 @@ fn with_tool(scene: fn()) {
   )
 }
 
-fn expect_saved(expected: Results) {
-  expect read_file("out/report.txt") == expected.report
-  expect read_file("out/peaks.csv") == expected.peaks_csv
-  expect read_file("out/targets.csv") == expected.targets_csv
-  expect read_file("out/scans.csv") == expected.scans_csv
+fn expect_saved(expected: Results, folder: Str = "out") {
+  expect read_file("{folder}/report.txt") == expected.report
+  expect read_file("{folder}/peaks.csv") == expected.peaks_csv
+  expect read_file("{folder}/targets.csv") == expected.targets_csv
+  expect read_file("{folder}/scans.csv") == expected.scans_csv
   for file in expected.patterns {
-    expect read_file("out/patterns/{file.name}") == file.contents
+    expect read_file("{folder}/patterns/{file.name}") == file.contents
   }
 }
 
@@ -76,6 +76,25 @@ test "two nights can't share a folder" with scenarios {
     expect run_command("tray --out out --seed 2").exit_code == 2
     expect first.wait_for_exit(2m) == 0
     expect_saved(results_for(1))
+  })
+}
+
+fn other_tray() -> Text {
+  tray_json(60, [instrument("cu")], [sample("other", 5, [(3.0, 900.0)])])
+}
+
+fn other_results() -> Results { results.of(play(tray.parse(other_tray()))) }
+
+test "a night whose folder is renamed saves there, and not over the next night" with scenarios {
+  with_tool(() => {
+    write_file("other", other_tray())
+    first = start_command("tray --out out --speed 60")
+    wait(10s)
+    io.rename("out", "earlier")
+    expect run_command("other --out out").exit_code == 0
+    expect first.wait_for_exit(2m) == 0
+    expect_saved(other_results())
+    expect_saved(results_for(1), "earlier")
   })
 }
 
