@@ -3,6 +3,7 @@ import server/scenarios {
   CommandResult, read_file, run_command, set_disk_fault, start_command, wait, write_file,
 }
 import file_details
+import sim
 import system { FakeDisk }
 import unix
 import ./helpers { instrument, looking_for, play, sample, tray_json, urgent }
@@ -95,6 +96,111 @@ test "a night whose folder is renamed saves there, and not over the next night" 
     expect first.wait_for_exit(2m) == 0
     expect_saved(other_results())
     expect_saved(results_for(1), "earlier")
+  })
+}
+
+// Every file below the folder, with its contents.
+fn files_in(folder: Path) -> List<(Text, Text)> {
+  io
+    .walk(folder, _ => true)
+    .filter(entry => entry.stat.kind is :file)
+    .map(entry => (entry.name, io.read_text(folder.inside(entry.name) else panic("it's inside"))))
+    .sorted()
+}
+
+fn files_of(night: Results, strays: [(Text, Text)] = []) -> List<(Text, Text)> {
+  var files: List<(Text, Text)> = [
+    ("peaks.csv", night.peaks_csv),
+    ("scans.csv", night.scans_csv),
+    ("report.txt", night.report),
+  ]
+  if night.targets_csv is some(text) { files.push(("targets.csv", text)) }
+  for file in night.patterns { files.push(("patterns/{file.name}", file.contents)) }
+  files.extend(strays)
+  files.sorted()
+}
+
+type Fate = left | renamed | removed
+
+fn Fate.befall_folder(self) {
+  match self {
+    :left => {}
+    :renamed => io.rename("out", "earlier")
+    :removed => io.remove_tree("out")
+  }
+}
+
+test "a moved or removed folder, or a stray file, doesn't cost the night" with scenarios {
+  set_time_limit(120s)
+  fate = each(Fate.all)
+  strays: List<(Text, Text)> = each([], [("notes.txt", "mine")])
+  with_tool(() => {
+    first = start_command("tray --out out --speed 60")
+    wait(10s)
+    fate.befall_folder()
+    for (name, text) in strays { write_file("out/{name}", text) }
+    expect first.wait_for_exit(2m) == 0
+    if fate is :renamed {
+      expect files_in("earlier") == files_of(results_for(1))
+    } else {
+      expect files_in("out") == files_of(results_for(1), strays)
+    }
+  })
+}
+
+test "a night leaves the next one's folder alone, whether or not that has ended" with scenarios {
+  set_time_limit(120s)
+  fate = each(Fate.renamed, :removed)
+  has_ended = each(true, false)
+  with_tool(() => {
+    write_file("other", other_tray())
+    first = start_command("tray --out out --speed 60")
+    wait(10s)
+    fate.befall_folder()
+    second = start_command(if has_ended { "other --out out" } else { "other --out out --speed 1" })
+    expect first.wait_for_exit(2m) == if fate is :renamed { 0 } else { 3 }
+    expect files_in("out") == if has_ended { files_of(other_results()) } else { [] }
+    expect second.wait_for_exit(5m) == 0
+    expect files_in("out") == files_of(other_results())
+  })
+}
+
+test "a night doesn't save among results that were put in its folder" with scenarios {
+  set_time_limit(120s)
+  name = each("report.txt", "peaks.csv", "targets.csv", "scans.csv", "patterns/x-1.5406.csv")
+  with_tool(() => {
+    first = start_command("tray --out out --speed 60")
+    wait(10s)
+    write_file("out/{name}", "another night's")
+    expect first.wait_for_exit(2m) == 3
+    expect files_in("out") == [(name, "another night's")]
+  })
+}
+
+test "whenever its folder's name is taken, a night's results stay apart" with scenarios {
+  set_time_limit(120s)
+  fate = each(Fate.renamed, :removed)
+  operation = each(1..=100)
+  with_tool(() => {
+    write_file("other", other_tray())
+    io.make_folders("out")
+    (first, second) = sim.pause_at_file_operation(
+      operation,
+      1m,
+      () => run_command("tray --out out"),
+      _ => {
+        fate.befall_folder()
+        run_command("other --out out")
+      },
+    )
+
+    if operation == 100 { expect second is none }  // So no operation was left out.
+    if second is none { return }
+
+    expect second?.exit_code == 0 and files_in("out") == files_of(other_results())
+    if fate is :renamed and first.exit_code != 2 {
+      expect first.exit_code == 0 and files_in("earlier") == files_of(results_for(1))
+    }
   })
 }
 
