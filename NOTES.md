@@ -16,6 +16,7 @@ None.
 10. A real line as high as my limit, 0.5° or more from any other, is called absent on under 1 night in 100, on any background.
 11. No instrument starts on an ordinary sample when it could start on my urgent one, without breaking rule 4.
 12. More counting never loses a tall line that's 0.22° or more from any other.
+13. A night never overwrites or mixes with another night's results.
 
 ## Other rules
 Peaks
@@ -58,6 +59,9 @@ Faults
 - An aborted scan keeps the steps that it finished, and a survey carries on from there. If it has to move to another wavelength it starts again, and the unfinished pattern is saved separately. A sample's row in the report is about just one pattern, the one whose survey got furthest.
 - A jam costs a sample change. An instrument gives up on a sample after three jams in a row.
 - An instrument is out of service for the night after five scans in a row that were aborted before their first step ended. After one such scan, its steps are no longer than a survey's until it counts something.
+
+The results
+- Anything in the folder that's named patterns, peaks.csv, targets.csv, scans.csv or report.txt is taken for another night's results, whoever put it there.
 
 The tray
 - Wavelengths are the same only if their numbers are equal, so 1.5406 and 1.540598 aren't combined.

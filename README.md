@@ -36,6 +36,8 @@ The options are:
 
 Nothing is saved until the night ends or is stopped, so a kill, a crash or a power cut loses it.
 
+A night saves in the folder that it began with, even if that has been moved or renamed. If it has been removed, the night makes it again. But if another night is using the name by then, or has results in the folder, it saves nothing and exits with 3.
+
 It exits with 0 if the night ran, whether or not the requests were met, with 2 for a bad tray, option or folder, and with 3 if results couldn't be written.
 
 ## Urgent samples

@@ -169,10 +169,16 @@ test "a night doesn't save among results that were put in its folder" with scena
   set_time_limit(120s)
   name = each("report.txt", "peaks.csv", "targets.csv", "scans.csv", "patterns/x-1.5406.csv")
   with_tool(() => {
-    first = start_command("tray --out out --speed 60")
-    wait(10s)
-    write_file("out/{name}", "another night's")
-    expect first.wait_for_exit(2m) == 3
+    (result, _) = tasks.all(
+      () => run_command("tray --out out --speed 600"),
+      () => {
+        _ = tasks.sleep(3s)
+        write_file("out/{name}", "another night's")
+      },
+    )
+
+    stderr = "peaks: the results weren't saved, because another night has taken their folder\n"
+    expect result == CommandResult { exit_code: 3, stderr }
     expect files_in("out") == [(name, "another night's")]
   })
 }

@@ -1,5 +1,5 @@
 #!/bin/sh
-# Tests that the built program passes a night in real time, and saves it when it's told to stop.
+# Tests that the built program passes a night in real time, and saves it if it's stopped or moved.
 set -eu
 
 cat > tray.json <<'TRAY'
@@ -26,3 +26,14 @@ grep -q 'It was stopped early' report
 grep -q 'not met: stopped early' report
 cmp report stopped/report.txt
 [ -s stopped/patterns/hopeless-1.5406.csv ]
+
+# A night follows its folder on a real disk too, and leaves the old name to the next night.
+"$PROGRAM" tray.json --out night --speed 6000 > /dev/null &
+program=$!
+until [ -d night ]; do sleep 0.1; done
+sleep 1
+mv night earlier
+"$PROGRAM" tray.json --out night --seed 2 > report
+wait "$program"
+diff -r at-once earlier
+cmp report night/report.txt
