@@ -12,6 +12,7 @@ import ./tray { Tray }
 data Totals {
   bins: Map<Text, List<Bin>> = Map(),
   surveyed_at: Text? = none,
+  has_been_blank: Bool = false,
   looked_steps: Int = 0,
   weak: List<Peak> = [],
   clear: List<Peak> = [],
@@ -138,6 +139,7 @@ fn Replay.end(edit self, report: Report) {
     found = peaks.find(bins)
     totals.clear = found.filter(peak => peak.clarity >= goal)
     totals.weak = found.filter(peak => peak.clarity < goal).sorted_by(peak => peak.clarity)
+    if found.is_empty() { totals.has_been_blank = true }
     machine = @tray.instruments[job.instrument]
     totals.undecided = targets.judge(
       bins,
@@ -201,13 +203,21 @@ fn Totals.is_blank(self) -> Bool { @weak.is_empty() and @clear.is_empty() }
 fn Replay.is_due_a_second_look(self, instrument: Int, sample: Int) -> Bool {
   totals = @samples[sample]
   steps = @steps() - totals.looked_steps
-  (totals.is_blank() or totals.looked_steps > 0)
+  totals.has_been_blank
     and 0 < steps * @tray.survey_ms <= @ms_left(instrument, sample)
     and @second_lookers(sample).has(instrument)
 }
 
+// An ordinary sample doesn't wait for an instrument that's scanning an urgent one.
 fn Replay.awaits_second_look(self, sample: Int) -> Bool {
-  any instrument in 0..@tray.instruments.size { @is_due_a_second_look(instrument, sample) }
+  any instrument in 0..@tray.instruments.size {
+    @is_due_a_second_look(instrument, sample)
+      and (@is_urgent(sample) or not @is_scanning_urgent(instrument))
+  }
+}
+
+fn Replay.is_scanning_urgent(self, instrument: Int) -> Bool {
+  @running.any(order => order.job.instrument == instrument and @is_urgent(order.job.sample))
 }
 
 // The brightest of the instruments that can still load the sample at its pattern's wavelength, and

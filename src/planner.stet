@@ -91,9 +91,15 @@ spec fn Planner.could_look(self, instrument: Size, sample: Size) -> Bool {
   @night.is_free(instrument, sample) and @is_due_second_look(instrument, sample)
 }
 
-spec fn Planner.awaits_second_look(self, sample: Int) -> Bool {
+// Some instrument that's due to give the sample its second look isn't taken up by a sample that
+// outranks it.
+spec fn Planner.awaits_second_look(self, sample: Size) -> Bool {
   progress = @night.samples.get(sample) else return false
-  any instrument in progress.loaders { @is_due_second_look(instrument, sample) }
+  any instrument in progress.loaders {
+    @is_due_second_look(instrument, sample)
+      and not (@night.stations[instrument].running is some(order)
+        and @outranks(order.job.sample, sample))
+  }
 }
 
 // This instrument could give the sample's first need a millisecond at each step before morning.

@@ -277,6 +277,32 @@ test "an urgent rescan goes ahead of an ordinary second look" {
     == [look(1, 0)]
 }
 
+test "a sample that's rescanned meanwhile is still owed its second look, even if that shows a peak" {
+  instruments = [
+    instrument("dim", more: `, "change_seconds": 1`),
+    instrument("bright", more: `, "brightness": 200, "holders": ["flat", "tube"]`),
+  ]
+  samples = [
+    faint("blank", 50, at_steps([(100, 100)])),
+    faint("weak", 50, urgent + `, "holder": "tube"`),
+  ]
+  var planner = Planner.new(tray_of(600, instruments, samples))
+  _ = planner.start_jobs()
+  expect planner.end(0, :complete(counts_with(601, 100))).is_empty()
+  [first, second] =
+    planner.end(1, :complete(counts_with(601, 200, height: 20))) else panic("two jobs")
+  expect (first.sample, second.sample, second.purpose) == (1, 0, :rescan)
+
+  // The rescan shows a weak peak at the target, which gets another while the wait lasts.
+  ms = second.sweep.dwell_ms
+  with_peak = List.filled_by(39, at => Size(if 16 <= at <= 22 { ms + ms / 5 } else { ms }))
+  [third] = planner.end(0, :complete(with_peak)) else panic("one job")
+  expect third.purpose is :rescan and planner.night.clarities(0)[0] >= 5.0
+  expect planner.end(1, :complete(counts_with(first.sweep.steps, 2 * first.sweep.dwell_ms)))
+    .is_empty()
+  expect planner.end(0, :aborted([])) == [look(1, 0)]
+}
+
 test "an urgent sample waits for an ordinary scan that's under way" {
   instruments = [
     instrument("dim", more: `, "change_seconds": 1`),

@@ -291,6 +291,20 @@ test "a night keeps the rules when blank samples have targets and are owed secon
   expect lab.run(tray, 0).ended == nights[0].ended
 }
 
+test "a night keeps the rules when urgent samples hold up the second looks" {
+  set_time_limit(120s)
+  brightest: List<InstrumentKind> = each([:bright], [:bright, :bright_flaky])
+  plain = tray_with(
+    brightest + [InstrumentKind.dim, :dim],
+    [each(SampleKind.hopeless, :crowded), :in_tube, :searched_blank, :searched, :searched_blank],
+    20,
+    Survey { from: 20, to: 22 },
+  )
+  tray = with_urgent(plain, each(0b00001, 0b00011, 0b00111))
+  for seed in 0..4 { check_night(play(tray, seed)) }
+  expect lab.run(tray, 0).ended == play(tray, 0).ended
+}
+
 test "a night over the widest range of angles keeps the rules" {
   set_time_limit(120s)
   night = play(tray_with([:bright, :flaky], [:hopeless, :in_tube], 20, Survey {
