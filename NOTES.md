@@ -46,14 +46,14 @@ Sharing the night
 - Samples that the fewest instruments can load are surveyed first. A survey that couldn't finish by morning isn't begun.
 - Rescans go to the request that can be finished soonest, counting the sample change. Within a sample, undecided targets go first, by least ceiling ÷ limit and then in the tray's order, and then the weakest peak.
 - A rescan covers one peak or target and the background beside it, and counts for at most 10 minutes, and 16 s at each step. If other lines lie between them, the peak and its background are rescanned separately, the least counted first. A sample may move between instruments of the wavelength that it was surveyed at.
-- An instrument is never idle while it could do a survey that fits, or, once the surveys are over, a second look that fits, or a rescan of a free sample's next target or peak, unless that sample is waiting to finish its second look. The night ends early if there's none of those.
+- An instrument is never idle while it could do a survey that fits, or, once the surveys are over, a second look that fits, or a rescan of a free sample's next target or peak, unless that sample is waiting for its second look, as below. The night ends early if there's none of those.
 
 Second looks
 - A sample also becomes blank, and can be owed one, when rescans dismiss its last hint.
 - Only the instruments that counted some of the judged pattern's survey are compared. One that counted nothing, or had another wavelength, isn't.
 - If the brightest instrument is busy, the sample waits for it. If it has no time, a dimmer one doesn't stand in. The next brightest only takes over if the brightest can no longer load the sample. Of equally bright ones that are idle, the quickest is taken.
 - The rest of an aborted one takes its turn in the tray's order.
-- While a second look that's owed could still finish by morning, no instrument rescans that sample, even for a target.
+- While a second look that's owed could still finish by morning, no instrument rescans that sample, even for a target, unless it's an ordinary one and every instrument that could give the look in time is scanning an urgent sample. It's then still owed the look, even if those rescans show a peak.
 
 Faults
 - An aborted scan keeps the steps that it finished, and a survey carries on from there. If it has to move to another wavelength it starts again, and the unfinished pattern is saved separately. A sample's row in the report is about just one pattern, the one whose survey got furthest.

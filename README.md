@@ -84,6 +84,7 @@ A real line as high as the limit, 0.5° or more from any other, is called absent
 A survey goes to whichever instrument is quickest, however dim. So a sample whose pattern shows no peak and no hint is owed a second look, if an instrument that can load it at that wavelength is brighter than one that counted any of its survey.
 - It covers the whole range at `survey_ms` a step, on the brightest such instrument. That instrument does it before any rescan, taking samples in the tray's order, except that an urgent sample's second look or rescan goes ahead of an ordinary sample's.
 - It waits until every loadable sample is surveyed, and isn't begun unless it can finish by morning.
+- The sample gets no rescan while it waits. But while every instrument that could give an ordinary sample its look is scanning an urgent one, other instruments rescan it as usual, and it's still owed the look.
 - A sample gets one at most. An aborted one carries on where it stopped, whatever it has shown, while there's time and such an instrument.
 - It's added to the same pattern, and counts in the report's `scans` and `counting`. What it shows is rescanned and judged as usual.
 
@@ -151,7 +152,7 @@ Proved of the night in memory, for any tray and whatever the instruments report:
 - **No double booking.** In the whole log, a scan had ended before the next one that needed its instrument or its sample began. Each is reported at most once, and ends by morning.
 - **No refused job.** Choosing and starting scans always ends and never crashes, and no scan that's chosen breaks these rules.
 - **No idle instrument.** Once scans have been given out, no idle instrument could start on a waiting sample. It could start if it has time before morning for that sample's survey or, once the surveys are over, for its second look or next rescan. There are two exceptions:
-  - A sample that's owed a second look gets no rescan while the night has room for that look, however busy the brightest instrument is. So other instruments can stand idle for hours, even if the look never happens.
+  - A sample that's owed a second look gets no rescan while the night has room for that look, unless it's ordinary and every instrument that could give the look is scanning an urgent sample. So other instruments can stand idle while the brightest works through second looks, or through urgent samples if this one is urgent too.
   - Ordinary samples can be held back for an urgent scan that ends in the same millisecond.
 - **Urgent samples first.** No instrument starts on an ordinary sample while it, or another idle one, could start on an urgent sample, as above. That doesn't put an urgent sample's extra time ahead of anyone's survey. Nor does it keep the brightest instrument for an urgent sample that's being scanned on a dimmer one.
 - **Second looks.** One is only given to a sample that's owed it, on the brightest instrument that qualifies. It counts each step for `survey_ms`, and carries on from where it was aborted, so a sample gets one at most. Second looks that could start go before rescans, in the tray's order, but an urgent sample's scan doesn't wait for an ordinary sample's.

@@ -10,10 +10,14 @@ import ./tray { Dwell, Instrument, Tray }
 
 type Priority = urgent | ordinary
 
-// `sample_needs` has each sample's needs as of its latest scan. `is_blank` says whether its
-// surveyed pattern then showed no peak and no hint.
-pub type Planner { pub readonly night: Night, sample_needs: List<List<Need>>, is_blank: List<Bool> }
-  claim @sample_needs.size == @night.samples.size and @is_blank.size == @night.samples.size
+// `sample_needs` has each sample's needs as of its latest scan. `was_blank` says whether its
+// surveyed pattern has ever shown no peak and no hint.
+pub type Planner {
+  pub readonly night: Night,
+  sample_needs: List<List<Need>>,
+  was_blank: List<Bool>,
+}
+  claim @sample_needs.size == @night.samples.size and @was_blank.size == @night.samples.size
   claim every at, sample in @night.samples {
     every need in @sample_needs[at] {
       sample.surveyed_at is not none
@@ -39,11 +43,18 @@ pub type Planner { pub readonly night: Night, sample_needs: List<List<Need>>, is
       )
     }
   }
+  // A sample that's blank now is marked so, and none is marked before its survey is complete.
   claim every at, sample in @night.samples {
-    if sample.surveyed_at is some(position) {
-      @is_blank[at] == peaks.find(sample.patterns[position].bins).is_empty()
+    if sample.surveyed_at is none or shows_nothing(sample) {
+      @was_blank[at] == shows_nothing(sample)
     }
   }
+
+spec fn shows_nothing(progress: Progress) -> Bool {
+  position = progress.surveyed_at else return false
+  pattern = progress.patterns.get(position) else return false
+  peaks.find(pattern.bins).is_empty()
+}
 
 // What's left of this sample's survey could start on this instrument now, and end by morning.
 spec fn Planner.could_survey(self, instrument: Size, sample: Size) -> Bool {
@@ -55,17 +66,17 @@ spec fn Planner.could_survey(self, instrument: Size, sample: Size) -> Bool {
     and steps * @night.tray.survey_ms <= @night.ms_left(instrument, sample)
 }
 
-// The sample is blank and has had no second look, or has had part of one. This is the brightest of
+// The sample has been blank, and hasn't had the whole of a second look. This is the brightest of
 // its loaders at its wavelength, and is brighter than one that counted some of its survey.
 spec fn is_owed_second_look(
   progress: Progress,
-  is_blank: Bool,
+  was_blank: Bool,
   machines: [Instrument],
   instrument: Int,
 ) -> Bool {
   pattern = progress.surveyed() else return false
   machine = machines.get(instrument) else return false
-  (is_blank or progress.looked_steps > 0)
+  was_blank
     and progress.looked_steps < progress.steps
     and progress.loaders.has(instrument)
     and machine.wavelength == pattern.wavelength
@@ -82,7 +93,7 @@ spec fn is_owed_second_look(
 // This instrument owes the sample a second look, which would end by morning if it started now.
 spec fn Planner.is_due_second_look(self, instrument: Int, sample: Int) -> Bool {
   progress = @night.samples.get(sample) else return false
-  is_owed_second_look(progress, @is_blank[sample], @night.tray.instruments, instrument)
+  is_owed_second_look(progress, @was_blank[sample], @night.tray.instruments, instrument)
     and (progress.steps - progress.looked_steps) * @night.tray.survey_ms
       <= @night.ms_left(instrument, sample)
 }
@@ -152,8 +163,8 @@ spec fn is_fair_trial(job: Job, log: [Report], tray: Tray) -> Bool {
 
 pub fn Planner.new(take tray: Tray) -> Planner {
   sample_needs = List.filled(tray.samples.size, List<Need>())
-  is_blank = List.filled(tray.samples.size, false)
-  Planner { night: Night.new(tray), sample_needs, is_blank }
+  was_blank = List.filled(tray.samples.size, false)
+  Planner { night: Night.new(tray), sample_needs, was_blank }
 }
 
 // Gives work to every idle instrument that can do something useful. `urgent_only` holds back the
@@ -174,6 +185,7 @@ pub fn Planner.start_jobs(edit self, urgent_only: Bool = false) -> List<Order> {
 
   claim @night.started == old @night.started + result
   claim @night.ended == old @night.ended and @night.now == old @night.now
+  claim @was_blank == old @was_blank
   claim every order in result { is_needed(order.job, @sample_needs) }
   claim every order in result {
     job = order.job
@@ -181,7 +193,7 @@ pub fn Planner.start_jobs(edit self, urgent_only: Bool = false) -> List<Order> {
       or job.sample < @night.samples.size
         and is_owed_second_look(
           @night.samples[job.sample],
-          @is_blank[job.sample],
+          @was_blank[job.sample],
           @night.tray.instruments,
           job.instrument,
         )
@@ -216,6 +228,12 @@ pub fn Planner.start_jobs(edit self, urgent_only: Bool = false) -> List<Order> {
 pub fn Planner.finish(edit self, take report: Report) {
   claim @night.ended == old @night.ended + [report] and @night.started == old @night.started
 
+  // Only a blank pattern makes a second look owed, and nothing that's counted later cancels it.
+  claim every at, before in old @was_blank {
+    @was_blank[at]
+      == (before or at == report.order.job.sample and shows_nothing(@night.samples[at]))
+  }
+
   sample = report.order.job.sample
   @night.finish(report) catch _ {
     panic("an instrument reports each order once, as it was given")
@@ -227,7 +245,7 @@ pub fn Planner.finish(edit self, take report: Report) {
   findings =
     targets.judge(pattern.bins, pattern.wavelength, found, @night.tray.angles, request.targets)
   @sample_needs[sample] = needs.estimate(pattern.bins, found, findings, request.clarity)
-  @is_blank[sample] = found.is_empty()
+  if found.is_empty() { @was_blank[sample] = true }
 }
 
 // Urgent samples have first pick of the idle instruments.
@@ -426,19 +444,26 @@ fn Planner.wants(self, sample: Size, purpose: Purpose) -> Bool {
 
 fn Planner.wants_second_look(self, sample: Size) -> Bool {
   progress = @night.samples[sample]
-  (@is_blank[sample] or progress.looked_steps > 0) and progress.looked_steps < progress.steps
+  @was_blank[sample] and progress.looked_steps < progress.steps
 }
 
 // A blank sample may have targets, and an aborted second look may have shown a peak. The sample
 // isn't rescanned while the look could still finish, or other instruments could keep it busy all
-// night.
+// night. But an ordinary sample doesn't wait for an urgent one, which may never be done.
 fn Planner.is_kept_for_second_look(self, sample: Size) -> Bool {
   proved require sample < @night.samples.size
   claim never panics
   claim result == @awaits_second_look(sample)
 
   @wants_second_look(sample)
-    and @night.samples[sample].loaders.any(instrument => @suits_second_look(instrument, sample))
+    and @night.samples[sample].loaders.any(
+      instrument => @suits_second_look(instrument, sample)
+        and not (@has_priority(sample, :ordinary) and @is_scanning_urgent(instrument))
+    )
+}
+
+fn Planner.is_scanning_urgent(self, instrument: Size) -> Bool {
+  @night.stations[instrument].running is some(order) and @has_priority(order.job.sample, :urgent)
 }
 
 fn Planner.has_priority(self, sample: Size, priority: Priority) -> Bool {
