@@ -1,4 +1,4 @@
-import ./helpers { instrument, looking_for, play, sample, spacing_for, tray_of, urgent }
+import ./helpers { Survey, instrument, looking_for, play, sample, spacing_for, tray_of, urgent }
 import ./orders { Outcome }
 
 // Its peak has a clarity of about 10 after the survey, and is at step 332 for 1.5406 Å.
@@ -321,4 +321,45 @@ test "an urgent sample waits for an ordinary scan that's under way" {
   expect planner.end(rescan.instrument, only_background(rescan)).is_empty()
   expect planner.end(2, :aborted(counts_with(300, 200))) == [look(2, 1)]
   expect planner.end(2, :complete(counts_with(601, 200))) == [look(2, 0, 300)]
+}
+
+// The average time that a demanding request takes.
+fn mean_ms(instruments: [Text]) -> Int {
+  tray = tray_of(600, instruments, [faint("s", 150)], Survey { from: 24, to: 28, ms: 1000 })
+  List.filled_by(5, seed => play(tray, seed).now).sum() / 5
+}
+
+// This goes by the clock, and not by the planner's estimates. The survey is chosen for its own
+// speed, so the sample may need one more change than it would on the better instrument alone.
+test "two instruments take little longer than the better one alone, whichever aborts" {
+  set_time_limit(120s)
+  (aborts, brightness) = (each(5, 60, 200, 600, 2000), each(50, 100, 200, 1000))
+  faulty =
+    instrument("faulty", more: ", \"aborts_per_hour\": {aborts}, \"brightness\": {brightness}")
+  sound = instrument("sound")
+  limit = min(mean_ms([faulty]), mean_ms([sound])) * 11 / 10 + 120_000
+  expect mean_ms([faulty, sound]) <= limit and mean_ms([sound, faulty]) <= limit
+}
+
+test "a survey begins on a faulty instrument if nothing better is free, and moves if that's quicker" {
+  (steps_done, next_instrument) = each((10, 1), (590, 0))
+  instruments = [instrument("faulty", more: `, "aborts_per_hour": 2000`), instrument("sound")]
+  var planner = Planner.new(tray_of(600, instruments, [faint("a", 5), faint("b", 5)]))
+  expect planner.start_jobs().map(order => (order.job.instrument, order.job.sample))
+    == [(1, 0), (0, 1)]
+  expect planner.end(1, :complete(counts_with(601, 100))).is_empty()
+  [rest] = planner.end(0, :aborted(counts_with(steps_done, 100))) else panic("one job")
+  expect (rest.instrument, rest.sweep.first_step) == (next_instrument, steps_done)
+}
+
+test "a second look goes to the brightest, and only then to the soundest" {
+  (brightness, looker) = each((200, 2), (201, 1))
+  instruments = [
+    instrument("dim", more: `, "change_seconds": 1`),
+    instrument("faulty", more: ", \"aborts_per_hour\": 600, \"brightness\": {brightness}"),
+    instrument("sound", more: `, "brightness": 200`),
+  ]
+  var planner = Planner.new(tray_of(600, instruments, [faint("s", 50)]))
+  _ = planner.start_jobs()
+  expect planner.end(0, :complete(counts_with(601, 100))) == [look(looker, 0)]
 }
