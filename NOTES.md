@@ -43,8 +43,9 @@ Sharing the night
 - Urgent samples have first pick of the idle instruments, even at the cost of a sample change, and ordinary ones share those that are left. Every order of samples that's given below holds among the urgent ones, and among the ordinary ones.
 - Scans that end in the same millisecond are taken in one at a time, in the instruments' order. But no ordinary sample starts until the urgent ones among them are in.
 - An urgent rescan goes ahead of an ordinary sample's second look, which may then have no time.
-- Samples that the fewest instruments can load are surveyed first. A survey that couldn't finish by morning isn't begun.
-- Rescans go to the request that can be finished soonest, counting the sample change. Within a sample, undecided targets go first, by least ceiling ÷ limit and then in the tray's order, and then the weakest peak.
+- A survey that was aborted goes first, and then samples that the fewest instruments can load. Each takes the quickest free instrument, even if that moves it. A survey that couldn't finish by morning without aborts isn't begun.
+- "Quickest" and "soonest" count any sample change, and the time that the instrument's `aborts_per_hour` can be expected to cost in unfinished steps and extra setups.
+- Rescans go to the request that can be finished soonest. Within a sample, undecided targets go first, by least ceiling ÷ limit and then in the tray's order, and then the weakest peak.
 - A rescan covers one peak or target and the background beside it, and counts for at most 10 minutes, and 16 s at each step. If other lines lie between them, the peak and its background are rescanned separately, the least counted first. A sample may move between instruments of the wavelength that it was surveyed at.
 - An instrument is never idle while it could do a survey that fits, or, once the surveys are over, a second look that fits, or a rescan of a free sample's next target or peak, unless that sample is waiting for its second look, as below. The night ends early if there's none of those.
 

@@ -80,6 +80,9 @@ A real line as high as the limit, 0.5° or more from any other, is called absent
 - **Other shapes.** It takes lines to be 0.08° wide, and the background to be smooth, as they are in the simulator. A broader line or a sharp hump would mislead it.
 - **A line that the peak finder can't see,** because it's under about 1/5,000 of a background that curves, isn't called absent. It stays undecided, and takes whatever time is left.
 
+## Faulty instruments
+In choosing the quickest free instrument, the time that its `aborts_per_hour` can be expected to cost is counted, as a sample change is. A sample moves if that's quicker, even partway through an aborted survey. A faulty instrument still works when nothing better is free, and a second look still goes to the brightest.
+
 ## Second looks
 A survey goes to whichever instrument is quickest, however dim. So a sample whose pattern shows no peak and no hint is owed a second look, if an instrument that can load it at that wavelength is brighter than one that counted any of its survey.
 - It covers the whole range at `survey_ms` a step, on the brightest such instrument. That instrument does it before any rescan, taking samples in the tray's order, except that an urgent sample's second look or rescan goes ahead of an ordinary sample's.

@@ -135,6 +135,13 @@ fn level_for(evidence: Evidence, goal: F64) -> F64 {
 
 pub fn Need.counting_ms(self, brightness: Brightness) -> F64 { @shortfall / F64(brightness) }
 
+pub fn Need.steps(self) -> Int { @last_step - @first_step + 1 }
+
+// Roughly how long its rescans will count at each step.
+pub fn Need.dwell_ms(self, brightness: Brightness) -> F64 {
+  min(min(@counting_ms(brightness), F64(max_rescan_ms)) / F64(@steps()), F64(longest_dwell_ms))
+}
+
 // Returns the next rescan toward this need, or none if there's too little time left for one.
 pub fn Need.sweep(
   self,

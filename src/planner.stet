@@ -1,4 +1,5 @@
 // Decides what each idle instrument does next. It only proposes jobs, and the Night checks them.
+import ./aborts
 import ./faults
 import ./needs { Need }
 import ./night { Night }
@@ -292,7 +293,8 @@ fn Planner.next_job_among(self, priority: Priority) -> Job? {
 }
 
 // Samples that are already in place come first, then those that the fewest instruments can load,
-// and then whichever is quickest. A survey that can't finish by morning isn't begun.
+// and then whichever is quickest, even if that moves it. A survey that can't finish by morning
+// isn't begun.
 fn Planner.best_survey(self, priority: Priority) -> Job? {
   claim never panics
   claim if result is some(job) { @night.allows(job) and job.purpose is :survey }
@@ -304,7 +306,7 @@ fn Planner.best_survey(self, priority: Priority) -> Job? {
   }
 
   tray = @night.tray
-  var best: (Job, (Bool, Int, Int))? = none
+  var best: (Job, (Bool, Int, F64))? = none
   pairs = @free_pairs(:survey, priority)
   for at, (instrument, sample) in pairs {
     invariant if best is none {
@@ -314,10 +316,11 @@ fn Planner.best_survey(self, priority: Priority) -> Job? {
     progress = @night.samples[sample]
     first_step = progress.first_uncounted(tray.instruments[instrument].wavelength)
     sweep = Sweep { first_step, steps: progress.steps - first_step, dwell_ms: tray.survey_ms }
-    spare_ms = @available_ms(instrument, sample) - sweep.steps * sweep.dwell_ms
-    if spare_ms < 0 { continue }
+    if sweep.steps * sweep.dwell_ms > @available_ms(instrument, sample) { continue }
 
-    rank = (@night.needs_change(instrument, sample), Int(progress.loaders.size), -spare_ms)
+    is_in_place =
+      @night.stations.any(station => station.holding == sample and station.is_in_service())
+    rank = (not is_in_place, Int(progress.loaders.size), @ms_to_sweep(instrument, sample, sweep))
     if best is some((_, best_rank)) and best_rank <= rank { continue }
     best = (Job { instrument, sample, purpose: :survey, sweep }, rank)
   }
@@ -340,7 +343,7 @@ fn Planner.next_second_look(self, priority: Priority) -> Job? {
     }
   }
 
-  var best: (Job, (Int, Int))? = none
+  var best: (Job, (Int, F64))? = none
   pairs = @free_pairs(:second_look, priority)
   for at, (instrument, sample) in pairs {
     invariant if best is some((job, rank)) {
@@ -356,9 +359,9 @@ fn Planner.next_second_look(self, priority: Priority) -> Job? {
 
     if not @suits_second_look(instrument, sample) { continue }
 
-    rank = (Int(sample), -@available_ms(instrument, sample))
-    if best is some((_, best_rank)) and best_rank <= rank { continue }
     sweep = @night.rest_of_second_look(sample)
+    rank = (Int(sample), @ms_to_sweep(instrument, sample, sweep))
+    if best is some((_, best_rank)) and best_rank <= rank { continue }
     best = (Job { instrument, sample, purpose: :second_look, sweep }, rank)
   }
 
@@ -522,6 +525,17 @@ fn Planner.available_ms(self, instrument: Size, sample: Size) -> Int {
     - orders.overhead_ms(@night.tray.instruments[instrument], needs_change)
 }
 
+// Estimates how long this instrument would take to count the whole of a survey or a second look.
+fn Planner.ms_to_sweep(self, position: Size, sample: Size, sweep: Sweep) -> F64 {
+  proved require position < @night.stations.size
+  claim never panics
+
+  instrument = @night.tray.instruments[position]
+  delay = aborts.delay_per_ms(instrument, sweep.steps, F64(sweep.dwell_ms), @night.tray.survey_ms)
+  F64(orders.overhead_ms(instrument, @night.needs_change(position, sample)))
+    + F64(sweep.steps) * F64(sweep.dwell_ms) * (1.0 + delay)
+}
+
 // Estimates how long this instrument would take to decide this sample's targets and clear its
 // peaks.
 fn Planner.ms_to_finish(self, position: Size, sample: Size) -> F64 {
@@ -529,8 +543,10 @@ fn Planner.ms_to_finish(self, position: Size, sample: Size) -> F64 {
   var total = 0.0
   for at, need in @sample_needs[sample] {
     needs_change = at == 0 and @night.needs_change(position, sample)
+    dwell_ms = need.dwell_ms(instrument.brightness)
+    delay = aborts.delay_per_ms(instrument, need.steps(), dwell_ms, @night.tray.survey_ms)
     total += F64(orders.overhead_ms(instrument, needs_change))
-      + need.counting_ms(instrument.brightness)
+      + need.counting_ms(instrument.brightness) * (1.0 + delay)
   }
 
   total

@@ -66,7 +66,10 @@ test "a sample that always jams is tried three times on each instrument, and hol
 
 test "a survey on an instrument that breaks down starts again at another wavelength" {
   flaky = instrument("cu", more: `, "aborts_per_hour": 36000, "change_seconds": 1`)
-  tray = tray_of(60, [flaky, instrument("co", "1.789")], [faint("s", 30)])
+
+  // The other is so slow to load that the survey stays where it is until the breakdown.
+  slow = instrument("co", "1.789", `, "change_seconds": 7000`)
+  tray = tray_of(600, [flaky, slow], [faint("s", 30)])
   nights = List.filled_by(10, seed => play(tray, seed))
   for night in nights {
     expect not night.stations[0].is_in_service()
@@ -323,10 +326,16 @@ test "an urgent sample waits for an ordinary scan that's under way" {
   expect planner.end(2, :complete(counts_with(601, 200))) == [look(2, 0, 300)]
 }
 
-// The average time that a demanding request takes.
+// The average time that a demanding request takes. If a breakdown leaves it unmet, that's all
+// night.
 fn mean_ms(instruments: [Text]) -> Int {
   tray = tray_of(600, instruments, [faint("s", 150)], Survey { from: 24, to: 28, ms: 1000 })
-  List.filled_by(5, seed => play(tray, seed).now).sum() / 5
+  times = List.filled_by(5, seed => {
+    night = play(tray, seed)
+    if night.stations.any(station => station.is_in_service()) { night.now } else { tray.morning() }
+  })
+
+  times.sum() / 5
 }
 
 // This goes by the clock, and not by the planner's estimates. The survey is chosen for its own

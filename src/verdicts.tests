@@ -83,7 +83,8 @@ test "over many nights, faint peaks are found, and noise is never called a peak"
 test "a faint peak is found as often if a dim instrument began the survey" {
   set_time_limit(120s)
   dim = instrument("dim", more: `, "brightness": 4, "aborts_per_hour": 40000, "change_seconds": 1`)
-  tray = tray_of(600, [dim, instrument("cu")], [sample("s", 12, [(3.0, 5000.0), (3.343, 140.0)])])
+  slow = instrument("cu", more: `, "change_seconds": 7000`)  // Or it would be the quicker one.
+  tray = tray_of(600, [dim, slow], [sample("s", 12, [(3.0, 5000.0), (3.343, 140.0)])])
   nights = List.filled_by(100, seed => play(tray, seed))
   expect nights.count(night => night.samples[0].patterns[0].bins[0].exposure == 400) > 70
   expect nights.count(night => night.assessment(0).found.size == 2) >= 95

@@ -243,14 +243,14 @@ test "if every sample is urgent, the night is the same as if none were" (
 // Few drawn nights have a survey that starts again at another wavelength.
 test "a night keeps the rules when an instrument breaks down partway through a survey" {
   (minutes, patterns) = each((4, 1), (20, 2))
-  tray = tray_with([:broken, :copper], [:faint, :strong], minutes, Survey {})
+  tray = tray_with([:broken, :copper], [:strong, :faint], minutes, Survey {})
   nights = List.filled_by(10, seed => play(tray, seed))
   for night in nights {
     check_night(night)
     check_report(night)
   }
 
-  expect nights.any(night => night.samples[0].patterns.size == patterns)
+  expect nights.any(night => night.samples[1].patterns.size == patterns)
 }
 
 // Few drawn nights have blank samples, a dim instrument and a brighter one.
