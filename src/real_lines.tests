@@ -188,3 +188,17 @@ test "a faint line under 0.15° from an end leaves no more hints than noise does
   set_time_limit(120s)
   expect surveys_with_end_hint(each(20.149, 20.851), each(0.0, 100.0, 150.0, 200.0, 400.0)) <= 25
 }
+
+// A target's rescans end on the tail, and the steps beyond them may have counted nothing at all.
+test "the tail of a very tall line isn't listed, however unevenly it was counted" {
+  set_time_limit(120s)
+  var rng = random.new(5)
+  for seed in 0..400 {
+    angle = 21.0 + 0.02 * rng.float()
+    more = looking_for([(spacing_for(angle - 0.3 - 0.25 * rng.float(), 1.5406), 5)])
+    lines: List<(F64, F64)> = [(angle, 1e4 + 9e5 * rng.float())]
+    tray =
+      Request { lines, background: 0.0, clarity: 5, more }.tray(Survey { from: 20, to: 22, ms: 1 })
+    expect listed_by_morning(play(tray, seed)).all(other => (other - angle).abs() < 0.06)
+  }
+}
