@@ -25,7 +25,7 @@ Peaks
 - If a side has no background left, or it stands clearly above the lowest step that's 4 to 7 from the peak, that step is used instead. If one side is clearly higher than the background could rise from the other, the other is used for both, with that rise.
 - A hint is counted until it's a peak, or falls below 2.5, or is so low that the exposure of the survey and any second look at its angles would have given it less than 1.25. A request with an open hint isn't met.
 - A sample that shows no peak and no hint gets no more time, except for a second look and for undecided targets. If it stays blank and has no targets, its request isn't met.
-- A line is placed by each step's own rate, however long that step was counted: where its 7 steps are highest above the background, or at its crest. Of two that are placed under 0.2° apart, a peak is kept before a hint, and then the taller.
+- A line is placed by each step's own rate, however long that step was counted: where its 7 steps are highest above the background, or at its crest. Of two that are placed under 0.2° apart, or whose angles are within 0.19°, a peak is kept before a hint, and then the taller.
 - No peak is looked for within 0.2° of either end of the range, and a higher crest there rules out any that's under 0.2° from it. Simulated peaks are all 0.08° wide.
 
 Targets

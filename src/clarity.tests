@@ -11,7 +11,14 @@ import ./verdicts
 
 // `tops` are the heights of tops a step below, at `step` and a step above, each step counting
 // alike.
-data Bump { step: Int, height: F64, tops: List<F64>, clarity: F64, clarity_in_survey: F64 }
+data Bump {
+  step: Int,
+  height: F64,
+  tops: List<F64>,
+  middle: F64,
+  clarity: F64,
+  clarity_in_survey: F64,
+}
 
 fn rate_at(bins: [Bin], step: Int) -> F64 { F64(bins[step].counts) / F64(bins[step].exposure) }
 
@@ -71,11 +78,13 @@ fn bump_at(
     [-3, -2, -1, 0, 1, 2, 3].sum(offset => rate_at(bins, middle + offset)) / 7.0 - under
   })
 
+  mass = parts[1].map(step => max(rate_at(bins, step) - min(rates[0], rates[2]), 0.0))
   in_survey = parts.map(part => F64(part.sum(step => surveyed[step])))
   Bump {
     step: center,
     height,
     tops,
+    middle: List.filled_by(7, at => mass[at] * F64(parts[1][at])).sum() / mass.sum(),
     clarity: height / standard_error(weights, rates, exposures, is_one_sided),
     clarity_in_survey: height / standard_error(weights, rates, in_survey, is_one_sided),
   }
@@ -142,7 +151,11 @@ fn plain_find(bins: [Bin], surveyed: [Int]) -> List<Bump> {
         continue
       }
 
-      if kept.all(other => (other.step - bump.step).abs() >= 10) { kept.push(bump) }
+      if kept.all(
+        other => (other.step - bump.step).abs() >= 10 and (other.middle - bump.middle).abs() > 9.5
+      ) {
+        kept.push(bump)
+      }
     }
 
     next = List.filled_by(

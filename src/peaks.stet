@@ -314,6 +314,13 @@ fn Peak.is_beside_end_line(self, bins: [Bin]) -> Bool {
   }
 }
 
+// A tall line's tail can seem to have a summit where the next step was hardly counted. But its
+// center of mass is then nearer to the line.
+fn Peak.is_apart_from(self, other: Peak, bins: [Bin]) -> Bool {
+  (@step - other.step).abs() > body_reach
+    and (@center(bins) - other.center(bins)).abs() > F64(body_reach) + 0.5
+}
+
 // Keeps one hint for each line, and the tallest of lines that are too close together. Clarity can't
 // settle either, since it's greatest wherever the counting was longest.
 fn separate_summits(bins: [Bin], hints: [Peak]) -> List<Peak> {
@@ -329,7 +336,7 @@ fn separate_summits(bins: [Bin], hints: [Peak]) -> List<Peak> {
   var kept = List<Peak>()
   ranked = summits.sorted_by(peak => (not peak.is_certain(), -peak.height_at(bins, peak.step)))
   for summit in ranked {
-    if kept.all(other => (other.step - summit.step).abs() > body_reach) { kept.push(summit) }
+    if kept.all(other => summit.is_apart_from(other, bins)) { kept.push(summit) }
   }
 
   kept.sorted_by(peak => peak.step)

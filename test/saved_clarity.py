@@ -27,7 +27,7 @@ def has_crest(counts, exposure, step):
     return crest(counts, exposure, step) >= max(crest(counts, exposure, step - 1), crest(counts, exposure, step + 1))
 
 
-# Returns the clarity at `center`, and the heights of tops there and a step to either side.
+# Returns the clarity at `center`, the heights of tops there and a step to either side, and the center of mass.
 def measure(counts, exposure, background, raised, center, surveyed=None):
     def flank(nearest_first, foot):
         low = list(islice((step for step in nearest_first if step not in raised), 12))
@@ -51,16 +51,18 @@ def measure(counts, exposure, background, raised, center, surveyed=None):
     weights = [(top - right) / (right - left), 1, (left - top) / (right - left)]
     height = sum(weight * rate for weight, rate in zip(weights, rates))
     if height <= 0:
-        return 0, None
+        return 0, None, None
     tops = {
         step: average(counts, exposure, step, [1] * 7) - (rates[0] + (step - left) / (right - left) * (rates[2] - rates[0]))
         for step in (center - 1, center, center + 1)
     }
+    mass = {step: max(counts[step] / exposure[step] - min(rates[0], rates[2]), 0) for step in parts[1]}
+    middle = sum(step * value for step, value in mass.items()) / sum(mass.values())
     if surveyed:
         exposures = [sum(surveyed[step] for step in part) for part in parts]
     overall = sum(rate * total for rate, total in zip(rates, exposures)) / sum(exposures)
     errors = [weight * math.sqrt(max(rate, overall) / total) for weight, rate, total in zip(weights, rates, exposures)]
-    return height / (math.hypot(errors[1], errors[0] + errors[2]) if too_high else math.hypot(*errors)), tops
+    return height / (math.hypot(errors[1], errors[0] + errors[2]) if too_high else math.hypot(*errors)), tops, middle
 
 
 def is_above(counts, exposure, steps, others, rise=1):
@@ -80,14 +82,15 @@ def find(counts, exposure, surveyed):
     end_crests = [step for distance in range(3, 10) for step in (distance, len(counts) - 1 - distance) if has_crest(counts, exposure, step)]
     while True:
         measured = {step: measure(counts, exposure, background, raised, step) for step in range(10, len(counts) - 10)}
-        at = {step: value for step, (value, _) in measured.items() if value >= 2.5}
+        at = {step: value for step, (value, _, _) in measured.items() if value >= 2.5}
         tops = {step: measured[step][1] for step in at}
         kept = []
         for step in sorted(at, key=lambda step: (at[step] < 5, -tops[step][step])):
             before, own = tops.get(step - 1, tops[step]), tops[step]
             is_summit = has_crest(counts, exposure, step) or before[step - 1] <= before[step] and own[step + 1] <= own[step]
             is_outdone = any(abs(step - end) < 10 and crest(counts, exposure, end) > crest(counts, exposure, step) for end in end_crests)
-            if is_summit and not is_outdone and all(abs(step - other) >= 10 for other in kept):
+            is_apart = all(abs(step - other) >= 10 and abs(measured[step][2] - measured[other][2]) > 9.5 for other in kept)
+            if is_summit and is_apart and not is_outdone:
                 kept.append(step)
         rest = [step for step in background if not any(at[peak] >= 5 and abs(step - peak) <= 7 for peak in kept)]
         if rest == background:
