@@ -19,10 +19,11 @@ test "the estimate is near the time that a simulated night loses" {
     Survey { from: 26, to: 27 }
   }
 
-  night = play(
-    tray_of(900, [aborting(aborts)], [sample("s", 90_000, [(3.343, 350.0)])], survey),
-    max_reports: 2000,
-  )
+  // A powder that gives no counts ends the night with its survey.
+  hopeless = sample("s", 90_000, [(3.343, 350.0)])
+  empty = `{"name": "s", "clarity": 5, "powder": {"background": 0}}`
+  samples: List<Text> = [if purpose is :survey { empty } else { hopeless }]
+  night = play(tray_of(900, [aborting(aborts)], samples, survey), max_reports: 2000)
   reports = night.ended[1..].filter(report => report.order.job.purpose == purpose)
   spent = reports.sum(report => report.ended_at - report.order.starts_at)
   kept = reports.sum(report => report.outcome.counts().size * report.order.job.sweep.dwell_ms)
