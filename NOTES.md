@@ -1,7 +1,7 @@
 # Notes
 
 ## Open questions
-None.
+- If an ordinary sample is rescanned while it waits for its second look, and that shows a peak, is it still owed the look? The ticket says "It's still owed the look", so it gets one, though it's no longer blank.
 
 ## Rules that must always hold
 1. My combined counts and counting times are the exact sums of my scans.

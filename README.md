@@ -8,20 +8,20 @@ Shares a night on several simulated X-ray instruments among a tray of powder sam
 That takes a moment, and prints this report:
 
     sample               wavelength  peaks  hints  asked  weakest  scans  counting  request
-    quartz               1.5406          6      0     20     21.3     11   0:05:43  met
-    talc-with-tremolite  1.789           5      0     50     50.7     19   0:34:05  met
-    rust                 1.789           5      0     60     60.3     17   0:26:52  met
-    kidney-stone         1.5406          4      0     40     40.4     17   0:12:00  met
-    meteorite-dust       1.5406          3      0    400    401.1     40   5:45:38  met
-    bottle-glass         1.5406          0      0     10        -     12   0:12:04  not met: no peaks found
+    quartz               1.5406          6      0     20     21.0     12   0:07:22  met
+    talc-with-tremolite  1.5406          5      0     50     51.3     15   0:22:18  met
+    rust                 1.789           5      0     60     62.7     18   0:27:21  met
+    kidney-stone         1.5406          4      0     40     42.5     16   0:12:11  met
+    meteorite-dust       1.789           3      0    400    214.1     69   6:52:58  not met: out of time
+    bottle-glass         1.5406          0      0     10        -     16   0:13:20  not met: no peaks found
     cracked-holder       -               0      0     10        -      0   0:00:00  not met: can't be loaded
 
     instrument  wavelength  scans  aborted  changes  jammed     busy  state
-    cu-new      1.5406         66        0       10       5  6:23:38  in service
-    cu-old      1.5406         14        0        7       3  0:46:28  in service
-    cobalt      1.789          36        0        8       3  1:19:58  in service
+    cu-new      1.5406         34        0       10       5  0:51:24  in service
+    cu-old      1.5406         25        0        7       3  0:56:43  in service
+    cobalt      1.789          87        3        7       3  7:41:59  in service
 
-    Requests met: 5 of 7. Night used: 6:40:02 of 8:00:00.
+    Requests met: 4 of 7. Night used: 7:59:59 of 8:00:00.
 
 `weakest` is the clarity of the least clear peak, which is its height above the background divided by its standard error. `hints` are possible peaks that were neither confirmed nor dismissed.
 
@@ -81,7 +81,7 @@ A real line as high as the limit, 0.5° or more from any other, is called absent
 - **A line that the peak finder can't see,** because it's under about 1/5,000 of a background that curves, isn't called absent. It stays undecided, and takes whatever time is left.
 
 ## Faulty instruments
-In choosing the quickest free instrument, the time that its `aborts_per_hour` can be expected to cost is counted, as a sample change is. A sample moves if that's quicker, even partway through an aborted survey. A faulty instrument still works when nothing better is free, and a second look still goes to the brightest.
+In choosing the quickest free instrument, the time that its `aborts_per_hour` can be expected to cost is counted, as a sample change is. A sample moves if that's quicker, even partway through an aborted survey. A survey doesn't look ahead to the rescans, so of two instruments that are otherwise as quick, it takes the one that aborts less, even if that's dimmer. A faulty instrument still works when nothing better is free, and a second look still goes to the brightest.
 
 ## Second looks
 A survey goes to whichever instrument is quickest, however dim. So a sample whose pattern shows no peak and no hint is owed a second look, if an instrument that can load it at that wavelength is brighter than one that counted any of its survey.
@@ -158,17 +158,18 @@ Proved of the night in memory, for any tray and whatever the instruments report:
   - A sample that's owed a second look gets no rescan while the night has room for that look, unless it's ordinary and every instrument that could give the look is scanning an urgent sample. So other instruments can stand idle while the brightest works through second looks, or through urgent samples if this one is urgent too.
   - Ordinary samples can be held back for an urgent scan that ends in the same millisecond.
 - **Urgent samples first.** No instrument starts on an ordinary sample while it, or another idle one, could start on an urgent sample, as above. That doesn't put an urgent sample's extra time ahead of anyone's survey. Nor does it keep the brightest instrument for an urgent sample that's being scanned on a dimmer one.
-- **Second looks.** One is only given to a sample that's owed it, on the brightest instrument that qualifies. It counts each step for `survey_ms`, and carries on from where it was aborted, so a sample gets one at most. Second looks that could start go before rescans, in the tray's order, but an urgent sample's scan doesn't wait for an ordinary sample's.
+- **Second looks.** One is only given to a sample that's owed it, and whose pattern has been blank, on the brightest instrument that qualifies. It counts each step for `survey_ms`, and carries on from where it was aborted, so a sample gets one at most. Second looks that could start go before rescans, in the tray's order, but an urgent sample's scan doesn't wait for an ordinary sample's.
 - **Narrow rescans.** A rescan is at most 45 steps (0.9°) wide. It only covers an undecided target, or a peak or hint that isn't clear yet, and the background beside it. A sample's undecided targets go before its peaks.
 - **Met.** A request is called met exactly when it's surveyed and has a peak or a target, every peak or hint found there has the clarity that was asked for, and at least 5, and every target is present or absent. It's "target hidden" exactly when only hidden targets prevent that. One with targets is never "no peaks found".
 - **Absent.** A target is only judged absent if the ceiling that's worked out from the surveyed pattern's counts, at that target's angle, is below its limit.
 - **Why not.** A request is only called "out of time" if every loadable sample was surveyed and every scan that was ordered had ended. That doesn't mean that the instruments were kept busy. It's only "stopped early" if a scan was still under way, and only "held for other surveys" if none was, and a loadable sample's survey was unfinished. It's "can't be loaded" exactly when its survey is unfinished and no instrument can load it.
 
 Where the proofs stop, these are only tested:
-- **Finding peaks and measuring their clarity,** which the proofs about blank samples and weak or clear peaks take as given. That includes choosing the steps that belong to a peak or a target and its background, and counting a second look's exposure as part of the survey's. src/clarity.tests compares them with a plain model on drawn patterns with uneven exposures, and with the scatter of repeated measurements. test/saved_clarity.py works out the peaks and verdicts again from the saved files. src/peaks.tests checks that a clear line which stands apart is found, and src/audit.tests that no rescan covers a clear peak.
+- **Finding peaks and measuring their clarity,** which the proofs about blank samples and weak or clear peaks take as given. That includes choosing the steps that belong to a peak or a target and its background, and counting a second look's exposure as part of the survey's. src/clarity.tests compares them with a plain model on drawn patterns with uneven exposures, and with the scatter of repeated measurements. test/saved_clarity.py works out the peaks and verdicts again from the saved files. src/peaks.tests checks that a clear line which stands apart is found, and src/audit.tests that no rescan covers a clear peak. src/real_lines.tests checks the limits for close lines and for the ends against what's really in the powder, after every scan of a night. Its tall lines are 1000 to 1000000 high, on backgrounds of up to 100.
 - **Working out a target's angle, height and ceiling, and whether a peak makes it present or hidden,** which the proofs about targets and met requests take as given. So it isn't proved that a line called absent is really absent, or that one called present is really there. src/target_odds.tests and test/many_targets.py compare thousands of results with what's really in the powders, on backgrounds from 0 to the highest and beside other lines. test/saved_clarity.py works out each height, ceiling and result again from the saved files.
 - **That scans are given out again whenever one ends,** and whether a scan needs a sample change. That includes holding ordinary samples back when an urgent scan ends in the same millisecond, and only then. src/whole_nights.tests plays nights with many ranges of angles and survey times, and src/audit.tests replays each log to check that no instrument was idle, with the exceptions above, that no urgent sample was passed over, and that no blank sample went without a second look that it was owed.
 - **Which survey or rescan goes first** among the urgent samples, or among the ordinary ones, which undecided target or weak peak is next, and how long its rescan should be. Each scan is chosen without looking ahead, so a night may not meet as many requests as it could. A tray whose samples are all urgent is checked to have the same night as if none were, and test/urgent_night.py marks some that ran out of time on a tray of 100.
+- **Which instrument is quickest.** src/aborts.tests compares the expected cost of aborts with simulated nights, and src/planner.tests checks that two instruments take little longer than the better one alone.
 - **The simulator's** counts, jams and aborts. That a report is never late, or longer than its order, is proved.
 - **The instruments' tasks:** that they hand in each report once and in order of time, whichever task runs first. That's also checked on every report. A failure of that check, or a crash in simulating a scan or in judging a pattern, would end the program without saving the night.
-- **The report and the saved files,** including the verdicts "survey unfinished", "no instrument left" and, for a sample without targets, "no peaks found". That also covers the count of urgent requests, that each sample is judged by its own request and its own pattern, that a printed ceiling is below the limit of an absent target, that a sample's row doesn't add wavelengths together, and the writing under signals, crashes and disk faults. test/large_night.py adds up the saved scans of 220 samples on 10 instruments again, checks them for overlaps and for the second looks that were owed, and compares the peaks with what's really in the powders.
+- **The report and the saved files,** including the verdicts "survey unfinished", "no instrument left" and, for a sample without targets, "no peaks found". That also covers the count of urgent requests, that each sample is judged by its own request and its own pattern, that a printed ceiling is below the limit of an absent target, that a sample's row doesn't add wavelengths together, the writing under signals, crashes and disk faults, and that two nights' results stay apart when a folder is renamed or removed. test/large_night.py adds up the saved scans of 220 samples on 10 instruments again, checks them for overlaps and for the second looks that were owed, and compares the peaks with what's really in the powders.
