@@ -317,8 +317,10 @@ fn Peak.is_beside_end_line(self, bins: [Bin]) -> Bool {
 // A tall line's tail can seem to have a summit where the next step was hardly counted. But its
 // center of mass is then nearer to the line.
 fn Peak.is_apart_from(self, other: Peak, bins: [Bin]) -> Bool {
-  (@step - other.step).abs() > body_reach
-    and (@center(bins) - other.center(bins)).abs() > F64(body_reach) + 0.5
+  steps = (@step - other.step).abs()
+  if steps > body_reach + 2 * top_reach { return true }  // A center is inside its top.
+
+  steps > body_reach and (@center(bins) - other.center(bins)).abs() > F64(body_reach) + 0.5
 }
 
 // Keeps one hint for each line, and the tallest of lines that are too close together. Clarity can't
