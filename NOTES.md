@@ -1,8 +1,5 @@
 # Notes
 
-## Open questions
-- If an ordinary sample is rescanned while it waits for its second look, and that shows a peak, is it still owed the look? The ticket says "It's still owed the look", so it gets one, though it's no longer blank.
-
 ## Rules that must always hold
 1. My combined counts and counting times are the exact sums of my scans.
 2. No scan is included twice.
@@ -46,7 +43,7 @@ Sharing the night
 - A survey that was aborted goes first, and then samples that the fewest instruments can load. Each takes the quickest free instrument, even if that moves it. A survey that couldn't finish by morning without aborts isn't begun.
 - "Quickest" and "soonest" count any sample change, and the time that the instrument's `aborts_per_hour` can be expected to cost in unfinished steps and extra setups.
 - Rescans go to the request that can be finished soonest. Within a sample, undecided targets go first, by least ceiling ÷ limit and then in the tray's order, and then the weakest peak.
-- A rescan covers one peak or target and the background beside it, and counts for at most 10 minutes, and 16 s at each step. If other lines lie between them, the peak and its background are rescanned separately, the least counted first. A sample may move between instruments of the wavelength that it was surveyed at.
+- A rescan covers one peak or target and the background beside it, and counts for at most 10 minutes. It counts for at most 16 s at each step, except after an empty scan (see Faults). If other lines lie between them, the peak and its background are rescanned separately, the least counted first. A sample may move between instruments of the wavelength that it was surveyed at.
 - An instrument is never idle while it could do a survey that fits, or, once the surveys are over, a second look that fits, or a rescan of a free sample's next target or peak, unless that sample is waiting for its second look, as below. The night ends early if there's none of those.
 
 Second looks
@@ -59,7 +56,7 @@ Second looks
 Faults
 - An aborted scan keeps the steps that it finished, and a survey carries on from there. If it has to move to another wavelength it starts again, and the unfinished pattern is saved separately. A sample's row in the report is about just one pattern, the one whose survey got furthest.
 - A jam costs a sample change. An instrument gives up on a sample after three jams in a row.
-- An instrument is out of service for the night after five scans in a row that were aborted before their first step ended. After one such scan, its steps are no longer than a survey's until it counts something.
+- An instrument is out of service for the night after five scans in a row that were aborted before their first step ended. After one such empty scan, and until it counts something, the limit on its steps is `survey_ms`, even if that's over 16 s.
 
 The results
 - Anything in the folder that's named patterns, peaks.csv, targets.csv, scans.csv or report.txt is taken for another night's results, whoever put it there.
