@@ -1,6 +1,7 @@
 // Measures how high a line could be at a place that's known beforehand, peak or no peak.
+import ./evidence { Stretch, max_slope, pool }
 import ./pattern { Bin }
-import ./peaks { Peak, Stretch, max_slope }
+import ./peaks { Peak }
 import ./powder
 import ./tray
 
@@ -42,11 +43,11 @@ pub fn measure(bins: [Bin], found: [Peak], bare: [Int], position: F64) -> Site {
 
   flanks = [left.reversed(), copy right].filter(side => not side.is_empty()).map(side => {
     secluded = side.filter(at => is_secluded(at, step, found, bare))
-    peaks.pool(bins, nearest_to(step, if secluded.is_empty() { side } else { secluded }))
+    pool(bins, nearest_to(step, if secluded.is_empty() { side } else { secluded }))
   })
 
   top_steps = steps_around(step, peaks.top_reach)
-  top = peaks.pool(bins, top_steps)
+  top = pool(bins, top_steps)
   line_counts = top_steps.sum(at => F64(bins[at].exposure) * line_shape(F64(at) - position))
   reading = Reading { top, flanks, shape: line_counts / top.exposure / standard_second }
   Site { step, steps: left + steps_around(step, peaks.foot_reach) + right, reading }

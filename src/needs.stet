@@ -1,8 +1,9 @@
 // Estimates the extra counting that undecided targets and weak peaks need, and turns it into narrow
 // rescans.
+import ./evidence { Evidence, certain_clarity }
 import ./orders { Sweep }
 import ./pattern { Bin }
-import ./peaks { Evidence, Peak }
+import ./peaks { Peak }
 import ./targets { Finding }
 import ./tray { Brightness, Dwell }
 
@@ -95,7 +96,7 @@ fn need_to_reach(level: F64, bins: [Bin], steps: [Int]) -> Need {
 
 fn level_to_clear(peak: Peak, requested: Int) -> F64 {
   // Most hints are noise, so a hint only gets enough time to find out.
-  goal = if peak.is_certain() { requested } else { peaks.certain_clarity }
+  goal = if peak.is_certain() { requested } else { certain_clarity }
   level_for(peak.evidence, F64(goal) * margin)
 }
 
@@ -110,7 +111,7 @@ fn level_to_decide(finding: Finding, found: [Peak]) -> F64 {
 
   hint =
     found.first_where(peak => (peak.step - site.step).abs() <= peaks.top_reach) else return level
-  level_to_clear(hint, peaks.certain_clarity).clamp(least, level)
+  level_to_clear(hint, certain_clarity).clamp(least, level)
 }
 
 // Returns the first and the last of the consecutive steps that include the one at this position.

@@ -1,6 +1,6 @@
 // Finds peaks in a combined pattern, whose steps may have had very different exposures.
+import ./evidence { Evidence, Stretch, certain_clarity, evidence_of, pool }
 import ./pattern { Bin }
-import ./tray
 
 pub const top_reach = 3  // A peak is measured over this many steps on each side of its center.
 pub const foot_reach = 7  // Its tails can be ignored beyond this many.
@@ -18,26 +18,12 @@ pub const max_steps = 2 * (body_reach + flank_steps) + 1  // in a peak and both 
 const crest_weights = [2.0, 3.0, 4.0, 3.0, 2.0]
 const top_weights = [1.0; 2 * top_reach + 1]
 
-const hint_clarity = 2.5       // Noise often reaches this, but it's worth a rescan.
-pub const certain_clarity = 5  // Noise almost never reaches this.
+const hint_clarity = 2.5  // Noise often reaches this, but it's worth a rescan.
 
 // A hint of noise often outlasts a rescan, only lower, and each rescan costs four times the last.
 // So a hint is dropped once it's so low that the survey, with any second look, would have given it
 // less than this clarity.
 const min_survey_clarity = 1.25
-
-// Between a peak and the far side of its flank, the background changes by less than this factor.
-const max_background_rise = 1.05
-
-// In a step, it changes by at most this share of itself.
-pub const max_slope = 0.035 / F64(tray.steps_per_degree)
-
-// Some steps taken together. `position` is their average, weighted by exposure.
-pub data Stretch { steps: Size, counts: F64, exposure: F64, survey_exposure: F64, position: F64 }
-
-// A stretch that may hold a peak, and the background on each side of it. If it's one-sided, both
-// flanks come from the same counts.
-pub data Evidence { left: Stretch, top: Stretch, right: Stretch, is_one_sided: Bool = false }
 
 // `steps` are those of the peak at `step` and of its flanks, in order. They have gaps where other
 // lines are in between.
@@ -48,67 +34,6 @@ pub spec fn Peak.fits(self, pattern_steps: Int) -> Bool {
 }
 
 pub fn Peak.is_certain(self) -> Bool { @clarity >= F64(certain_clarity) }
-
-pub fn Stretch.rate(self) -> F64 { @counts / @exposure }
-
-// The average exposure of a step.
-pub fn Stretch.level(self) -> F64 { @exposure / F64(@steps) }
-
-fn Stretch.at_level(self, level: F64) -> Stretch {
-  factor = level / @level()
-  Stretch { ..self, counts: @counts * factor, exposure: @exposure * factor }
-}
-
-pub fn Stretch.raised_to(self, level: F64) -> Stretch { @at_level(max(level, @level())) }
-
-fn Stretch.as_surveyed(self) -> Stretch { @at_level(@survey_exposure / F64(@steps)) }
-
-// The evidence that there would be without the rescans, at the rates that are known now.
-fn Evidence.as_surveyed(self) -> Evidence {
-  Evidence {
-    ..self,
-    left: @left.as_surveyed(),
-    top: @top.as_surveyed(),
-    right: @right.as_surveyed(),
-  }
-}
-
-// The evidence to expect once each stretch has reached this level, if its rate stays the same.
-pub fn Evidence.raised_to(self, level: F64) -> Evidence {
-  Evidence {
-    ..self,
-    left: @left.raised_to(level),
-    top: @top.raised_to(level),
-    right: @right.raised_to(level),
-  }
-}
-
-// The rate at this step on a straight line between the two flanks.
-fn Evidence.background_at(self, step: Int) -> F64 {
-  right_share = (F64(step) - @left.position) / (@right.position - @left.position)
-  @left.rate() + right_share * (@right.rate() - @left.rate())
-}
-
-// The height above a straight line between the two flanks, divided by its standard error.
-pub fn Evidence.clarity(self) -> F64 {
-  right_share = (@top.position - @left.position) / (@right.position - @left.position)
-  left_share = 1.0 - right_share
-  height = @top.rate() - left_share * @left.rate() - right_share * @right.rate()
-  if height <= 0.0 { return 0.0 }
-
-  from_left = left_share.powi(2) * @variance_of(@left)
-  from_right = right_share.powi(2) * @variance_of(@right)
-  from_both = if @is_one_sided { 2.0 * (from_left * from_right).sqrt() } else { 0.0 }
-  height / (@variance_of(@top) + from_left + from_right + from_both).sqrt()
-}
-
-// A briefly counted flank can come out empty by chance. Its own rate would then give it no error at
-// all, so the overall rate is used if that's higher.
-fn Evidence.variance_of(self, stretch: Stretch) -> F64 {
-  overall_rate = (@left.counts + @top.counts + @right.counts)
-    / (@left.exposure + @top.exposure + @right.exposure)
-  max(stretch.rate(), overall_rate) / stretch.exposure
-}
 
 // Returns the peak's center of mass, in steps. `step` is only the middle of its top, which noise
 // can put a step or two away.
@@ -187,12 +112,6 @@ fn raised_steps(bins: [Bin]) -> List<Bool> {
   })
 }
 
-// Neither noise nor the background's slope could make this rate so much higher than the other.
-fn Stretch.stands_above(self, other: Stretch) -> Bool {
-  height = @rate() - other.rate() * max_background_rise
-  height > F64(certain_clarity) * (@rate() / @exposure + @rate() / other.exposure).sqrt()
-}
-
 // Tries each step that has room for its flanks as a peak's center, and keeps the hints.
 fn measure_each_step(bins: [Bin], background: [Int], is_raised: [Bool]) -> List<Peak> {
   proved require background.is_sorted() and every step in background { 0 <= step < bins.size }
@@ -235,39 +154,12 @@ fn flank_or_dip(bins: [Bin], flank: [Int], foot: [Int]) -> ([Int], Stretch) {
   if flank.is_empty() or of_flank.stands_above(of_dip) { (dip, of_dip) } else { (flank, of_flank) }
 }
 
-// Even a dip may be well up a taller line's side. So if one flank is higher than the background
-// could rise from the other, it's taken to be just as high as that.
-fn evidence_of(left: Stretch, top: Stretch, right: Stretch) -> Evidence {
-  rise = (max_slope * (right.position - left.position)).exp()
-  highest_left = Stretch { ..right, counts: right.counts * rise, position: left.position }
-  highest_right = Stretch { ..left, counts: left.counts * rise, position: right.position }
-  if left.stands_above(highest_left) {
-    Evidence { left: highest_left, top, right, is_one_sided: true }
-  } else if right.stands_above(highest_right) {
-    Evidence { left, top, right: highest_right, is_one_sided: true }
-  } else {
-    Evidence { left, top, right }
-  }
-}
-
 // Returns those of the steps that are beyond a peak's tails, below it and above it.
 pub fn sides(steps: [Int], center: Int) -> ([Int], [Int]) {
   (
     steps[..steps.partition_point(step => step < center - foot_reach)],
     steps[steps.partition_point(step => step <= center + foot_reach)..],
   )
-}
-
-pub fn pool(bins: [Bin], steps: [Int]) -> Stretch {
-  var counts = 0.0, exposure = 0.0, survey_exposure = 0.0, moment = 0.0
-  for step in steps {
-    counts += F64(bins[step].counts)
-    exposure += F64(bins[step].exposure)
-    survey_exposure += F64(bins[step].survey_exposure)
-    moment += F64(bins[step].exposure) * F64(step)
-  }
-
-  Stretch { steps: steps.size, counts, exposure, survey_exposure, position: moment / exposure }
 }
 
 // Averages the steps' own rates, so that a rescan of some of them doesn't pull it their way.
