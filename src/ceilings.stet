@@ -1,4 +1,5 @@
 // Measures how high a line could be at a place that's known beforehand, peak or no peak.
+import ./background
 import ./evidence { Stretch, max_slope, pool }
 import ./pattern { Bin }
 import ./peaks { Peak }
@@ -37,7 +38,7 @@ pub fn measure(bins: [Bin], found: [Peak], bare: [Int], position: F64) -> Site {
 
   step = position.round().to_int(peaks.foot_reach, bins.size - 1 - peaks.foot_reach)
     else panic("a target is well inside the range")
-  (below, above) = peaks.sides(bare, step)
+  (below, above) = background.sides(bare, step)
   left = below.last_items(peaks.flank_steps)
   right = above.first_items(peaks.flank_steps)
 

@@ -3,7 +3,7 @@ import ./helpers { smooth_bins }
 
 fn site_at(bins: [Bin], position: F64) -> Site {
   found = peaks.find(bins)
-  measure(bins, found, peaks.bare_steps(bins, found), position)
+  measure(bins, found, background.bare_steps(bins, found), position)
 }
 
 // The pattern has no noise, and its heights are in counts per second on a standard instrument.

@@ -1,11 +1,12 @@
 // Finds peaks in a combined pattern, whose steps may have had very different exposures.
-import ./evidence { Evidence, Stretch, certain_clarity, evidence_of, pool }
+import ./background { flank_or_dip }
+import ./evidence { Evidence, certain_clarity, evidence_of, pool }
 import ./pattern { Bin }
 
 pub const top_reach = 3  // A peak is measured over this many steps on each side of its center.
 pub const foot_reach = 7  // Its tails can be ignored beyond this many.
 pub const flank_steps = 12  // The background on each side is measured over this many steps,
-const min_flank_steps = 3  // and a peak needs room for this many at each end of the pattern.
+pub const min_flank_steps = 3  // and a peak needs room for this many at each end of the pattern.
 const end_reach = foot_reach + min_flank_steps  // So none is found in this many steps at an end.
 
 // No other peak is found within this many steps. Lines that are 11 apart have to be told apart,
@@ -38,10 +39,10 @@ pub fn Peak.is_certain(self) -> Bool { @clarity >= F64(certain_clarity) }
 // Returns the peak's center of mass, in steps. `step` is only the middle of its top, which noise
 // can put a step or two away.
 pub fn Peak.center(self, bins: [Bin]) -> F64 {
-  background = min(@evidence.left.rate(), @evidence.right.rate())
+  base = min(@evidence.left.rate(), @evidence.right.rate())
   var mass = 0.0, moment = 0.0
   for step in @step - top_reach..=@step + top_reach {
-    height = max(bins[step].rate() - background, 0.0)
+    height = max(bins[step].rate() - base, 0.0)
     mass += height
     moment += height * F64(step)
   }
@@ -54,75 +55,31 @@ pub fn find(bins: [Bin]) -> List<Peak> {
   require bins.all(bin => 0 < bin.survey_exposure <= bin.exposure)
   claim every peak in result { peak.fits(bins.size) }
 
-  is_raised = raised_steps(bins)
-
   // A strong peak in a faint one's flank would hide it. So each pass takes the peaks that it's
-  // certain of out of the background, until there are no more.
-  var background = List.filled_by(bins.size, step => step)
+  // certain of out of the bare steps, until there are no more.
+  var bare = background.unraised_steps(bins)
   loop {
-    found = separate_summits(bins, measure_each_step(bins, background, is_raised))
-    var is_under_peak = List.filled(bins.size, false)
-    for peak in found.filter(peak => peak.is_certain()) {
-      for step in peak.step - foot_reach..=peak.step + foot_reach { is_under_peak[step] = true }
-    }
-
-    if not background.any(step => is_under_peak[step]) {
+    found = separate_summits(bins, measure_each_step(bins, bare))
+    still_bare = background.without_peaks(bare, found, bins.size)
+    if still_bare.size == bare.size {
       return found.filter(
         peak => peak.is_certain() or peak.evidence.as_surveyed().clarity() >= min_survey_clarity
       )
     }
 
-    background = background.filter(step => not is_under_peak[step])
+    bare = still_bare
   }
-}
-
-// Returns the steps that show only background, given the peaks that were found.
-pub fn bare_steps(bins: [Bin], found: [Peak]) -> List<Int> {
-  claim every step in result { 0 <= step < bins.size }
-
-  var is_taken = raised_steps(bins)
-  for peak in found.filter(peak => peak.is_certain()) {
-    for step in peak.step - foot_reach..=peak.step + foot_reach { is_taken[step] = true }
-  }
-
-  List.filled_by(bins.size, step => step).filter(step => not is_taken[step])
-}
-
-// Marks the steps that stand above some stretch near them. A line that's too close to another,
-// or to an end, isn't found as a peak, but in a flank it would hide one all the same.
-fn raised_steps(bins: [Bin]) -> List<Bool> {
-  claim result.size == bins.size
-
-  reach = foot_reach + flank_steps
-  steps = List.filled_by(bins.size, step => step)
-  stretches = List.filled_by(
-    max(bins.size - min_flank_steps + 1, 0),
-    first => pool(bins, steps[first..first + min_flank_steps]),
-  )
-  rates = stretches.map(stretch => stretch.rate())
-  steps.map(step => {
-    own = pool(bins, [step])
-    first = max(step - reach, 0)
-    end = min(step + reach - min_flank_steps + 2, stretches.size)
-
-    // The step's own error rules out most stretches, and that's much quicker to test.
-    highest = own.rate() - F64(certain_clarity) * (own.rate() / own.exposure).sqrt()
-    rates[first..end].any(rate => rate < highest)
-      and stretches[first..end].any(other => own.stands_above(other))
-  })
 }
 
 // Tries each step that has room for its flanks as a peak's center, and keeps the hints.
-fn measure_each_step(bins: [Bin], background: [Int], is_raised: [Bool]) -> List<Peak> {
-  proved require background.is_sorted() and every step in background { 0 <= step < bins.size }
-  proved require is_raised.size == bins.size
+fn measure_each_step(bins: [Bin], bare: [Int]) -> List<Peak> {
+  proved require bare.is_sorted() and every step in bare { 0 <= step < bins.size }
   claim every peak in result { peak.fits(bins.size) }
 
-  low = background.filter(step => not is_raised[step])
   steps = List.filled_by(bins.size, step => step)
   var hints = List<Peak>()
   for step in end_reach..bins.size - end_reach {
-    (below, above) = sides(low, step)
+    (below, above) = background.sides(bare, step)
     (left, left_pool) =
       flank_or_dip(bins, below.last_items(flank_steps), steps[step - foot_reach..step - top_reach])
     (right, right_pool) = flank_or_dip(
@@ -143,23 +100,6 @@ fn measure_each_step(bins: [Bin], background: [Int], is_raised: [Bool]) -> List<
   }
 
   hints
-}
-
-// Lines can cover all the background between a peak and an end. The flank is then empty, or stands
-// above the dip at the peak's own foot, whose lowest step takes its place.
-fn flank_or_dip(bins: [Bin], flank: [Int], foot: [Int]) -> ([Int], Stretch) {
-  lowest = foot.find_min_by(step => bins[step].rate()) else panic("a foot has steps")
-  dip = foot[lowest..=lowest]
-  (of_flank, of_dip) = (pool(bins, flank), pool(bins, dip))
-  if flank.is_empty() or of_flank.stands_above(of_dip) { (dip, of_dip) } else { (flank, of_flank) }
-}
-
-// Returns those of the steps that are beyond a peak's tails, below it and above it.
-pub fn sides(steps: [Int], center: Int) -> ([Int], [Int]) {
-  (
-    steps[..steps.partition_point(step => step < center - foot_reach)],
-    steps[steps.partition_point(step => step <= center + foot_reach)..],
-  )
 }
 
 // Averages the steps' own rates, so that a rescan of some of them doesn't pull it their way.

@@ -1,4 +1,5 @@
 // Rules a sample's targets in or out, from its surveyed pattern.
+import ./background
 import ./ceilings { Site }
 import ./pattern { Bin }
 import ./peaks { Peak }
@@ -29,7 +30,7 @@ pub fn judge(
         and ceilings.measure(
           bins,
           found,
-          peaks.bare_steps(bins, found),
+          background.bare_steps(bins, found),
           angles.step_at(angle),
         ).reading.ceiling() < F64(target.limit)
     }
@@ -37,7 +38,7 @@ pub fn judge(
 
   if wanted.is_empty() { return [] }  // This saves the search for bare steps.
 
-  bare = peaks.bare_steps(bins, found)
+  bare = background.bare_steps(bins, found)
   peak_angles =
     found.filter(peak => peak.is_certain()).map(peak => angles.degrees_at(peak.center(bins)))
   wanted.map(target => {
