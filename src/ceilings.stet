@@ -14,6 +14,10 @@ const standard_errors = 3.5
 // where the tails of a line that's 0.5° away can't be seen, however tall it is.
 const background_steps = 8
 
+// A flank keeps this many steps (0.2°) from another peak or hint. That line's tails end at its
+// foot, but noise may have placed it anywhere within its top.
+const neighbor_reach = peaks.foot_reach + peaks.top_reach
+
 // In a step, the background's slope changes by at most this share of itself.
 const max_bend = 0.07 / F64(tray.steps_per_degree)
 
@@ -62,7 +66,7 @@ fn steps_around(center: Int, reach: Size) -> List<Int> {
 // So a flank keeps clear of other peaks and hints, and of steps that aren't bare.
 fn is_secluded(step: Int, center: Int, found: [Peak], bare: [Int]) -> Bool {
   found.all(
-    peak => (peak.step - step).abs() > peaks.foot_reach + peaks.top_reach
+    peak => (peak.step - step).abs() > neighbor_reach
       or (peak.step - center).abs() <= peaks.top_reach
   )
     and steps_around(step, peaks.top_reach).all(
