@@ -38,6 +38,9 @@ pub fn unraised_steps(bins: [Bin]) -> List<Int> {
 
 // Leaves out the steps that are under a certain peak. Those under a hint stay.
 pub fn without_peaks(steps: [Int], found: [Peak], pattern_steps: Size) -> List<Int> {
+  claim if steps.is_sorted() { result.is_sorted() }
+  claim every step in result { steps.has(step) }
+
   var is_under_peak = List.filled(pattern_steps, false)
   for peak in found.filter(peak => peak.is_certain()) {
     for step in peak.step - foot_reach..=peak.step + foot_reach { is_under_peak[step] = true }
