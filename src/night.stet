@@ -201,6 +201,14 @@ pub fn Night.needs_change(self, instrument: Size, sample: Size) -> Bool {
   @stations[instrument].holding != sample
 }
 
+// How long this instrument could count this sample before morning. It may be negative.
+pub fn Night.available_ms(self, instrument: Size, sample: Size) -> Int {
+  claim result == @ms_left(instrument, sample)
+
+  needs_change = @needs_change(instrument, sample)
+  @tray.morning() - @now - orders.overhead_ms(@tray.instruments[instrument], needs_change)
+}
+
 // It has no steps if the second look is complete.
 pub fn Night.rest_of_second_look(self, sample: Size) -> Sweep {
   first_step = @samples[sample].looked_steps

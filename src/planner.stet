@@ -1,5 +1,5 @@
 // Decides what each idle instrument does next. It only proposes jobs, and the Night checks them.
-import ./aborts
+import ./durations
 import ./faults
 import ./needs { Need }
 import ./night { Night }
@@ -316,11 +316,15 @@ fn Planner.best_survey(self, priority: Priority) -> Job? {
     progress = @night.samples[sample]
     first_step = progress.first_uncounted(tray.instruments[instrument].wavelength)
     sweep = Sweep { first_step, steps: progress.steps - first_step, dwell_ms: tray.survey_ms }
-    if sweep.steps * sweep.dwell_ms > @available_ms(instrument, sample) { continue }
+    if sweep.steps * sweep.dwell_ms > @night.available_ms(instrument, sample) { continue }
 
     is_in_place =
       @night.stations.any(station => station.holding == sample and station.is_in_service())
-    rank = (not is_in_place, Int(progress.loaders.size), @ms_to_sweep(instrument, sample, sweep))
+    rank = (
+      not is_in_place,
+      Int(progress.loaders.size),
+      durations.of_sweep(@night, instrument, sample, sweep),
+    )
     if best is some((_, best_rank)) and best_rank <= rank { continue }
     best = (Job { instrument, sample, purpose: :survey, sweep }, rank)
   }
@@ -360,7 +364,7 @@ fn Planner.next_second_look(self, priority: Priority) -> Job? {
     if not @suits_second_look(instrument, sample) { continue }
 
     sweep = @night.rest_of_second_look(sample)
-    rank = (Int(sample), @ms_to_sweep(instrument, sample, sweep))
+    rank = (Int(sample), durations.of_sweep(@night, instrument, sample, sweep))
     if best is some((_, best_rank)) and best_rank <= rank { continue }
     best = (Job { instrument, sample, purpose: :second_look, sweep }, rank)
   }
@@ -385,7 +389,7 @@ fn Planner.suits_second_look(self, instrument: Size, sample: Size) -> Bool {
       other => machines[other].wavelength != pattern.wavelength
         or machines[other].brightness <= machine.brightness
     )
-    and sweep.steps * sweep.dwell_ms <= @available_ms(instrument, sample)
+    and sweep.steps * sweep.dwell_ms <= @night.available_ms(instrument, sample)
 }
 
 // The request that can be finished soonest comes first. That tends to meet the most requests, and
@@ -410,11 +414,11 @@ fn Planner.best_rescan(self, priority: Priority) -> Job? {
   for (instrument, sample) in @free_pairs(:rescan, priority) {
     machine = @night.tray.instruments[instrument]
     pattern = @night.samples[sample].surveyed() else panic("only a surveyed sample has needs")
-    ms = @ms_to_finish(instrument, sample)
+    ms = durations.of_needs(@night, instrument, sample, @sample_needs[sample])
     if machine.wavelength != pattern.wavelength { continue }
     if best is not none and ms >= best_ms { continue }
 
-    available_ms = @available_ms(instrument, sample)
+    available_ms = @night.available_ms(instrument, sample)
     sweep = @sample_needs[sample][0].sweep(
       pattern.bins,
       machine.brightness,
@@ -513,41 +517,4 @@ fn Planner.free_pairs(self, purpose: Purpose, priority: Priority) -> List<(Size,
   }
 
   pairs
-}
-
-// How long this instrument could count this sample before morning. It may be negative.
-fn Planner.available_ms(self, instrument: Size, sample: Size) -> Int {
-  claim result == @night.ms_left(instrument, sample)
-
-  needs_change = @night.needs_change(instrument, sample)
-  @night.tray.morning()
-    - @night.now
-    - orders.overhead_ms(@night.tray.instruments[instrument], needs_change)
-}
-
-// Estimates how long this instrument would take to count the whole of a survey or a second look.
-fn Planner.ms_to_sweep(self, position: Size, sample: Size, sweep: Sweep) -> F64 {
-  proved require position < @night.stations.size
-  claim never panics
-
-  instrument = @night.tray.instruments[position]
-  delay = aborts.delay_per_ms(instrument, sweep.steps, F64(sweep.dwell_ms), @night.tray.survey_ms)
-  F64(orders.overhead_ms(instrument, @night.needs_change(position, sample)))
-    + F64(sweep.steps) * F64(sweep.dwell_ms) * (1.0 + delay)
-}
-
-// Estimates how long this instrument would take to decide this sample's targets and clear its
-// peaks.
-fn Planner.ms_to_finish(self, position: Size, sample: Size) -> F64 {
-  instrument = @night.tray.instruments[position]
-  var total = 0.0
-  for at, need in @sample_needs[sample] {
-    needs_change = at == 0 and @night.needs_change(position, sample)
-    dwell_ms = need.dwell_ms(instrument.brightness)
-    delay = aborts.delay_per_ms(instrument, need.steps(), dwell_ms, @night.tray.survey_ms)
-    total += F64(orders.overhead_ms(instrument, needs_change))
-      + need.counting_ms(instrument.brightness) * (1.0 + delay)
-  }
-
-  total
 }
