@@ -21,8 +21,8 @@ const target_growth = 1.5
 const max_rescan_ms = 600_000
 
 // A short run of steps gets little longer at each than a whole peak would, so it doesn't get far
-// ahead.
-pub const longest_dwell_ms: Dwell = 16_000
+// ahead. The planner sets another limit for an instrument whose last scan counted nothing.
+pub const usual_max_dwell_ms: Dwell = 16_000
 
 // A peak's or a target's steps should each reach an exposure of `level`, which takes `shortfall`
 // more in all. They may have gaps, and the run from `first_step` to `last_step` has the one that's
@@ -140,7 +140,7 @@ pub fn Need.steps(self) -> Int { @last_step - @first_step + 1 }
 
 // Roughly how long its rescans will count at each step.
 pub fn Need.dwell_ms(self, brightness: Brightness) -> F64 {
-  min(min(@counting_ms(brightness), F64(max_rescan_ms)) / F64(@steps()), F64(longest_dwell_ms))
+  min(min(@counting_ms(brightness), F64(max_rescan_ms)) / F64(@steps()), F64(usual_max_dwell_ms))
 }
 
 // Returns the next rescan toward this need, or none if there's too little time left for one.
@@ -149,7 +149,7 @@ pub fn Need.sweep(
   bins: [Bin],
   brightness: Brightness,
   available_ms: Int,
-  max_dwell_ms: Dwell = longest_dwell_ms,
+  max_dwell_ms: Dwell = usual_max_dwell_ms,
 ) -> Sweep? {
   proved require @first_step <= @last_step < bins.size <= max_rescan_ms
   proved require every bin in bins { bin.exposure >= 0 }

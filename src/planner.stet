@@ -89,7 +89,8 @@ pub fn Planner.start_jobs(edit self, urgent_only: Bool = false) -> List<Order> {
         )
   }
 
-  // A rescan is never wider than a peak and its two flanks.
+  // A rescan is never wider than the 0.9° that README.md promises. That's a fixed number, so that
+  // it doesn't follow `peaks.max_steps`, which is a little less.
   claim every order in result {
     order.job.purpose is not :rescan or order.job.sweep.steps <= 45
   }

@@ -3,6 +3,9 @@ part of planner
 
 type Priority = urgent | ordinary
 
+// The best job so far. Each purpose ranks jobs in its own way, and the first of the lowest wins.
+data Candidate<Rank> { job: Job, rank: Rank }
+
 // Urgent samples have first pick of the idle instruments.
 fn Planner.next_job(self, urgent_only: Bool) -> Job? {
   // An ordinary sample is only chosen once no idle instrument could start on an urgent one.
@@ -43,7 +46,7 @@ fn Planner.next_job_among(self, priority: Priority) -> Job? {
   }
 
   if @night.is_surveying() { return @best_survey(priority) }
-  @next_second_look(priority) else @best_rescan(priority)
+  @best_second_look(priority) else @best_rescan(priority)
 }
 
 // Samples that are already in place come first, then those that the fewest instruments can load,
@@ -60,7 +63,7 @@ fn Planner.best_survey(self, priority: Priority) -> Job? {
   }
 
   tray = @night.tray
-  var best: (Job, (Bool, Int, F64))? = none
+  var best: Candidate<(Bool, Int, F64)>? = none
   pairs = @free_pairs(:survey, priority)
   for at, (instrument, sample) in pairs {
     invariant if best is none {
@@ -79,15 +82,15 @@ fn Planner.best_survey(self, priority: Priority) -> Job? {
       Int(progress.loaders.size),
       durations.of_sweep(@night, instrument, sample, sweep),
     )
-    if best is some((_, best_rank)) and best_rank <= rank { continue }
-    best = (Job { instrument, sample, purpose: :survey, sweep }, rank)
+    if best is some(leader) and leader.rank <= rank { continue }
+    best = Candidate { job: Job { instrument, sample, purpose: :survey, sweep }, rank }
   }
 
-  best?.0
+  best?.job
 }
 
 // Samples go in the tray's order. Of equally bright instruments, the quickest is taken.
-fn Planner.next_second_look(self, priority: Priority) -> Job? {
+fn Planner.best_second_look(self, priority: Priority) -> Job? {
   proved require not @night.is_surveying()
   claim never panics
   claim if result is some(job) {
@@ -101,10 +104,10 @@ fn Planner.next_second_look(self, priority: Priority) -> Job? {
     }
   }
 
-  var best: (Job, (Int, F64))? = none
+  var best: Candidate<(Int, F64)>? = none
   pairs = @free_pairs(:second_look, priority)
   for at, (instrument, sample) in pairs {
-    invariant if best is some((job, rank)) {
+    invariant if best is some(Candidate { job, rank }) {
       rank.0 == job.sample
         and job.purpose is :second_look
         and @could_look(job.instrument, job.sample)
@@ -112,18 +115,18 @@ fn Planner.next_second_look(self, priority: Priority) -> Job? {
     }
 
     invariant every pair in pairs[..at] {
-      if @could_look(pair.0, pair.1) { best is some((job, _)) and job.sample <= pair.1 }
+      if @could_look(pair.0, pair.1) { best is some(leader) and leader.job.sample <= pair.1 }
     }
 
-    if not @suits_second_look(instrument, sample) { continue }
+    if not @could_give_second_look(instrument, sample) { continue }
 
     sweep = @night.rest_of_second_look(sample)
     rank = (Int(sample), durations.of_sweep(@night, instrument, sample, sweep))
-    if best is some((_, best_rank)) and best_rank <= rank { continue }
-    best = (Job { instrument, sample, purpose: :second_look, sweep }, rank)
+    if best is some(leader) and leader.rank <= rank { continue }
+    best = Candidate { job: Job { instrument, sample, purpose: :second_look, sweep }, rank }
   }
 
-  best?.0
+  best?.job
 }
 
 // The request that can be finished soonest comes first. That tends to meet the most requests, and
@@ -144,13 +147,14 @@ fn Planner.best_rescan(self, priority: Priority) -> Job? {
     }
   }
 
-  var best: Job? = none, best_ms = 0.0
+  var best: Candidate<F64>? = none
   for (instrument, sample) in @free_pairs(:rescan, priority) {
     machine = @night.tray.instruments[instrument]
     pattern = @night.samples[sample].surveyed() else panic("only a surveyed sample has needs")
-    ms = durations.of_needs(@night, instrument, sample, @sample_needs[sample])
     if machine.wavelength != pattern.wavelength { continue }
-    if best is not none and ms >= best_ms { continue }
+
+    rank = durations.of_needs(@night, instrument, sample, @sample_needs[sample])
+    if best is some(leader) and leader.rank <= rank { continue }
 
     available_ms = @night.available_ms(instrument, sample)
     sweep = @sample_needs[sample][0].sweep(
@@ -159,19 +163,20 @@ fn Planner.best_rescan(self, priority: Priority) -> Job? {
       available_ms,
       @max_dwell_ms(instrument),
     ) else continue
-    best = Job { instrument, sample, purpose: :rescan, sweep }
-    best_ms = ms
+    best = Candidate { job: Job { instrument, sample, purpose: :rescan, sweep }, rank }
   }
 
-  best
+  best?.job
 }
 
-// After a scan that counted nothing, short steps show whether the instrument is really broken.
+// The longest that a rescan may count at each step. After a scan that counted nothing, the limit is
+// a survey's step, which shows whether the instrument is really broken. That's usually the shorter
+// of the two limits, but it applies even if it's the longer.
 fn Planner.max_dwell_ms(self, instrument: Size) -> Dwell {
   if @night.stations[instrument].empty_scans > 0 {
     @night.tray.survey_ms
   } else {
-    needs.longest_dwell_ms
+    needs.usual_max_dwell_ms
   }
 }
 
@@ -220,8 +225,8 @@ fn Planner.free_pairs(self, purpose: Purpose, priority: Priority) -> List<(Size,
 fn Planner.wants(self, sample: Size, purpose: Purpose) -> Bool {
   match purpose {
     :survey => @night.samples[sample].awaits_survey()
-    :second_look => @wants_second_look(sample)
-    :rescan => not @sample_needs[sample].is_empty() and not @is_kept_for_second_look(sample)
+    :second_look => @lacks_second_look(sample)
+    :rescan => not @sample_needs[sample].is_empty() and not @are_rescans_on_hold(sample)
   }
 }
 
