@@ -172,8 +172,8 @@ pub type Night {
 
 pub fn Night.new(take tray: Tray) -> Night {
   claim every at, sample in result.samples {
-    every position, instrument in result.tray.instruments {
-      sample.loaders.has(position) == instrument.suits(result.tray.samples[at], result.tray.angles)
+    every position, machine in result.tray.instruments {
+      sample.loaders.has(position) == machine.suits(result.tray.samples[at], result.tray.angles)
     }
   }
 
@@ -229,7 +229,7 @@ pub table Refusal   | reason: Str {
 
 fn Night.refusal(self, order: Order) -> Refusal? {
   job = order.job
-  instrument = @tray.instruments[job.instrument]
+  machine = @tray.instruments[job.instrument]
   sample = @samples[job.sample]
   if @stations[job.instrument].running is not none { return :instrument_busy }
   if @is_being_scanned(job.sample) { return :sample_busy }
@@ -238,18 +238,18 @@ fn Night.refusal(self, order: Order) -> Refusal? {
     return :out_of_range
   }
 
-  if order.due_at(instrument) > @tray.morning() { return :past_morning }
+  if order.due_at(machine) > @tray.morning() { return :past_morning }
 
   match job.purpose {
     // Extra time can't be slipped in by calling it a survey.
     :survey => if not sample.awaits_survey()
-        or job.sweep.first_step != sample.first_uncounted(instrument.wavelength)
+        or job.sweep.first_step != sample.first_uncounted(machine.wavelength)
         or job.sweep.dwell_ms != @tray.survey_ms {
       return :not_a_survey
     }
     :second_look | :rescan => {
       if @is_surveying() { return :surveys_first }
-      if sample.surveyed()?.wavelength != instrument.wavelength { return :other_wavelength }
+      if sample.surveyed()?.wavelength != machine.wavelength { return :other_wavelength }
     }
   }
 
@@ -358,14 +358,14 @@ pub fn Night.finish(edit self, take report: Report) {
   job = order.job
   if not @expects(report) { fail UnexpectedReport { id: order.id } }
 
-  instrument = @tray.instruments[job.instrument]
+  machine = @tray.instruments[job.instrument]
   counts = report.outcome.counts()
   if not counts.is_empty() {
     @samples[job.sample].add(Scan {
       id: order.id,
       purpose: job.purpose,
-      wavelength: instrument.wavelength,
-      brightness: instrument.brightness,
+      wavelength: machine.wavelength,
+      brightness: machine.brightness,
       dwell_ms: job.sweep.dwell_ms,
       first_step: job.sweep.first_step,
       counts,

@@ -10,7 +10,8 @@ pub table Purpose | text: Str {
 // The steps to scan, and how long to count at each.
 pub data Sweep { first_step: Size, steps: Size, dwell_ms: Dwell }
 
-// `instrument` and `sample` are positions in the tray.
+// `instrument` and `sample` are positions in the tray. Throughout the program, an `instrument` is
+// such a position, and the Instrument itself is a `machine`.
 pub data Job { instrument: Size, sample: Size, purpose: Purpose, sweep: Sweep }
 
 // A job that has been started. `needs_change` says that the sample isn't in the instrument yet.
@@ -22,12 +23,12 @@ pub type Outcome = jammed | complete(List<Size>) | aborted(List<Size>)
 pub data Report { order: Order, ended_at: Int, outcome: Outcome }
 
 // The time from an order's start until its counting begins.
-pub fn overhead_ms(instrument: Instrument, needs_change: Bool) -> Int {
-  1000 * (instrument.setup_seconds + if needs_change { instrument.change_seconds } else { 0 })
+pub fn overhead_ms(machine: Instrument, needs_change: Bool) -> Int {
+  1000 * (machine.setup_seconds + if needs_change { machine.change_seconds } else { 0 })
 }
 
-pub fn Order.due_at(self, instrument: Instrument) -> Int {
-  @starts_at + overhead_ms(instrument, @needs_change) + @job.sweep.steps * @job.sweep.dwell_ms
+pub fn Order.due_at(self, machine: Instrument) -> Int {
+  @starts_at + overhead_ms(machine, @needs_change) + @job.sweep.steps * @job.sweep.dwell_ms
 }
 
 pub fn Outcome.counts(self) -> [Size] {

@@ -35,13 +35,13 @@ pub type Progress {
 pub fn Progress.new(tray: Tray, sample: Sample) -> Progress {
   claim result.steps == tray.angles.steps() and result.patterns.is_empty()
   claim result.looked_steps == 0
-  claim every at, instrument in tray.instruments {
-    result.loaders.has(at) == instrument.suits(sample, tray.angles)
+  claim every at, machine in tray.instruments {
+    result.loaders.has(at) == machine.suits(sample, tray.angles)
   }
 
   var loaders = List<Int>()
-  for at, instrument in tray.instruments {
-    if instrument.suits(sample, tray.angles) { loaders.push(at) }
+  for at, machine in tray.instruments {
+    if machine.suits(sample, tray.angles) { loaders.push(at) }
   }
 
   Progress { steps: tray.angles.steps(), loaders }

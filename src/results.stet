@@ -108,12 +108,12 @@ fn instrument_table(night: Night) -> Text {
   var rows: List<List<Text>> = [
     ["instrument", "wavelength", "scans", "aborted", "changes", "jammed", "busy", "state"],
   ]
-  for at, instrument in night.tray.instruments {
+  for at, machine in night.tray.instruments {
     reports = night.ended.filter(report => report.order.job.instrument == at)
     jams = reports.count(report => report.outcome is :jammed)
     rows.push([
-      instrument.name,
-      wavelength_text(instrument.wavelength),
+      machine.name,
+      wavelength_text(machine.wavelength),
       "{reports.size - jams}",
       "{reports.count(report => report.outcome is :aborted(_))}",
       "{reports.count(report => report.order.needs_change)}",

@@ -81,12 +81,12 @@ TargetsOutOfRange is Shown {
 
 pub fn parse(source: [u8]) -> Tray {
   tray = json.decode_strict<Tray>(source)
-  check_distinct(tray.instruments.map(instrument => instrument.name.lower_ascii()))
+  check_distinct(tray.instruments.map(machine => machine.name.lower_ascii()))
   check_distinct(tray.samples.map(sample => sample.name.lower_ascii()))
   for sample in tray.samples {
     check_distinct(sample.targets.map(target => target.name.lower_ascii()))
-    if tray.instruments.any(instrument => instrument.takes(sample))
-        and not tray.instruments.any(instrument => instrument.suits(sample, tray.angles)) {
+    if tray.instruments.any(machine => machine.takes(sample))
+        and not tray.instruments.any(machine => machine.suits(sample, tray.angles)) {
       fail TargetsOutOfRange { sample: sample.name }
     }
   }
