@@ -1,5 +1,5 @@
 // The state of the night, and the rules that every job has to pass, whoever proposes it.
-import ./faults
+import ./loading
 import ./orders { Job, Order, Report, Sweep }
 import ./pattern { Scan }
 import ./progress { Progress }
@@ -85,25 +85,25 @@ pub type Night {
   // A sample's loaders are just the instruments that can load it, going by the tray and the log.
   claim every at, sample in @samples {
     every instrument: Int {
-      sample.loaders.has(instrument) == faults.can_load(@tray, @ended, instrument, at)
+      sample.loaders.has(instrument) == loading.can_load(@tray, @ended, instrument, at)
     }
   }
   claim every at, sample in @samples {
     every instrument: Int {
-      (sample.jams_in_a_row.get(instrument) else 0) == faults.jams_in_a_row(@ended, instrument, at)
+      (sample.jams_in_a_row.get(instrument) else 0) == loading.jams_in_a_row(@ended, instrument, at)
     }
   }
   claim every at, station in @stations {
-    station.empty_scans == faults.empty_scans_in_a_row(@ended, at)
+    station.empty_scans == loading.empty_scans_in_a_row(@ended, at)
   }
   claim every at, station in @stations {
-    if station.running is some(order) { faults.can_load(@tray, @ended, at, order.job.sample) }
+    if station.running is some(order) { loading.can_load(@tray, @ended, at, order.job.sample) }
   }
   // Once anyone has had extra time, every sample is surveyed or can't be loaded anywhere.
   claim if @started.any(order => order.job.purpose is not :survey) {
     every at, sample in @samples {
       sample.surveyed_at is not none or every instrument in 0..@stations.size {
-        not faults.can_load(@tray, @ended, instrument, at)
+        not loading.can_load(@tray, @ended, instrument, at)
       }
     }
   }

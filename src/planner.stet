@@ -1,6 +1,6 @@
 // Decides what each idle instrument does next. It only proposes jobs, and the Night checks them.
 import ./durations
-import ./faults
+import ./loading
 import ./needs { Need }
 import ./night { Night }
 import ./orders { Job, Order, Purpose, Report, Sweep }

@@ -1,6 +1,7 @@
 // What a simulated powder really contains. The fields are private, so the code that plans the
 // night can only learn about a powder by having it scanned.
 import json { Json }
+import ./bragg
 
 // Counts per second in one step, on an instrument whose brightness is 100.
 type Rate = F64 where 0.0 <= it <= 1_000_000.0, "must be 0 to 1000000"
@@ -24,7 +25,7 @@ pub fn Powder.rates(self, wavelength: F64, angles: [F64]) -> List<F64> {
   // Air scatter adds to the background at low angles.
   var rates = angles.map(angle => @background * (1.0 + (-angle / 15.0).exp()))
   for line in @lines {
-    center = bragg_angle(wavelength, line.spacing) else continue
+    center = bragg.angle_of(wavelength, line.spacing) else continue
     for at, angle in angles {
       distance = (angle - center) / peak_sigma_degrees
       rates[at] += line.height * (-0.5 * distance * distance).exp()
@@ -33,13 +34,3 @@ pub fn Powder.rates(self, wavelength: F64, angles: [F64]) -> List<F64> {
 
   rates
 }
-
-// Planes that are less than half a wavelength apart give no peak.
-pub fn bragg_angle(wavelength: F64, spacing: F64) -> F64? {
-  sine = wavelength / (2.0 * spacing)
-  if sine > 1.0 { none } else { 2.0 * sine.asin().to_degrees() }
-}
-
-expect bragg_angle(1.5406, 3.343)?.to_fixed(2) == "26.64"  // The main peak of quartz
-expect bragg_angle(1.789, 3.343)?.to_fixed(2) == "31.04"
-expect bragg_angle(1.5406, 0.7) is none

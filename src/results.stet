@@ -1,6 +1,7 @@
 // Writes out what the night found: a report for people, and CSV files for programs.
 import csv
 import unicode
+import ./bragg
 import ./needs
 import ./night { Night }
 import ./pattern { Pattern }
@@ -152,7 +153,7 @@ fn peaks_csv(night: Night, assessments: [Assessment]) -> Text {
     pattern = night.samples[at].surveyed() else continue
     for peak in assessments[at].found {
       angle = night.tray.angles.degrees_at(peak.center(pattern.bins))
-      spacing = F64(pattern.wavelength) / (2.0 * (angle / 2.0).to_radians().sin())  // Bragg's law
+      spacing = bragg.spacing_of(F64(pattern.wavelength), angle)
       writer.write_row([
         sample.name,
         wavelength_text(pattern.wavelength),

@@ -1,6 +1,8 @@
 // The night's input: the instruments, the samples and what each customer needs.
 import json { Json }
-import ./faults
+import ./bragg
+
+import ./loading
 import ./powder { Powder, Spacing }
 
 pub const steps_per_degree = 50
@@ -119,7 +121,7 @@ pub fn Angles.step_at(self, degrees: F64) -> F64 { (degrees - F64(@from)) * F64(
 
 // It's none if this wavelength gives the target's spacing no peak.
 pub fn Target.angle(self, wavelength: Wavelength) -> F64? {
-  powder.bragg_angle(F64(wavelength), @spacing)
+  bragg.angle_of(F64(wavelength), @spacing)
 }
 
 fn Angles.has_room_for(self, target: Target, wavelength: Wavelength) -> Bool {
@@ -128,7 +130,7 @@ fn Angles.has_room_for(self, target: Target, wavelength: Wavelength) -> Bool {
 }
 
 pub fn Instrument.suits(self, sample: Sample, angles: Angles) -> Bool {
-  claim result == (@takes(sample) and faults.sees_targets(@wavelength, sample, angles))
+  claim result == (@takes(sample) and loading.sees_targets(@wavelength, sample, angles))
 
   @takes(sample) and sample.targets.all(target => angles.has_room_for(target, @wavelength))
 }

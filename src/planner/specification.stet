@@ -110,5 +110,5 @@ spec fn is_needed(job: Job, sample_needs: [List<Need>]) -> Bool {
 // Empty scans put an instrument out of service, and long steps would cause them on a working one.
 // So once it has had one, no step is longer than a survey's.
 spec fn is_fair_trial(job: Job, log: [Report], tray: Tray) -> Bool {
-  faults.empty_scans_in_a_row(log, job.instrument) <= 0 or job.sweep.dwell_ms <= tray.survey_ms
+  loading.empty_scans_in_a_row(log, job.instrument) <= 0 or job.sweep.dwell_ms <= tray.survey_ms
 }

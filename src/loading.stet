@@ -1,5 +1,6 @@
-// When the log of reports allows a sample to be written off. Only claims use this module, and its
-// numbers come from NOTES.md, so they don't follow a change to the code's own limits.
+// Specifies which instruments can load a sample, from its holder, wavelength and targets, and from
+// the log's jams and breakdowns. Only claims use this module. Its numbers come from NOTES.md and
+// README.md, so they don't follow a change to the code's own limits.
 import ./orders { Report }
 import ./tray { Angles, Sample, Tray, Wavelength }
 
