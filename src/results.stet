@@ -6,8 +6,8 @@ import ./needs
 import ./night { Night }
 import ./pattern { Pattern }
 import ./progress { Progress }
-import ./tray { Angles, Wavelength }
-import ./verdicts { Assessment }
+import ./tray { Angles, Tray, Wavelength }
+import ./verdicts { Assessment, Verdict }
 
 pub data File { name: Text, contents: Text }
 
@@ -30,33 +30,50 @@ pub fn of(night: Night) -> Results {
     }
   }
 
-  met = assessments.count(assessment => assessment.verdict is :met)
-  used = "{clock_text(night.now)} of {clock_text(tray.morning())}"
-  stopped = if night.was_stopped_early() { " It was stopped early." } else { "" }
-  summary = "Requests met: {met} of {assessments.size}. Night used: {used}.{stopped}"
-  has_targets = tray.samples.any(sample => not sample.targets.is_empty())
-  var report = "{sample_table(night, assessments)}\n"
-  if has_targets { report += "{target_table(night, assessments)}\n" }
   Results {
-    report: "{report}{instrument_table(night)}\n{summary}\n{urgent_line(night, assessments)}",
+    report: report_text(night, assessments),
     peaks_csv: peaks_csv(night, assessments),
-    targets_csv: if has_targets { targets_csv(night, assessments) } else { none },
+    targets_csv: if has_targets(tray) { targets_csv(night, assessments) } else { none },
     scans_csv: scans_csv(night),
     patterns,
   }
 }
 
-// It's empty if the tray has no urgent sample.
-fn urgent_line(night: Night, assessments: [Assessment]) -> Text {
-  var urgent = 0, met = 0
-  for at, sample in night.tray.samples {
-    if not sample.urgent { continue }
-    urgent += 1
-    if assessments[at].verdict is :met { met += 1 }
+fn has_targets(tray: Tray) -> Bool { tray.samples.any(sample => not sample.targets.is_empty()) }
+
+// Each section is whole lines, so joining them leaves a blank line between one and the next.
+fn report_text(night: Night, assessments: [Assessment]) -> Text {
+  var sections: List<Text> = [sample_table(night, assessments)]
+  if has_targets(night.tray) { sections.push(target_table(night, assessments)) }
+  sections.push(instrument_table(night))
+  sections.push(summary(night, assessments))
+  sections.join("\n")
+}
+
+fn summary(night: Night, assessments: [Assessment]) -> Text {
+  var sentences: List<Text> = [
+    "Requests met: {tally(assessments.map(assessment => assessment.verdict))}.",
+    "Night used: {clock_text(night.now)} of {clock_text(night.tray.morning())}.",
+  ]
+  if night.was_stopped_early() { sentences.push("It was stopped early.") }
+
+  var lines: List<Text> = [sentences.join(" ")]
+  urgent = urgent_verdicts(night.tray, assessments)
+  if not urgent.is_empty() { lines.push("Urgent requests met: {tally(urgent)}.") }
+  lines.join("\n") + "\n"
+}
+
+fn urgent_verdicts(tray: Tray, assessments: [Assessment]) -> List<Verdict> {
+  var urgent = List<Verdict>()
+  for at, sample in tray.samples {
+    if sample.urgent { urgent.push(assessments[at].verdict) }
   }
 
-  if urgent == 0 { "" } else { "Urgent requests met: {met} of {urgent}.\n" }
+  urgent
 }
+
+// How many of these requests were met, as in "4 of 7".
+fn tally(given: [Verdict]) -> Text { "{given.count(verdict => verdict is :met)} of {given.size}" }
 
 fn sample_table(night: Night, assessments: [Assessment]) -> Text {
   var rows: List<List<Text>> = [
