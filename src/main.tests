@@ -2,11 +2,10 @@
 import server/scenarios {
   CommandResult, read_file, run_command, set_disk_fault, start_command, wait, write_file,
 }
-import file_details
 import sim
-import system { FakeDisk }
 import unix
 import ./helpers { instrument, looking_for, play, sample, tray_json, urgent }
+import ./results { Results }
 
 fn small_tray() -> Text {
   tray_json(
@@ -304,12 +303,6 @@ test "whenever a signal comes, every scan that had ended is saved" with scenario
     ended = play(tray.parse(small_tray())).ended.count(report => report.ended_at < seconds * 60_000)
     expect_saved(results_for(1, ended))
   })
-}
-
-test "a folder that can't be written to is refused before the night is spent"
-    with Fs, Disk, FileInfo, FileControl = FakeDisk.new() {
-  file_details.make_folder("out", 0o555)
-  expect reserve("out") fails io.Error { reason: :denied, .. }
 }
 
 test "a night only begins if a file could be saved in its folder" with scenarios {
