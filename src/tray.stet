@@ -1,7 +1,6 @@
 // The night's input: the instruments, the samples and what each customer needs.
 import json { Json }
 import ./bragg
-
 import ./loading
 import ./powder { Powder, Spacing }
 
