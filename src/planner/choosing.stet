@@ -148,7 +148,12 @@ fn Planner.best_rescan(self, priority: Priority) -> Job? {
   }
 
   var best: Candidate<F64>? = none
-  for (instrument, sample) in @free_pairs(:rescan, priority) {
+  pairs = @free_pairs(:rescan, priority)
+  for at, (instrument, sample) in pairs {
+    invariant if best is none {
+      every pair in pairs[..at] { not @could_rescan(pair.0, pair.1) }
+    }
+
     machine = @night.tray.instruments[instrument]
     pattern = @night.samples[sample].surveyed() else panic("only a surveyed sample has needs")
     if machine.wavelength != pattern.wavelength { continue }
