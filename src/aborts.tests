@@ -1,4 +1,4 @@
-import ./helpers { Survey, instrument, play, sample, tray_of }
+import ./helpers { Survey, blank, instrument, play, sample, tray_of }
 import ./orders
 
 fn aborting(aborts_per_hour: F64) -> Text {
@@ -21,8 +21,7 @@ test "the estimate is near the time that a simulated night loses" {
 
   // A powder that gives no counts ends the night with its survey.
   hopeless = sample("s", 90_000, [(3.343, 350.0)])
-  empty = `{"name": "s", "clarity": 5, "powder": {"background": 0}}`
-  samples: List<Text> = [if purpose is :survey { empty } else { hopeless }]
+  samples: List<Text> = [if purpose is :survey { blank("s") } else { hopeless }]
   night = play(tray_of(900, [aborting(aborts)], samples, survey), max_reports: 2000)
   reports = night.ended[1..].filter(report => report.order.job.purpose == purpose)
   spent = reports.sum(report => report.ended_at - report.order.starts_at)

@@ -1,6 +1,6 @@
 // Works out clarity and "met" again from a pattern's totals, with none of the peak finder's code.
 import random
-import ./helpers { Survey, instrument, sample, spacing_for, tray_of }
+import ./helpers { Survey, instrument, lines_at, sample, tray_of }
 import ./night { Night }
 import ./orders { Job, Report, Sweep }
 import ./pattern { Bin }
@@ -206,8 +206,7 @@ fn counted(
   handover: Handover = Handover {},
   second_look: SecondLook? = none,
 ) -> Night {
-  powder =
-    lines.map(line => (spacing_for(20.0 + F64(line.step) / 50.0, 1.5406), line.strength.height))
+  powder = lines_at(lines.map(line => (20.0 + F64(line.step) / 50.0, line.strength.height)))
   instruments = [100, 3, 2500].map(
     brightness => instrument("i{brightness}", more: ", \"brightness\": {brightness}")
   )

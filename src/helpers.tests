@@ -13,23 +13,45 @@ pub fn instrument(name: Str, wavelength: Str = "1.5406", more: Str = "") -> Text
 }
 
 // Each line is a spacing and a height. At 1.5406 Å, a spacing of 3.343 Å is a peak at 26.64°.
-pub fn sample(name: Str, clarity: Int, lines: [(F64, F64)], more: Str = "") -> Text {
+pub fn sample(
+  name: Str,
+  clarity: Int,
+  lines: [(F64, F64)],
+  more: Str = "",
+  background: F64 = 100.0,
+) -> Text {
   listed = lines.map(((spacing, height)) => "\{\"spacing\": {spacing}, \"height\": {height}}")
-  powder = "\{\"background\": 100, \"lines\": [{listed.join(", ")}]}"
+  lines_field = if lines.is_empty() { "" } else { ", \"lines\": [{listed.join(", ")}]" }
+  powder = "\{\"background\": {background}{lines_field}}"
   "\{\"name\": \"{name}\", \"clarity\": {clarity}, \"powder\": {powder}{more}}"
 }
 
-// A sample's field of targets, which are named t0, t1 and so on. Each is a spacing and a limit.
-pub fn looking_for(wanted: [(F64, Int)]) -> Text {
-  listed = List.filled_by(
-    wanted.size,
-    at => "\{\"name\": \"t{at}\", \"spacing\": {wanted[at].0}, \"limit\": {wanted[at].1}}",
-  )
+// It gives no counts at all, so not even noise leaves a hint.
+pub fn blank(name: Str, more: Str = "") -> Text { sample(name, 10, [], more, background: 0.0) }
+
+// A sample's field of targets. Each is a name, a spacing and a limit.
+pub fn looking_for(wanted: [(Text, F64, Int)]) -> Text {
+  listed = wanted.map(target => {
+    (name, spacing, limit) = target
+    "\{\"name\": \"{name}\", \"spacing\": {spacing}, \"limit\": {limit}}"
+  })
+
   ", \"targets\": [{listed.join(", ")}]"
 }
 
-// The spacing of a line whose peak is at this angle, by Bragg's law.
-pub fn spacing_for(angle: F64, wavelength: F64) -> F64 {
+// The same for targets named t0, t1 and so on, each of which is an angle at 1.5406 Å and a limit.
+pub fn targets_at(wanted: [(F64, Int)]) -> Text {
+  looking_for(List.filled_by(wanted.size, at => ("t{at}", spacing_for(wanted[at].0), wanted[at].1)))
+}
+
+// Turns each angle at 1.5406 Å and height into a line for `sample`.
+pub fn lines_at(lines: [(F64, F64)]) -> List<(F64, F64)> {
+  lines.map(((angle, height)) => (spacing_for(angle), height))
+}
+
+// The spacing of a line whose peak is at this angle, by Bragg's law. The program's own formula
+// isn't used, since the tests check it.
+pub fn spacing_for(angle: F64, wavelength: F64 = 1.5406) -> F64 {
   wavelength / 2.0 / (angle / 2.0).to_radians().sin()
 }
 

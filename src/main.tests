@@ -7,13 +7,14 @@ import unix
 import ./helpers { instrument, looking_for, play, sample, tray_json, urgent }
 import ./results { Results }
 
-fn small_tray() -> Text {
+// `hard` is extra fields for the sample whose request can't be met.
+fn small_tray(hard: Str = "") -> Text {
   tray_json(
     60,
     [instrument("cu-1"), instrument("cu-2")],
     [
-      sample("easy", 20, [(3.343, 500.0)], looking_for([(3.0, 500)])),
-      sample("hard", 9000, [(3.343, 500.0)]),
+      sample("easy", 20, [(3.343, 500.0)], looking_for([("trace", 3.0, 500)])),
+      sample("hard", 9000, [(3.343, 500.0)], hard),
     ],
   )
 }
@@ -262,7 +263,7 @@ test "a request that Ctrl-C cut short isn't told that time ran out" with scenari
 
 test "the report counts the urgent requests after Ctrl-C too" with scenarios {
   with_tool(() => {
-    write_file("tray", small_tray().replace(`"clarity": 9000`, `"clarity": 9000` + urgent))
+    write_file("tray", small_tray(hard: urgent))
     process = start_command("tray --out out --speed 1")
     wait(10m)
     process.signal(:int)

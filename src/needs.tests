@@ -64,7 +64,7 @@ test "a rescan is cut down to the time that's left" {
 // The target is at step 150.
 fn need_of_target(bins: [Bin], limit: Int) -> Need {
   found = peaks.find(bins)
-  target = Target { name: "t", spacing: spacing_for(23.0, 1.5406), limit }
+  target = Target { name: "t", spacing: spacing_for(23.0), limit }
   findings = targets.judge(bins, 1.5406, found, Angles { from: 20, to: 26 }, [target])
   estimate(bins, found, findings, 5)[0]
 }

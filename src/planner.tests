@@ -1,4 +1,4 @@
-import ./helpers { Survey, instrument, looking_for, play, sample, spacing_for, tray_of, urgent }
+import ./helpers { Survey, instrument, lines_at, play, sample, targets_at, tray_of, urgent }
 import ./orders { Outcome }
 
 // Its peak has a clarity of about 10 after the survey, and is at step 332 for 1.5406 Å.
@@ -26,11 +26,8 @@ test "a faint peak gets the counting, and a strong one gets none" {
 }
 
 test "a faint peak in a crowd is rescanned without the strong ones around it" {
-  lines = List.filled_by(
-    30,
-    at => (spacing_for(22.0 + 0.28 * F64(at), 1.5406), if at == 15 { 300.0 } else { 50_000.0 }),
-  )
-  night = play(tray_of(15, [instrument("cu")], [sample("s", 50, lines)]))
+  lines = List.filled_by(30, at => (22.0 + 0.28 * F64(at), if at == 15 { 300.0 } else { 50_000.0 }))
+  night = play(tray_of(15, [instrument("cu")], [sample("s", 50, lines_at(lines))]))
   expect night.jobs(:rescan).map(job => job.sweep.steps).max() is some(widest) and widest <= 39
   expect night.clarities(0).size == 30 and night.clarities(0).all(clarity => clarity >= 50.0)
 }
@@ -201,7 +198,7 @@ test "the rest of a second look takes its turn, and no rescan gets in its way" {
 
 // Each target is a step and a limit.
 fn at_steps(wanted: [(Int, Int)]) -> Text {
-  looking_for(wanted.map(((step, limit)) => (spacing_for(20.0 + F64(step) / 50.0, 1.5406), limit)))
+  targets_at(wanted.map(((step, limit)) => (20.0 + F64(step) / 50.0, limit)))
 }
 
 test "undecided targets go first, with the least ceiling for its limit first, and then peaks" {
@@ -226,9 +223,10 @@ test "a target that would take all night only gets the time that's left over" {
 
 test "a target waits for its sample's second look, even with an instrument idle" {
   dim = instrument("dim", more: `, "change_seconds": 1`)
+  twin = instrument("twin", more: `, "change_seconds": 1`)
   bright = instrument("bright", more: `, "brightness": 200`)
   samples = [faint("first", 5), faint("second", 5, at_steps([(300, 100)]))]
-  var planner = Planner.new(tray_of(600, [dim, dim.replace("dim", "twin"), bright], samples))
+  var planner = Planner.new(tray_of(600, [dim, twin, bright], samples))
   _ = planner.start_jobs()
   expect planner.end(1, :complete(counts_with(601, 100))).is_empty()
   expect planner.end(0, :complete(counts_with(601, 100))) == [look(2, 0)]

@@ -1,6 +1,6 @@
 // Plays many nights, and compares the peaks that are listed with the lines that are really there.
 import random { Rng }
-import ./helpers { Survey, instrument, looking_for, play, spacing_for, tray_of }
+import ./helpers { Survey, instrument, lines_at, looking_for, play, sample, targets_at, tray_of }
 import ./night { Night }
 import ./pattern { Bin, Pattern }
 import ./peaks
@@ -11,12 +11,7 @@ import ./verdicts { Assessment }
 data Request { lines: List<(F64, F64)>, background: F64, clarity: Int, more: Text = "" }
 
 fn Request.tray(self, survey: Survey, instruments: [Text] = [instrument("cu")]) -> Tray {
-  lines = @lines.map(
-    ((angle, height)) => "\{\"spacing\": {spacing_for(angle, 1.5406)}, \"height\": {height}}"
-  )
-  powder = "\{\"background\": {@background}, \"lines\": [{lines.join(", ")}]}"
-  sample = "\{\"name\": \"s\", \"clarity\": {@clarity}, \"powder\": {powder}{@more}}"
-  tray_of(480, instruments, [sample], survey)
+  tray_of(480, instruments, [sample("s", @clarity, lines_at(@lines), @more, @background)], survey)
 }
 
 fn assess(night: Night) -> Assessment {
@@ -51,7 +46,7 @@ test "lines of 3000 and 1500 that are 0.23° apart are both listed and made clea
 
   // Their spacings are 2.976 and 2.954.
   lines: List<(F64, F64)> = [(30.002, 3000.0), (30.231, 1500.0)]
-  more = looking_for([(2.976, 20)])
+  more = looking_for([("taller", 2.976, 20)])
   request = Request { lines, background: 80.0, clarity: each(5, 100), more }
   tray = request.tray(Survey { from: 10, to: 70 })
   for seed in 1..=100 {
@@ -195,7 +190,7 @@ test "the tail of a very tall line isn't listed, however unevenly it was counted
   var rng = random.new(5)
   for seed in 0..400 {
     angle = 21.0 + 0.02 * rng.float()
-    more = looking_for([(spacing_for(angle - 0.3 - 0.25 * rng.float(), 1.5406), 5)])
+    more = targets_at([(angle - 0.3 - 0.25 * rng.float(), 5)])
     lines: List<(F64, F64)> = [(angle, 1e4 + 9e5 * rng.float())]
     tray =
       Request { lines, background: 0.0, clarity: 5, more }.tray(Survey { from: 20, to: 22, ms: 1 })

@@ -1,6 +1,6 @@
 // Runs the real main on small trays, and compares the whole report.
 import server/scenarios { CommandResult, run_command }
-import ./helpers { Survey, instrument, sample, tray_json, urgent }
+import ./helpers { Survey, blank, instrument, looking_for, sample, tray_json, urgent }
 import ./main
 
 fn expect_result(minutes: Int, instruments: [Text], samples: [Text], expected: CommandResult) {
@@ -19,11 +19,6 @@ const dim = `, "brightness": 25, "change_seconds": 60`
 const bright = `, "brightness": 250`
 
 fn weak() -> Text { sample("weak", 50, [(2.976, 300.0)]) }
-
-// It gives no counts at all, so not even noise leaves a hint.
-fn blank(name: Str, more: Str = "") -> Text {
-  "\{\"name\": \"{name}\", \"clarity\": 10, \"powder\": \{\"background\": 0}{more}}"
-}
 
 fn for_tubes(change_seconds: Int) -> Text {
   instrument("cap", more: ", \"holders\": [\"tube\"], \"change_seconds\": {change_seconds}")
@@ -150,27 +145,14 @@ test "there's no second look if a survey never fits" with scenarios {
     """)
 }
 
-// Each target is a name, a spacing and a limit.
-fn wanting(wanted: [(Str, F64, Int)]) -> Text {
-  listed = wanted.map(
-    ((
-      name,
-      spacing,
-      limit,
-    )) => "\{\"name\": \"{name}\", \"spacing\": {spacing}, \"limit\": {limit}}"
-  )
-  ", \"targets\": [{listed.join(", ")}]"
-}
-
-fn talc(wanted: [(Str, F64, Int)]) -> Text {
-  powder = `{"background": 0, "lines": [{"spacing": 3.116, "height": 10000}]}`
-  "\{\"name\": \"talc\", \"clarity\": 20, \"powder\": {powder}{wanting(wanted)}}"
+fn talc(wanted: [(Text, F64, Int)]) -> Text {
+  sample("talc", 20, [(3.116, 10_000.0)], looking_for(wanted), background: 0.0)
 }
 
 test "targets are ruled in and out, even in a sample with no peak" with scenarios {
   samples = [
     talc([("tremolite", 2.705, 100), ("talc", 3.116, 500)]),
-    blank("glass", wanting([("quartz", 3.343, 100)])),
+    blank("glass", looking_for([("quartz", 3.343, 100)])),
     blank("empty"),
   ]
   expect_report(480, [instrument("cu")], samples, """
@@ -193,7 +175,7 @@ test "targets are ruled in and out, even in a sample with no peak" with scenario
 }
 
 test "a peak hides the targets beside it, and they get no time" with scenarios {
-  wanted = [
+  wanted: List<(Text, F64, Int)> = [
     ("near", 3.113, 1),
     ("beside", 3.106, 1),
     ("below", 3.143, 1_000_000),
@@ -236,9 +218,9 @@ test "an undecided target outweighs a hidden one" with scenarios {
 }
 
 test "a target waits for the last survey, and is undecided without its own" with scenarios {
-  quartz = wanting([("quartz", 3.343, 100)])
+  quartz = looking_for([("quartz", 3.343, 100)])
   samples = [
-    blank("glass", wanting([("quartz", 3.343, 1)])),
+    blank("glass", looking_for([("quartz", 3.343, 1)])),
     blank("tube", in_tube + quartz),
     blank("odd", `, "holder": "wafer"` + quartz),
   ]
@@ -268,7 +250,7 @@ test "a sample goes to an instrument that has all of its targets in range" with 
     instrument("cu", more: `, "change_seconds": 60`),
     instrument("cobalt", "1.789"),
   ]
-  glass = blank("glass", wanting([("quartz", 3.343, 100), ("amphibole", 8.6, 100)]))
+  glass = blank("glass", looking_for([("quartz", 3.343, 100), ("amphibole", 8.6, 100)]))
   expect_report(480, instruments, [glass], """
     sample  wavelength  peaks  hints  asked  weakest  scans  counting  request
     glass   1.789           0      0     10        -      1   0:05:00  met
@@ -289,7 +271,7 @@ test "a sample goes to an instrument that has all of its targets in range" with 
 
 test "a blank sample is owed its second look even if its targets are absent" with scenarios {
   instruments = [instrument("old", more: dim), instrument("new", more: bright)]
-  expect_report(480, instruments, [blank("glass", wanting([("quartz", 3.343, 1000)]))], """
+  expect_report(480, instruments, [blank("glass", looking_for([("quartz", 3.343, 1000)]))], """
     sample  wavelength  peaks  hints  asked  weakest  scans  counting  request
     glass   1.5406          0      0     10        -      2   0:10:00  met
 
@@ -308,7 +290,7 @@ test "a blank sample is owed its second look even if its targets are absent" wit
 test "a tray is refused if no instrument has all of a sample's targets in range" with scenarios {
   samples = [
     blank("glass"),
-    blank("soapstone", wanting([("talc", 9.35, 100), ("corundum", 1.374, 100)])),
+    blank("soapstone", looking_for([("talc", 9.35, 100), ("corundum", 1.374, 100)])),
   ]
   expect_result(480, [instrument("cu"), instrument("cobalt", "1.789")], samples, CommandResult {
     exit_code: 2,
@@ -318,14 +300,14 @@ test "a tray is refused if no instrument has all of a sample's targets in range"
 }
 
 test "a tray is refused if a sample has two targets of one name" with scenarios {
-  glass = blank("glass", wanting([("quartz", 3.343, 100), ("Quartz", 4.255, 100)]))
+  glass = blank("glass", looking_for([("quartz", 3.343, 100), ("Quartz", 4.255, 100)]))
   expect_result(480, [instrument("cu")], [glass], CommandResult {
     exit_code: 2,
     stderr: "peaks: the name quartz is used twice\n",
   })
 }
 
-fn quartz(limit: Int) -> Text { wanting([("quartz", 3.343, limit)]) }
+fn quartz(limit: Int) -> Text { looking_for([("quartz", 3.343, limit)]) }
 
 test "an urgent sample that can't be loaded still counts as one" with scenarios {
   samples = [blank("glass", quartz(10)), blank("talc", urgent + in_tube + quartz(100))]
@@ -374,7 +356,7 @@ test "a tray is refused if urgent is neither true nor false" with scenarios {
   })
 }
 
-fn two_traces() -> Text { wanting([("quartz", 3.343, 1), ("tremolite", 2.705, 1)]) }
+fn two_traces() -> Text { looking_for([("quartz", 3.343, 1), ("tremolite", 2.705, 1)]) }
 
 test "an urgent sample is surveyed first" with scenarios {
   samples = [
@@ -501,7 +483,7 @@ test "of two urgent requests, the one that can be finished sooner goes first" wi
 }
 
 fn four_traces() -> Text {
-  wanting([
+  looking_for([
     ("quartz", 3.343, 1),
     ("tremolite", 2.705, 1),
     ("calcite", 3.035, 1),
@@ -590,11 +572,10 @@ test "a sample waits for a second look that only ordinary samples hold up" with 
 test "talc is met on the old instrument while rush has the new one all night" with scenarios {
   set_time_limit(120s)
   samples = [
-    sample("rush", 1000, [(3.343, 200.0)], urgent),
-    sample("talc", 10, [], wanting([("tremolite", 2.705, 20)])),
+    sample("rush", 1000, [(3.343, 200.0)], urgent, background: 150.0),
+    sample("talc", 10, [], looking_for([("tremolite", 2.705, 20)]), background: 150.0),
   ]
   tray = tray_json(480, new_and_old(), samples, Survey { from: 20, to: 40 })
-    .replace(`"background": 100`, `"background": 150`)
   scenarios.run(main.main, autostart: false, files: [("tray", tray.bytes)], () => {
     rows = run_command("tray --out out --seed 5").stdout.lines()
     expect rows[1].ends_with("  not met: out of time") and rows[2].ends_with("  met")
@@ -602,7 +583,7 @@ test "talc is met on the old instrument while rush has the new one all night" wi
 }
 
 fn at_edge(spacing: F64, more: Str = "") -> Text {
-  sample("edge", 30, [(spacing, 3000.0)], more).replace(`"background": 100`, `"background": 0`)
+  sample("edge", 30, [(spacing, 3000.0)], more, background: 0.0)
 }
 
 test "a line at 10.10° gives no peak" with scenarios {
@@ -676,8 +657,7 @@ test "an instrument that seldom aborts is chosen if it's quicker all the same" w
 test "rush is met in under two hours, wherever the faulty instrument is listed" with scenarios {
   set_time_limit(120s)
   (faulty, sound) = (instrument("faulty", more: `, "aborts_per_hour": 600`), instrument("sound"))
-  rush =
-    sample("rush", 200, [(3.343, 200.0)], urgent).replace(`"background": 100`, `"background": 150`)
+  rush = sample("rush", 200, [(3.343, 200.0)], urgent, background: 150.0)
   tray = tray_json(480, each([faulty, sound], [sound, faulty]), [rush], Survey { from: 10, to: 70 })
   scenarios.run(main.main, autostart: false, files: [("tray", tray.bytes)], () => {
     for seed in 1..=20 {

@@ -106,7 +106,8 @@ test "a sample's row leaves out a survey that was abandoned at another wavelengt
 
 // The top of a is 310 a second above its background, and a line of height 1 would add 0.586.
 test "targets are listed, with no measurements for an unfinished survey" {
-  results = of(short_night(more: looking_for([(4.227, 10), (3.5, 300), (3.5, 200)])))
+  wanted = looking_for([("t0", 4.227, 10), ("t1", 3.5, 300), ("t2", 3.5, 200)])
+  results = of(short_night(more: wanted))
   expect results.targets_csv == """
     sample,target,wavelength,angle,spacing,limit,height,ceiling,result
     a,t0,1.5406,21.00,4.227,10,528.6,842.1,present

@@ -1,5 +1,5 @@
 // Plays many nights, and compares each target's answer with what's really in the powder.
-import ./helpers { Survey, instrument, looking_for, play, spacing_for, tray_of }
+import ./helpers { Survey, instrument, lines_at, play, sample, targets_at, tray_of }
 import ./night { Night }
 import ./targets { Answer }
 import ./verdicts
@@ -15,14 +15,9 @@ data Search {
 }
 
 fn Search.nights(self, count: Size) -> List<Night> {
-  lines = @lines.map(((distance, height)) => {
-    "\{\"spacing\": {spacing_for(@angle + distance, 1.5406)}, \"height\": {height}}"
-  })
-
-  powder = "\{\"background\": {@background}, \"lines\": [{lines.join(", ")}]}"
-  wanted = looking_for([(spacing_for(@angle, 1.5406), @limit)])
-  sample = "\{\"name\": \"s\", \"clarity\": 5, \"powder\": {powder}{wanted}}"
-  tray = tray_of(480, [instrument("cu", more: @machine)], [sample], @survey)
+  lines = lines_at(@lines.map(((distance, height)) => (@angle + distance, height)))
+  searched = sample("s", 5, lines, targets_at([(@angle, @limit)]), @background)
+  tray = tray_of(480, [instrument("cu", more: @machine)], [searched], @survey)
   List.filled_by(count, seed => play(tray, seed))
 }
 

@@ -10,8 +10,7 @@ test "a target gets the first answer that applies" {
 // A survey from 20° to 26° with no noise. Its background of 100 counts is 10,000 a second.
 fn answers(lines: [(Int, F64)], wanted: [(F64, Int)]) -> List<Answer> {
   bins = smooth_bins(_ => 100.0, lines, _ => 1000)
-  targets =
-    wanted.map(((angle, limit)) => Target { name: "t", spacing: spacing_for(angle, 1.5406), limit })
+  targets = wanted.map(((angle, limit)) => Target { name: "t", spacing: spacing_for(angle), limit })
 
   judge(bins, 1.5406, peaks.find(bins), Angles { from: 20, to: 26 }, targets)
     .map(finding => finding.answer)

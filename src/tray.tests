@@ -1,4 +1,4 @@
-import ./helpers { instrument, looking_for, sample, spacing_for, tray_json, tray_of }
+import ./helpers { Survey, instrument, looking_for, sample, targets_at, tray_json, tray_of }
 
 fn problem(source: Str) -> Text {
   _ = parse(source) catch e { return "{e}" }
@@ -40,7 +40,8 @@ test "a mistake in a tray is refused, and its place is named" {
   expect problem(tray_json(60, [], [sample("a", 5, List.filled(10_001, (3.0, 1.0)))]))
     .contains("lines")
   expect problem(tray_json(0, [], [])).contains("night_minutes")
-  expect problem(tray_json(60, [], []).replace("32", "20")).contains("from must be below to")
+  expect problem(tray_json(60, [], [], Survey { from: 20, to: 20 }))
+    .contains("from must be below to")
   expect problem(tray_json(60, [instrument("a", "0")], [])).contains("instruments[0].wavelength")
   expect problem(tray_json(60, [instrument("a", "1.54060001")], []))
     .contains("instruments[0].wavelength")
@@ -65,20 +66,19 @@ test "any other value of urgent is refused" {
 }
 
 test "bad targets are refused" {
-  expect problem_with(looking_for([(3.343, 1), (3.343, 1_000_000)])) == "none"
-  expect problem_with(looking_for(List.filled(each(0, 50), (3.343, 9)))) == "none"
-  expect problem_with(looking_for(List.filled(51, (3.343, 9)))).contains("samples[0].targets")
-  expect problem_with(looking_for([(3.343, each(0, 1_000_001))])).contains("targets[0].limit")
-  expect problem_with(looking_for([(0.0, 9)])).contains("targets[0].spacing")
-
-  two = looking_for([(3.343, 9), (3.0, 8)])
-  expect problem_with(two.replace("9", "9.5")).contains("targets[0].limit")
-  expect problem_with(two.replace("t1", "a b")).contains("targets[1].name")
-  expect problem_with(two.replace("t1", "T0")) == "the name t0 is used twice"
+  expect problem_with(looking_for([("a", 3.343, 1), ("b", 3.343, 1_000_000)])) == "none"
+  expect problem_with(targets_at(List.filled(each(0, 50), (26.64, 9)))) == "none"
+  expect problem_with(targets_at(List.filled(51, (26.64, 9)))).contains("samples[0].targets")
+  expect problem_with(looking_for([("a", 3.343, each(0, 1_000_001))])).contains("targets[0].limit")
+  expect problem_with(looking_for([("a", 0.0, 9)])).contains("targets[0].spacing")
+  expect problem_with(`, "targets": [{"name": "a", "spacing": 3.343, "limit": 9.5}]`)
+    .contains("targets[0].limit")
+  expect problem_with(looking_for([("a", 3.343, 9), ("a b", 3.0, 8)])).contains("targets[1].name")
+  expect problem_with(looking_for([("a", 3.343, 9), ("A", 3.0, 8)])) == "the name a is used twice"
 }
 
 test "two samples may have targets of the same name" {
-  samples = ["a", "b"].map(name => sample(name, 5, [], looking_for([(3.343, 9)])))
+  samples = ["a", "b"].map(name => sample(name, 5, [], looking_for([("quartz", 3.343, 9)])))
   expect problem(tray_json(60, [instrument("cu")], samples)) == "none"
 }
 
@@ -87,9 +87,9 @@ const out_of_range =
 
 test "every target has to be at least 0.4 degrees inside the range" {
   (angle, is_inside) = each((20.399, false), (20.401, true), (31.599, true), (31.601, false))
-  expect problem_with(looking_for([(3.343, 9), (spacing_for(angle, 1.5406), 9)]))
+  expect problem_with(targets_at([(26.64, 9), (angle, 9)]))
     == if is_inside { "none" } else { out_of_range }
-  expect problem_with(looking_for([(0.7, 9)])) == out_of_range  // It has no angle at all.
+  expect problem_with(looking_for([("a", 0.7, 9)])) == out_of_range  // It has no angle at all.
 }
 
 // A spacing of 3 Å is at 29.8° for copper, and at 34.7° for cobalt.
@@ -100,7 +100,7 @@ test "a tray is only refused for its targets if they rule out the last instrumen
     (`, "wavelength": 1.789`, out_of_range),
     (`, "wavelength": 1.789, "holder": "tube"`, "none"),
   )
-  wanted = looking_for([(3.0, 9)])
+  wanted = looking_for([("a", 3.0, 9)])
   expect problem(tray_json(60, instruments, [sample("talc", 5, [], wanted + more)])) == expected
 
   tray = tray_of(60, instruments, [sample("talc", 5, [], wanted)])

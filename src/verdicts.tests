@@ -1,4 +1,4 @@
-import ./helpers { Survey, instrument, looking_for, play, sample, spacing_for, tray_of }
+import ./helpers { Survey, instrument, looking_for, play, sample, targets_at, tray_of }
 import ./night { Night }
 
 fn Night.assessment(self, at: Int) -> Assessment { assess(self, @samples[at], @tray.samples[at]) }
@@ -94,8 +94,7 @@ test "a faint sample is found as often if there's a dim instrument beside the br
   set_time_limit(120s)
   bright = instrument("bright", more: `, "brightness": 250`)
   dim = instrument("dim", more: `, "brightness": 25, "change_seconds": 60`)
-  faint = `{"name": "s", "clarity": 10, "powder": {"background": 150, "lines": [`
-    + `{"spacing": 2.976, "height": 100}, {"spacing": 2.013, "height": 60}]}}`
+  faint = sample("s", 10, [(2.976, 100.0), (2.013, 60.0)], background: 150.0)
   instruments: List<Text> = each([bright], [bright, dim])
   tray = tray_of(480, instruments, [faint], Survey { from: 10, to: 70 })
   verdicts = List.filled_by(60, at => play(tray, at + 1).assessment(0).verdict)
@@ -119,8 +118,7 @@ test "the highest counts that a tray allows still add up" {
 
 // The sample has one tall line, at 26.64°. Each target is an angle and a limit.
 fn with_targets(clarity: Int, wanted: [(F64, Int)]) -> Text {
-  listed = looking_for(wanted.map(((angle, limit)) => (spacing_for(angle, 1.5406), limit)))
-  sample("s", clarity, [(3.343, 9000.0)], listed)
+  sample("s", clarity, [(3.343, 9000.0)], targets_at(wanted))
 }
 
 test "a request with targets is only met if each is present or absent, and its peaks are clear" {
@@ -142,6 +140,7 @@ test "a request with targets is only met if each is present or absent, and its p
 
 test "a sample with targets is never told that no peaks were found" {
   (limit, verdict): (Int, Verdict) = each((1000, :met), (1, :out_of_time))
-  night = play(tray_of(10, [instrument("cu")], [sample("s", 5, [], looking_for([(3.0, limit)]))]))
+  searched = sample("s", 5, [], looking_for([("trace", 3.0, limit)]))
+  night = play(tray_of(10, [instrument("cu")], [searched]))
   expect night.assessment(0).verdict == verdict
 }

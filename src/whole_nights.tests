@@ -1,6 +1,6 @@
 // Plays nights of many shapes, and audits each from its log.
 import ./audit { check_night }
-import ./helpers { Survey, instrument, looking_for, play, sample, spacing_for, tray_of }
+import ./helpers { Survey, instrument, play, sample, spacing_for, targets_at, tray_of }
 import ./lab
 import ./night { Night }
 import ./results
@@ -74,8 +74,7 @@ fn targets_of(kind: SampleKind, survey: Survey) -> Text {
 
   (from, to) = (F64(survey.from), F64(survey.to))
   wanted = [(from + 0.401, 30), ((from + to) / 2.0, 60), (to - 0.401, 10)]
-  `, "wavelength": 1.5406`
-    + looking_for(wanted.map(((angle, limit)) => (spacing_for(angle, 1.5406), limit)))
+  `, "wavelength": 1.5406` + targets_at(wanted)
 }
 
 // A sample's row gives the scans and the counting time that the log has at the row's wavelength.
