@@ -9,12 +9,7 @@ fn site_at(bins: [Bin], position: F64) -> Site {
 // The pattern has no noise, and its heights are in counts per second on a standard instrument.
 fn counted_for(seconds: F64, background: fn(Int) -> F64, lines: [(F64, F64)]) -> List<Bin> {
   exposure = (seconds * 100_000.0).to_int() else panic("too long")
-  List.filled_by(300, step => {
-    rate = background(step)
-      + lines.sum(((center, height)) => height * (-(F64(step) - center).powi(2) / 5.78).exp())
-    counts = (rate * seconds).round().to_int() else panic("too many counts")
-    Bin { counts, ms: exposure / 100, exposure, survey_exposure: 10_000 }
-  })
+  smooth_bins(background, lines, _ => exposure, unit: 100_000, survey_exposure: 10_000)
 }
 
 // Air scatter, as in the simulator, at a step of a pattern that begins at `first_angle`.
@@ -30,7 +25,8 @@ test "the height is in a line's own units, wherever the line falls between steps
 
 test "a rescan that stopped partway over a line doesn't change its height" {
   last = each(146..155)
-  bins = smooth_bins(_ => 1000.0, [(150, 500.0)], step => if step <= last { 90_000 } else { 1000 })
+  bins =
+    smooth_bins(_ => 1000.0, [(150.0, 500.0)], step => if step <= last { 90_000 } else { 1000 })
 
   // An exposure of 1000 is a hundredth of a second.
   expect (site_at(bins, 150.0).reading.height() / 50_000.0 - 1.0).abs() < 0.01

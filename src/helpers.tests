@@ -82,18 +82,24 @@ pub fn tray_of(
   }
 }
 
-// A pattern of 300 steps with no noise. Each peak is a step and a height. The heights and the
-// background are counts for an exposure of 1000, which is the survey's.
+// The share of a line's height that's this many steps from its center. A simulated line is a bell
+// curve whose standard deviation is 0.034°, or 1.7 steps.
+pub fn line_shape(steps_away: F64) -> F64 { (-0.5 * (steps_away / 1.7).powi(2)).exp() }
+
+// A pattern of 300 steps with no noise. Each line is a position in steps and a height. The heights
+// and the background are the counts for an exposure of `unit`.
 pub fn smooth_bins(
   background: fn(Int) -> F64,
-  peaks: [(Int, F64)],
+  lines: [(F64, F64)],
   exposure: fn(Int) -> Int,
+  unit: Int = 1000,
+  survey_exposure: Int = 1000,
 ) -> List<Bin> {
   List.filled_by(300, step => {
-    rate = background(step)
-      + peaks.sum(((center, height)) => height * (-F64((step - center).pow(2)) / 5.78).exp())
-    counts = (rate * F64(exposure(step)) / 1000.0).round().to_int() else panic("too many counts")
-    Bin { counts, ms: exposure(step), exposure: exposure(step), survey_exposure: 1000 }
+    rate =
+      background(step) + lines.sum(((center, height)) => height * line_shape(F64(step) - center))
+    counts = (rate * F64(exposure(step)) / F64(unit)).round().to_int() else panic("too many counts")
+    Bin { counts, ms: exposure(step), exposure: exposure(step), survey_exposure }
   })
 }
 

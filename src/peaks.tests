@@ -1,8 +1,8 @@
 import random
-import ./helpers { smooth_bins }
+import ./helpers { line_shape, smooth_bins }
 
-fn steps_found(peaks: [(Int, F64)]) -> List<Int> {
-  bins = smooth_bins(_ => 100.0, peaks, _ => 1000)
+fn steps_found(lines: [(Int, F64)]) -> List<Int> {
+  bins = smooth_bins(_ => 100.0, lines.map(((step, height)) => (F64(step), height)), _ => 1000)
   find(bins).map(peak => peak.center(bins).round().to_int() else panic("a center is a number"))
 }
 
@@ -17,13 +17,13 @@ test "clarity is the height over its standard error" {
 }
 
 test "a faint peak is a hint, and a fainter one isn't seen" {
-  found = find(smooth_bins(_ => 100.0, [(50, 10.0), (150, 25.0), (250, 60.0)], _ => 1000))
+  found = find(smooth_bins(_ => 100.0, [(50.0, 10.0), (150.0, 25.0), (250.0, 60.0)], _ => 1000))
   expect found.map(peak => (peak.step, peak.is_certain())) == [(150, false), (250, true)]
 }
 
 test "a hint is dropped once it's too low to have shown in the survey, but a certain peak is kept" {
   (height, exposure, count) = each((14.0, 4000, 1), (3.0, 100_000, 0), (3.0, 1_000_000, 1))
-  bins = smooth_bins(_ => 100.0, [(150, height)], step => if 131 <= step <= 169 {
+  bins = smooth_bins(_ => 100.0, [(150.0, height)], step => if 131 <= step <= 169 {
     exposure
   } else {
     1000
@@ -81,7 +81,7 @@ test "peaks within nine steps are taken for the taller one" {
 test "a faint line on a steep background is found, wherever it falls between steps" {
   center = 50.0 + F64(each(0..200)) / 200.0
   bins = List.filled_by(101, step => {
-    rate = 1e6 * (-F64(step) / 750.0).exp() + 1000.0 * (-(F64(step) - center).powi(2) / 5.78).exp()
+    rate = 1e6 * (-F64(step) / 750.0).exp() + 1000.0 * line_shape(F64(step) - center)
     counts = (rate * 1000.0).to_int() else panic("too many counts")
     Bin { counts, ms: 1000, exposure: 1000, survey_exposure: 1000 }
   })

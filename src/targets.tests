@@ -8,7 +8,7 @@ test "a target gets the first answer that applies" {
 }
 
 // A survey from 20° to 26° with no noise. Its background of 100 counts is 10,000 a second.
-fn answers(lines: [(Int, F64)], wanted: [(F64, Int)]) -> List<Answer> {
+fn answers(lines: [(F64, F64)], wanted: [(F64, Int)]) -> List<Answer> {
   bins = smooth_bins(_ => 100.0, lines, _ => 1000)
   targets = wanted.map(((angle, limit)) => Target { name: "t", spacing: spacing_for(angle), limit })
 
@@ -18,12 +18,12 @@ fn answers(lines: [(Int, F64)], wanted: [(F64, Int)]) -> List<Answer> {
 
 test "each target is judged at its own angle, by its own limit" {
   expect answers(
-    [(100, 500.0)],
+    [(100.0, 500.0)],
     [(24.0, 100), (22.0, 1), (22.2, 9000), (24.0, 9000), (20.41, 9000)],
   ) == [:undecided, :present, :hidden, :absent, :absent]
 }
 
 test "a hint neither makes a target present nor hides it" {
-  expect answers([(100, 30.0)], [(22.0, 1000), (22.0, 9000), (22.25, 9000)])
+  expect answers([(100.0, 30.0)], [(22.0, 1000), (22.0, 9000), (22.25, 9000)])
     == [:undecided, :absent, :absent]
 }
