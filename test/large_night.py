@@ -1,7 +1,8 @@
 #!/usr/bin/env python3
 # Runs a large night through the built program, and audits the files that it saves.
-import csv, json, math, os, random, subprocess
+import os, random
 from collections import defaultdict
+from helpers import angle_for, rows, run_tray
 
 random.seed(1)
 instruments = {
@@ -21,21 +22,14 @@ samples = {
 }
 blanks = {f"blank{n}": {"clarity": 10, "powder": {"background": 0}} for n in range(20)}
 samples.update(blanks)
-with open("tray.json", "w") as file:
-    json.dump({
-        "night_minutes": 720,
-        "instruments": [{"name": name, **fields} for name, fields in instruments.items()],
-        "samples": [{"name": name, **fields} for name, fields in samples.items()],
-    }, file)
+tray = {
+    "night_minutes": 720,
+    "instruments": [{"name": name, **fields} for name, fields in instruments.items()],
+    "samples": [{"name": name, **fields} for name, fields in samples.items()],
+}
 
-report = subprocess.run([os.environ["PROGRAM"], "tray.json", "--out", "out"], check=True, capture_output=True, text=True).stdout
+report = run_tray(tray, "out")
 assert report == open("out/report.txt").read()
-
-
-def rows(path):
-    with open(path) as file:
-        return list(csv.DictReader(file))
-
 
 # Each pattern is the exact sum of the scans at its wavelength.
 scans = rows("out/scans.csv")
@@ -88,7 +82,7 @@ assert 150 <= len(met) < 200, len(met)
 for name in met:
     wavelength = float(peaks[name][0]["wavelength"])
     found = [float(peak["angle"]) for peak in peaks[name]]
-    lines = [(2 * math.degrees(math.asin(wavelength / 2 / line["spacing"])), line["height"]) for line in samples[name]["powder"]["lines"]]
+    lines = [(angle_for(line["spacing"], wavelength), line["height"]) for line in samples[name]["powder"]["lines"]]
     for angle in found:
         assert any(abs(angle - real) < 0.1 for real, _ in lines), (name, angle)
     for real, height in lines:

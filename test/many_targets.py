@@ -1,24 +1,16 @@
 #!/usr/bin/env python3
 # Runs a large night with the most targets that a sample may have, and compares each result with
 # what's really in the powder.
-import csv, json, math, os, random, subprocess
+import math, random
 from collections import Counter
-
-
-def spacing(angle):
-    return 1.5406 / 2 / math.sin(math.radians(angle / 2))
-
-
-def rows(path):
-    with open(path) as file:
-        return list(csv.DictReader(file))
+from helpers import rows, run_tray, spacing_for
 
 
 # The targets are over 1° apart, and every other one has a line that's just as high as its limit.
 def sample(n):
     background = [0, 3, 150, 5000][n % 4]
     targets = [
-        {"name": f"t{at}", "spacing": spacing(10.5 + 1.2 * at + random.uniform(0, 0.1)), "limit": random.randint(2, 9) * (3 + round(math.sqrt(background)))}
+        {"name": f"t{at}", "spacing": spacing_for(10.5 + 1.2 * at + random.uniform(0, 0.1)), "limit": random.randint(2, 9) * (3 + round(math.sqrt(background)))}
         for at in range(50)
     ]
     lines = [{"spacing": target["spacing"], "height": target["limit"]} for target in targets[::2]]
@@ -28,9 +20,7 @@ def sample(n):
 random.seed(1)
 samples = [sample(n) for n in range(60)]
 instruments = [{"name": f"i{n}", "wavelength": 1.5406, "brightness": 50 + 50 * (n % 5), "aborts_per_hour": n % 3} for n in range(10)]
-with open("tray.json", "w") as file:
-    json.dump({"night_minutes": 720, "instruments": instruments, "samples": samples}, file)
-subprocess.run([os.environ["PROGRAM"], "tray.json", "--out", "out"], check=True, stdout=subprocess.DEVNULL)
+run_tray({"night_minutes": 720, "instruments": instruments, "samples": samples}, "out")
 
 saved = rows("out/targets.csv")
 assert [(row["sample"], row["target"]) for row in saved] == [(one["name"], target["name"]) for one in samples for target in one["targets"]]

@@ -1,14 +1,12 @@
 #!/usr/bin/env python3
 # Finds the peaks again from the saved patterns and scans, as a customer could, and compares their
 # clarity, each target's result and each verdict with what the built program saved.
-import csv, json, math, os, random, subprocess
+import math, os, random
 from collections import Counter
 from itertools import islice
+from helpers import angle_for, rows, run_tray, spacing_for
 
-
-def rows(path):
-    with open(path) as file:
-        return list(csv.DictReader(file))
+LINE_SIGMA = 1.7  # A simulated line's standard deviation is 0.034°, which is this many steps.
 
 
 # Adds in order, as the program does, so that ties fall the same way.
@@ -122,7 +120,7 @@ def height_and_ceiling(counts, exposure, found, place):
 
     top = range(center - 3, center + 4)
     rate, total, middle = part(top)
-    per_height = sum(exposure[step] * math.exp(-((step - place) ** 2) / 5.78) for step in top) / total / 100_000
+    per_height = sum(exposure[step] * math.exp(-0.5 * ((step - place) / LINE_SIGMA) ** 2) for step in top) / total / 100_000
     flanks = [(level, time, abs(at - middle) / 50) for level, time, at in flank(range(center - 8, -1, -1)) + flank(range(center + 8, len(counts)))]
     background = variance = 0
     if len(flanks) == 2:
@@ -140,7 +138,7 @@ def height_and_ceiling(counts, exposure, found, place):
 
 
 def check_target(row, target, first_angle, counts, exposure, found, saved_peaks):
-    angle = 2 * math.degrees(math.asin(1.5406 / 2 / target["spacing"]))
+    angle = angle_for(target["spacing"])
     height, ceiling = height_and_ceiling(counts, exposure, found, (angle - first_angle) * 50)
     assert (row["target"], float(row["spacing"]), int(row["limit"])) == (target["name"], target["spacing"], target["limit"]), row
     assert (row["wavelength"], row["angle"]) == ("1.5406", f"{angle:.2f}"), row
@@ -156,7 +154,7 @@ def check_target(row, target, first_angle, counts, exposure, found, saved_peaks)
 # Some of the targets are at the powder's own lines.
 def add_targets(tray):
     first, last = tray["angles"]["from"] + 0.41, tray["angles"]["to"] - 0.41
-    low, high = [1.5406 / 2 / math.sin(math.radians(angle / 2)) for angle in (last, first)]
+    low, high = spacing_for(last), spacing_for(first)
     for sample in tray["samples"]:
         spacings = [line["spacing"] for line in sample["powder"]["lines"][:1]] + [random.uniform(low, high) for _ in range(2)]
         sample["targets"] = [
@@ -167,7 +165,7 @@ def add_targets(tray):
 def tray_for(first, last, survey_ms, minutes):
     def line():
         angle = random.uniform(first, last)
-        return {"spacing": 1.5406 / 2 / math.sin(math.radians(angle / 2)), "height": 10 ** random.uniform(1.5, 4)}
+        return {"spacing": spacing_for(angle), "height": 10 ** random.uniform(1.5, 4)}
 
     return {
         "night_minutes": minutes,
@@ -197,9 +195,7 @@ for night, shape in enumerate(shapes * 2):
     has_targets = night >= len(shapes)
     if has_targets:
         add_targets(tray)
-    with open("tray.json", "w") as file:
-        json.dump(tray, file)
-    subprocess.run([os.environ["PROGRAM"], "tray.json", "--out", out], check=True, stdout=subprocess.DEVNULL)
+    run_tray(tray, out)
     with open(f"{out}/report.txt") as file:
         report = {line.split()[0]: line.split(maxsplit=8)[1:] for line in file.read().split("\n\n")[0].splitlines()}
     saved_peaks = rows(f"{out}/peaks.csv")

@@ -1,6 +1,7 @@
 #!/usr/bin/env python3
 # Runs an overfull tray through the built program, and again with some who lost out marked urgent.
-import csv, json, os, random, subprocess
+import random
+from helpers import rows, run_tray
 
 random.seed(1)
 instruments = [
@@ -20,14 +21,8 @@ samples = {
 
 
 def run(folder, urgent):
-    with open("tray.json", "w") as file:
-        json.dump({
-            "night_minutes": 360,
-            "instruments": instruments,
-            "samples": [{"name": name, "urgent": name in urgent, **fields} for name, fields in samples.items()],
-        }, file)
-    command = [os.environ["PROGRAM"], "tray.json", "--out", folder]
-    return subprocess.run(command, check=True, capture_output=True, text=True).stdout.splitlines()
+    marked = [{"name": name, "urgent": name in urgent, **fields} for name, fields in samples.items()]
+    return run_tray({"night_minutes": 360, "instruments": instruments, "samples": marked}, folder).splitlines()
 
 
 def told(report, verdict):
@@ -45,8 +40,7 @@ assert set(urgent) <= set(told(after, "met"))
 assert after[-1] == "Urgent requests met: 8 of 8."
 assert [line.split()[0] for line in after[1:101]] == list(samples)
 
-with open("marked/scans.csv") as file:
-    scans = [{**scan, "start": int(scan["start_ms"]), "end": int(scan["end_ms"])} for scan in csv.DictReader(file)]
+scans = [{**scan, "start": int(scan["start_ms"]), "end": int(scan["end_ms"])} for scan in rows("marked/scans.csv")]
 surveys = [scan for scan in scans if scan["purpose"] == "survey"]
 extra = [scan for scan in scans if scan["purpose"] != "survey"]
 assert max(scan["end"] for scan in surveys) <= min(scan["start"] for scan in extra)
