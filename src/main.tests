@@ -62,11 +62,12 @@ test "a tray that's missing or wrong ends with 2" with scenarios {
 }
 
 test "a folder that has something in it is left alone" with scenarios {
+  name = each("report.txt", "notes.txt")
   with_tool(() => {
-    write_file("out/report.txt", "last night")
+    write_file("out/{name}", "last night")
     expect run_command("tray --out out")
       == CommandResult { exit_code: 2, stderr: "peaks: \"out\": the folder isn't empty\n" }
-    expect read_file("out/report.txt") == "last night"
+    expect read_file("out/{name}") == "last night"
   })
 }
 

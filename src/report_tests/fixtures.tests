@@ -13,13 +13,22 @@ pub fn for_tubes(change_seconds: Int) -> Text {
 
 pub fn quartz(limit: Int) -> Text { looking_for([("quartz", 3.343, limit)]) }
 
-pub fn expect_result(minutes: Int, instruments: [Text], samples: [Text], expected: CommandResult) {
-  tray = tray_json(minutes, instruments, samples, Survey { from: 10, to: 70 })
-  scenarios.run(main.main, autostart: false, files: [("tray", tray.bytes)], () => {
-    expect run_command("tray --out out") == expected
-  })
+pub const whole_range = Survey { from: 10, to: 70 }
+
+// Sets up a simulated machine on which the tray is in a file named "tray".
+pub fn with_tray(tray: Str, scene: fn()) {
+  scenarios.run(main.main, autostart: false, files: [("tray", tray.bytes)], scene)
 }
 
-pub fn expect_report(minutes: Int, instruments: [Text], samples: [Text], report: Str) {
-  expect_result(minutes, instruments, samples, CommandResult { stdout: report })
+pub fn expect_report(
+  minutes: Int,
+  instruments: [Text],
+  samples: [Text],
+  report: Str,
+  survey: Survey = whole_range,
+  command: Str = "tray --out out",
+) {
+  with_tray(tray_json(minutes, instruments, samples, survey), () => {
+    expect run_command(command) == CommandResult { stdout: report }
+  })
 }

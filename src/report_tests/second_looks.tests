@@ -1,8 +1,7 @@
 // Reports of blank samples, which may be owed a second look.
 import server/scenarios { run_command }
-import ./fixtures { bright, dim, expect_report, for_tubes, in_tube, quartz }
+import ./fixtures { bright, dim, expect_report, for_tubes, in_tube, quartz, with_tray }
 import /src/helpers { Survey, blank, instrument, looking_for, sample, tray_json, urgent }
-import /src/main
 
 fn four_traces() -> Text {
   looking_for([
@@ -207,7 +206,7 @@ test "talc is met on the old instrument while rush has the new one all night" wi
     sample("talc", 10, [], looking_for([("tremolite", 2.705, 20)]), background: 150.0),
   ]
   tray = tray_json(480, new_and_old(), samples, Survey { from: 20, to: 40 })
-  scenarios.run(main.main, autostart: false, files: [("tray", tray.bytes)], () => {
+  with_tray(tray, () => {
     rows = run_command("tray --out out --seed 5").stdout.lines()
     expect rows[1].ends_with("  not met: out of time") and rows[2].ends_with("  met")
   })

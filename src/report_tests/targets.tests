@@ -1,6 +1,6 @@
 // Reports of samples that have targets.
 import server/scenarios
-import ./fixtures { expect_report, for_tubes, in_tube }
+import ./fixtures { expect_report, for_tubes, in_tube, quartz }
 import /src/helpers { blank, instrument, looking_for, sample }
 
 fn talc(wanted: [(Text, F64, Int)]) -> Text {
@@ -123,6 +123,29 @@ test "a sample goes to an instrument that has all of its targets in range" with 
     cobalt      1.789           1        0        1       0  0:07:05  in service
 
     Requests met: 1 of 1. Night used: 0:07:05 of 8:00:00.
+
+    """)
+}
+
+test "a sample only goes to exactly the wavelength that it asks for" with scenarios {
+  instruments = [instrument("cu"), instrument("co", "1.789", `, "change_seconds": 180`)]
+  samples = [
+    blank("rust", `, "wavelength": 1.789` + quartz(100)),
+    blank("fussy", `, "wavelength": 1.540598`),
+  ]
+  expect_report(480, instruments, samples, """
+    sample  wavelength  peaks  hints  asked  weakest  scans  counting  request
+    rust    1.789           0      0     10        -      1   0:05:00  met
+    fussy   -               0      0     10        -      0   0:00:00  not met: can't be loaded
+
+    sample  target  angle  limit  result
+    rust    quartz  31.04    100  absent
+
+    instrument  wavelength  scans  aborted  changes  jammed     busy  state
+    cu          1.5406          0        0        0       0  0:00:00  in service
+    co          1.789           1        0        1       0  0:08:05  in service
+
+    Requests met: 1 of 2. Night used: 0:08:05 of 8:00:00.
 
     """)
 }
