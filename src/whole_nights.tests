@@ -34,6 +34,13 @@ table SampleKind | clarity: Int | height: F64 | places: [F64]        | more: Str
 
 fn SampleKind.has_targets(self) -> Bool { self is :searched | :searched_blank }
 
+type Instruments = List<InstrumentKind> where it.size <= 4
+type Samples = List<SampleKind> where it.size <= 6
+type Minutes = Int where 1 <= it <= 40
+type Degrees = Int where 1 <= it <= 178
+type Width = Int where 1 <= it <= 12
+type SurveyMs = Int where 1 <= it <= 3000
+
 fn tray_with(
   instruments: [InstrumentKind],
   samples: [SampleKind],
@@ -77,6 +84,23 @@ fn targets_of(kind: SampleKind, survey: Survey) -> Text {
   `, "wavelength": 1.5406` + targets_at(wanted)
 }
 
+// A sample is urgent if the bit at its position is set.
+fn with_urgent(take tray: Tray, bits: u16) -> Tray {
+  var marked = tray
+  for at in 0..marked.samples.size { marked.samples[at].urgent = (bits >> at) & 1 == 1 }
+  marked
+}
+
+// Plays a night and audits it. Its report has to agree with its log, and the instruments' tasks
+// have to give the same night as one task does.
+fn checked_night(tray: Tray, seed: Int = 1) -> Night {
+  night = play(tray, seed)
+  check_night(night)
+  check_report(night)
+  expect lab.run(tray, seed).ended == night.ended
+  night
+}
+
 // A sample's row gives the scans and the counting time that the log has at the row's wavelength.
 fn check_report(night: Night) {
   rows = results.of(night).report.lines().map(line => line.words().map(word => "{word}"))
@@ -117,19 +141,7 @@ fn check_reasons(night: Night, was_stopped: Bool) -> Bool {
   not given.is_empty()
 }
 
-// A sample is urgent if the bit at its position is set.
-fn with_urgent(take tray: Tray, bits: u16) -> Tray {
-  var marked = tray
-  for at in 0..marked.samples.size { marked.samples[at].urgent = (bits >> at) & 1 == 1 }
-  marked
-}
-
-type Instruments = List<InstrumentKind> where it.size <= 4
-type Samples = List<SampleKind> where it.size <= 6
-type Minutes = Int where 1 <= it <= 40
-type Degrees = Int where 1 <= it <= 178
-type Width = Int where 1 <= it <= 12
-type SurveyMs = Int where 1 <= it <= 3000
+// Nights of any shape
 
 test "any night keeps the rules" (
   instruments: Instruments,
@@ -144,11 +156,52 @@ test "any night keeps the rules" (
   set_time_limit(120s)
   survey = Survey { from, to: min(from + width, 179), ms: survey_ms }
   tray = tray_with(instruments, samples, minutes, survey)
-  night = play(tray, seed)
-  check_night(night)
-  check_report(night)
-  expect lab.run(tray, seed).ended == night.ended
+  night = checked_night(tray, seed)
   _ = check_reasons(play(tray, seed, stop_after), was_stopped: stop_after < night.ended.size)
+}
+
+// Drawn nights are mostly small, so these have every kind of instrument and sample at once.
+test "a busy night keeps the rules, whatever its angles and its survey time" {
+  set_time_limit(120s)
+  (from, to) = each((1, 2), (20, 24), (177, 179))
+  (ms, minutes) = each((1, 20), (100, 30), (7000, 240), (3_600_000, 10_080))
+  with_targets = each(false, true)
+  samples = SampleKind.all.filter(kind => with_targets or not kind.has_targets())
+  night = checked_night(tray_with(InstrumentKind.all, samples, minutes, Survey { from, to, ms }))
+
+  // With an hour at each step, only the narrowest range of the smaller tray is surveyed in a week.
+  expect night.started.any(order => order.job.purpose is :rescan)
+    == (ms < 3_600_000 or to - from == 1 and not with_targets)
+}
+
+test "a night over the widest range of angles keeps the rules" {
+  set_time_limit(120s)
+  night = checked_night(tray_with([:bright, :flaky], [:hopeless, :in_tube], 20, Survey {
+    from: 1,
+    to: 179,
+    ms: 30,
+  }))
+
+  expect night.started.any(order => order.job.purpose is :rescan)
+}
+
+// Few drawn nights have a survey that starts again at another wavelength.
+test "a night keeps the rules when an instrument breaks down partway through a survey" {
+  (minutes, patterns) = each((4, 1), (20, 2))
+  tray = tray_with([:broken, :copper], [:strong, :faint], minutes, Survey {})
+  nights = List.filled_by(10, seed => checked_night(tray, seed))
+  expect nights.any(night => night.samples[1].patterns.size == patterns)
+}
+
+// Nights that are cut short
+
+test "a survey that would end just at morning is begun, and a longer one isn't" {
+  // 120 s to change, 9 s to set up, and 51 steps of a second each make three minutes.
+  (ms, surveys) = each((1000, 1), (1001, 0))
+  machine = instrument("cu", more: `, "setup_seconds": 9`)
+  night =
+    checked_night(tray_of(3, [machine], [sample("s", 5, [])], Survey { from: 20, to: 21, ms }))
+  expect night.started.size == surveys
 }
 
 test "wherever a night is stopped or held up, a request that isn't met is told why" {
@@ -163,94 +216,7 @@ test "wherever a night is stopped or held up, a request that isn't met is told w
   expect check_reasons(play(tray), was_stopped: false)
 }
 
-// Drawn nights are mostly small, so these have every kind of instrument and sample at once.
-test "a busy night keeps the rules, whatever its angles and its survey time" {
-  set_time_limit(120s)
-  (from, to) = each((1, 2), (20, 24), (177, 179))
-  (ms, minutes) = each((1, 20), (100, 30), (7000, 240), (3_600_000, 10_080))
-  with_targets = each(false, true)
-  samples = SampleKind.all.filter(kind => with_targets or not kind.has_targets())
-  night = play(tray_with(InstrumentKind.all, samples, minutes, Survey { from, to, ms }))
-  check_night(night)
-  check_report(night)
-  expect lab.run(night.tray, 1).ended == night.ended
-
-  // With an hour at each step, only the narrowest range of the smaller tray is surveyed in a week.
-  expect night.started.any(order => order.job.purpose is :rescan)
-    == (ms < 3_600_000 or to - from == 1 and not with_targets)
-}
-
-test "any night with urgent samples keeps the rules" (
-  instruments: Instruments,
-  samples: Samples,
-  urgent_bits: u16,
-  minutes: Minutes,
-  seed: u8,
-) {
-  set_time_limit(120s)
-  tray =
-    with_urgent(tray_with(instruments, samples, minutes, Survey { from: 20, to: 22 }), urgent_bits)
-  night = play(tray, seed)
-  check_night(night)
-  check_report(night)
-  expect lab.run(tray, seed).ended == night.ended
-}
-
-// Urgent and ordinary samples compete for surveys, second looks and rescans here.
-test "a busy night keeps the rules, whichever of its samples are urgent" {
-  set_time_limit(120s)
-  instruments: List<InstrumentKind> =
-    each(InstrumentKind.all.map(kind => kind), [:bright_flaky, :dim, :dim])
-  plain = tray_with(instruments, SampleKind.all, each(8, 20), Survey { from: 20, to: 22 })
-  tray = with_urgent(plain, each(0b00000_00100, 0b01010_10101, 0b10101_01010, 0b11111_10011))
-  night = play(tray)
-  check_night(night)
-  expect lab.run(tray, 1).ended == night.ended
-}
-
-test "an urgent sample isn't passed over when its scan ends at the same moment as another" {
-  // A survey on a takes 252 s, and so do the three jams after which b gives up.
-  a = instrument("a", more: `, "change_seconds": 200, "setup_seconds": 1`)
-  b = instrument("b", more: `, "change_seconds": 84`)
-  samples = [
-    sample("first", 5, []),
-    sample("second", 5, []),
-    sample("stuck", 5, [], `, "urgent": true, "jam_percent": 100`),
-  ]
-  tray = tray_of(20, each([a, b], [b, a]), samples, Survey { from: 20, to: 21, ms: 1000 })
-  night = lab.run(tray, 1)
-  check_night(night)
-  expect night.started
-      .filter(order => order.starts_at == 252_000)
-      .map(order => (tray.instruments[order.job.instrument].name, order.job.sample))
-      .sorted()
-    == [("a", 2), ("b", 1)]
-  expect play(tray).ended == night.ended
-}
-
-test "if every sample is urgent, the night is the same as if none were" (
-  instruments: Instruments,
-  samples: Samples,
-  minutes: Minutes,
-  seed: u8,
-) {
-  set_time_limit(120s)
-  plain = tray_with(instruments, samples, minutes, Survey { from: 20, to: 22 })
-  expect lab.run(with_urgent(plain, 0xffff), seed).ended == lab.run(plain, seed).ended
-}
-
-// Few drawn nights have a survey that starts again at another wavelength.
-test "a night keeps the rules when an instrument breaks down partway through a survey" {
-  (minutes, patterns) = each((4, 1), (20, 2))
-  tray = tray_with([:broken, :copper], [:strong, :faint], minutes, Survey {})
-  nights = List.filled_by(10, seed => play(tray, seed))
-  for night in nights {
-    check_night(night)
-    check_report(night)
-  }
-
-  expect nights.any(night => night.samples[1].patterns.size == patterns)
-}
+// Second looks
 
 // Few drawn nights have blank samples, a dim instrument and a brighter one.
 test "a night keeps the rules when a dim instrument does most of the surveys" {
@@ -264,14 +230,8 @@ test "a night keeps the rules when a dim instrument does most of the surveys" {
     minutes,
     Survey { from: 20, to: 22 },
   )
-  nights = List.filled_by(12, seed => play(tray, seed))
-  for night in nights {
-    check_night(night)
-    check_report(night)
-  }
-
+  nights = List.filled_by(12, seed => checked_night(tray, seed))
   expect nights.any(night => night.started.any(order => order.job.purpose is :second_look))
-  expect lab.run(tray, 0).ended == nights[0].ended
 }
 
 test "a night keeps the rules when blank samples have targets and are owed second looks" {
@@ -282,12 +242,9 @@ test "a night keeps the rules when blank samples have targets and are owed secon
     each(4, 20),
     Survey { from: 20, to: 22 },
   )
-  nights = List.filled_by(8, seed => play(tray, seed))
-  for night in nights { check_night(night) }
-
+  nights = List.filled_by(8, seed => checked_night(tray, seed))
   purposes = nights.flat_map(night => night.started.map(order => order.job.purpose))
   expect purposes.has(:second_look) and purposes.has(:rescan)
-  expect lab.run(tray, 0).ended == nights[0].ended
 }
 
 test "a night keeps the rules when urgent samples hold up the second looks" {
@@ -300,27 +257,59 @@ test "a night keeps the rules when urgent samples hold up the second looks" {
     Survey { from: 20, to: 22 },
   )
   tray = with_urgent(plain, each(0b00001, 0b00011, 0b00111))
-  for seed in 0..4 { check_night(play(tray, seed)) }
-  expect lab.run(tray, 0).ended == play(tray, 0).ended
+  for seed in 0..4 { _ = checked_night(tray, seed) }
 }
 
-test "a night over the widest range of angles keeps the rules" {
+// Urgent samples
+
+test "any night with urgent samples keeps the rules" (
+  instruments: Instruments,
+  samples: Samples,
+  urgent_bits: u16,
+  minutes: Minutes,
+  seed: u8,
+) {
   set_time_limit(120s)
-  night = play(tray_with([:bright, :flaky], [:hopeless, :in_tube], 20, Survey {
-    from: 1,
-    to: 179,
-    ms: 30,
-  }))
-
-  check_night(night)
-  expect night.started.any(order => order.job.purpose is :rescan)
+  tray =
+    with_urgent(tray_with(instruments, samples, minutes, Survey { from: 20, to: 22 }), urgent_bits)
+  _ = checked_night(tray, seed)
 }
 
-test "a survey that would end just at morning is begun, and a longer one isn't" {
-  // 120 s to change, 9 s to set up, and 51 steps of a second each make three minutes.
-  (ms, surveys) = each((1000, 1), (1001, 0))
-  machine = instrument("cu", more: `, "setup_seconds": 9`)
-  night = play(tray_of(3, [machine], [sample("s", 5, [])], Survey { from: 20, to: 21, ms }))
-  check_night(night)
-  expect night.started.size == surveys
+// Urgent and ordinary samples compete for surveys, second looks and rescans here.
+test "a busy night keeps the rules, whichever of its samples are urgent" {
+  set_time_limit(120s)
+  instruments: List<InstrumentKind> =
+    each(InstrumentKind.all.map(kind => kind), [:bright_flaky, :dim, :dim])
+  plain = tray_with(instruments, SampleKind.all, each(8, 20), Survey { from: 20, to: 22 })
+  tray = with_urgent(plain, each(0b00000_00100, 0b01010_10101, 0b10101_01010, 0b11111_10011))
+  _ = checked_night(tray)
+}
+
+test "if every sample is urgent, the night is the same as if none were" (
+  instruments: Instruments,
+  samples: Samples,
+  minutes: Minutes,
+  seed: u8,
+) {
+  set_time_limit(120s)
+  plain = tray_with(instruments, samples, minutes, Survey { from: 20, to: 22 })
+  expect lab.run(with_urgent(plain, 0xffff), seed).ended == lab.run(plain, seed).ended
+}
+
+test "an urgent sample isn't passed over when its scan ends at the same moment as another" {
+  // A survey on a takes 252 s, and so do the three jams after which b gives up.
+  a = instrument("a", more: `, "change_seconds": 200, "setup_seconds": 1`)
+  b = instrument("b", more: `, "change_seconds": 84`)
+  samples = [
+    sample("first", 5, []),
+    sample("second", 5, []),
+    sample("stuck", 5, [], `, "urgent": true, "jam_percent": 100`),
+  ]
+  tray = tray_of(20, each([a, b], [b, a]), samples, Survey { from: 20, to: 21, ms: 1000 })
+  night = checked_night(tray)
+  expect night.started
+      .filter(order => order.starts_at == 252_000)
+      .map(order => (tray.instruments[order.job.instrument].name, order.job.sample))
+      .sorted()
+    == [("a", 2), ("b", 1)]
 }
