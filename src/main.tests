@@ -19,6 +19,16 @@ fn small_tray(hard: Str = "") -> Text {
   )
 }
 
+fn results_for(seed: Int, max_reports: Int? = none) -> Results {
+  results.of(play(tray.parse(small_tray()), seed, max_reports))
+}
+
+fn other_tray() -> Text {
+  tray_json(60, [instrument("cu")], [sample("other", 5, [(3.0, 900.0)])])
+}
+
+fn other_results() -> Results { results.of(play(tray.parse(other_tray()))) }
+
 fn with_tool(scene: fn()) {
   scenarios.run(
     main,
@@ -28,26 +38,46 @@ fn with_tool(scene: fn()) {
   )
 }
 
-fn expect_saved(expected: Results, folder: Str = "out") {
-  expect read_file("{folder}/report.txt") == expected.report
-  expect read_file("{folder}/peaks.csv") == expected.peaks_csv
-  expect read_file("{folder}/targets.csv") == expected.targets_csv
-  expect read_file("{folder}/scans.csv") == expected.scans_csv
-  for file in expected.patterns {
-    expect read_file("{folder}/patterns/{file.name}") == file.contents
+// Every file below the folder, with its contents.
+fn files_in(folder: Path) -> List<(Text, Text)> {
+  io
+    .walk(folder, _ => true)
+    .filter(entry => entry.stat.kind is :file)
+    .map(entry => (entry.name, io.read_text(folder.inside(entry.name) else panic("it's inside"))))
+    .sorted()
+}
+
+// What a folder should hold once this night is saved in it, beside any stray files.
+fn files_of(night: Results, strays: [(Text, Text)] = []) -> List<(Text, Text)> {
+  var files: List<(Text, Text)> = [
+    ("peaks.csv", night.peaks_csv),
+    ("scans.csv", night.scans_csv),
+    ("report.txt", night.report),
+  ]
+  if night.targets_csv is some(text) { files.push(("targets.csv", text)) }
+  for file in night.patterns { files.push(("patterns/{file.name}", file.contents)) }
+  files.extend(strays)
+  files.sorted()
+}
+
+type Fate = left | renamed | removed
+
+fn Fate.befall_folder(self) {
+  match self {
+    :left => {}
+    :renamed => io.rename("out", "earlier")
+    :removed => io.remove_tree("out")
   }
 }
 
-fn results_for(seed: Int, max_reports: Int? = none) -> Results {
-  results.of(play(tray.parse(small_tray()), seed, max_reports))
-}
+// Starting a night
 
 test "a night's results are saved, and its report is printed" with scenarios {
   with_tool(() => {
     expected = results_for(7)
     expect expected.report.contains("Requests met: 1 of 2.")
     expect run_command("tray --out out --seed 7") == CommandResult { stdout: expected.report }
-    expect_saved(expected)
+    expect files_in("out") == files_of(expected)
   })
 }
 
@@ -77,59 +107,25 @@ test "two nights can't share a folder" with scenarios {
     wait(10s)
     expect run_command("tray --out out --seed 2").exit_code == 2
     expect first.wait_for_exit(2m) == 0
-    expect_saved(results_for(1))
+    expect files_in("out") == files_of(results_for(1))
   })
 }
 
-fn other_tray() -> Text {
-  tray_json(60, [instrument("cu")], [sample("other", 5, [(3.0, 900.0)])])
-}
-
-fn other_results() -> Results { results.of(play(tray.parse(other_tray()))) }
-
-test "a night whose folder is renamed saves there, and not over the next night" with scenarios {
+test "a night only begins if a file could be saved in its folder" with scenarios {
+  fault: scenarios.DiskFault = each(:full, :error)
+  is_there = each(false, true)
   with_tool(() => {
-    write_file("other", other_tray())
-    first = start_command("tray --out out --speed 60")
-    wait(10s)
-    io.rename("out", "earlier")
-    expect run_command("other --out out").exit_code == 0
-    expect first.wait_for_exit(2m) == 0
-    expect_saved(other_results())
-    expect_saved(results_for(1), "earlier")
+    if is_there {
+      write_file("out/old", "")
+      scenarios.remove_file("out/old")
+    }
+
+    set_disk_fault(fault)
+    expect start_command("tray --out out --speed 1").wait_for_exit(1s) == 2
   })
 }
 
-// Every file below the folder, with its contents.
-fn files_in(folder: Path) -> List<(Text, Text)> {
-  io
-    .walk(folder, _ => true)
-    .filter(entry => entry.stat.kind is :file)
-    .map(entry => (entry.name, io.read_text(folder.inside(entry.name) else panic("it's inside"))))
-    .sorted()
-}
-
-fn files_of(night: Results, strays: [(Text, Text)] = []) -> List<(Text, Text)> {
-  var files: List<(Text, Text)> = [
-    ("peaks.csv", night.peaks_csv),
-    ("scans.csv", night.scans_csv),
-    ("report.txt", night.report),
-  ]
-  if night.targets_csv is some(text) { files.push(("targets.csv", text)) }
-  for file in night.patterns { files.push(("patterns/{file.name}", file.contents)) }
-  files.extend(strays)
-  files.sorted()
-}
-
-type Fate = left | renamed | removed
-
-fn Fate.befall_folder(self) {
-  match self {
-    :left => {}
-    :renamed => io.rename("out", "earlier")
-    :removed => io.remove_tree("out")
-  }
-}
+// A folder that changes during the night
 
 test "a moved or removed folder, or a stray file, doesn't cost the night" with scenarios {
   set_time_limit(120s)
@@ -163,6 +159,7 @@ test "a night leaves the next one's folder alone, whether or not that has ended"
     expect files_in("out") == if has_ended { files_of(other_results()) } else { [] }
     expect second.wait_for_exit(5m) == 0
     expect files_in("out") == files_of(other_results())
+    if fate is :renamed { expect files_in("earlier") == files_of(results_for(1)) }
   })
 }
 
@@ -211,6 +208,8 @@ test "whenever its folder's name is taken, a night's results stay apart" with sc
   })
 }
 
+// Disk faults
+
 test "a full disk ends with 3, even after a signal" with scenarios {
   is_stopped = each(false, true)
   with_tool(() => {
@@ -228,14 +227,16 @@ test "whatever fails, a folder that has a report is complete" with scenarios {
   with_tool(() => {
     result = simulate(() => run_command("tray --out out"))
     if result.exit_code == 0 {
-      expect_saved(results_for(1))
+      expect files_in("out") == files_of(results_for(1))
     } else if read_file("out/report.txt") is not none {
       // One of the faults is a signal, which ends the night early.
       scans = read_file("out/scans.csv") else panic("the report is saved last")
-      expect_saved(results_for(1, scans.lines().size - 1))
+      expect files_in("out") == files_of(results_for(1, scans.lines().size - 1))
     }
   })
 }
+
+// Signals
 
 test "a signal ends the night, and what was counted is saved" with scenarios {
   with_tool(() => {
@@ -282,7 +283,7 @@ test "Ctrl-C doesn't lose a night that's being saved" with scenarios {
     wait(52s)  // The night ends after 60 s.
     process.signal(:int)
     expect process.wait_for_exit(2m) == 130
-    expect_saved(results_for(1))
+    expect files_in("out") == files_of(results_for(1))
   })
 }
 
@@ -303,20 +304,6 @@ test "whenever a signal comes, every scan that had ended is saved" with scenario
 
     expect process.wait_for_exit(10m) is some(code) and code > 128
     ended = play(tray.parse(small_tray())).ended.count(report => report.ended_at < seconds * 60_000)
-    expect_saved(results_for(1, ended))
-  })
-}
-
-test "a night only begins if a file could be saved in its folder" with scenarios {
-  fault: scenarios.DiskFault = each(:full, :error)
-  is_there = each(false, true)
-  with_tool(() => {
-    if is_there {
-      write_file("out/old", "")
-      scenarios.remove_file("out/old")
-    }
-
-    set_disk_fault(fault)
-    expect start_command("tray --out out --speed 1").wait_for_exit(1s) == 2
+    expect files_in("out") == files_of(results_for(1, ended))
   })
 }
