@@ -1,5 +1,5 @@
 // Replays a night from its log alone, and checks the rules at each moment that anything happened.
-// It's written from NOTES.md, and shares nothing with the Night or the Planner.
+// It's written from NOTES.md and README.md, and shares nothing with the Night or the Planner.
 import ./night { Night }
 import ./orders { Job, Order, Report }
 import ./pattern { Bin }

@@ -1,3 +1,4 @@
+// The command itself, which reads a tray, runs the night and saves its results.
 import cli
 import io
 import sockets
